@@ -66,3 +66,19 @@ test "a plan keeps the rules, and is as large as a maximum flow" (
     expect plan.count(other => other.author == pair.author) <= seats[pair.author].needs
   }
 }
+
+test "the check refuses a teammate, a repeat, an earlier draw and an exceeded quota" {
+  var seats = fresh_seats([0, 0, 1, 2, 3])
+  seats[4].drawn.push(0)
+  expect keeps_the_rules(seats, pairs([(0, 2), (0, 3), (1, 2)]))
+  expect not keeps_the_rules(seats, pairs([(0, 0)]))
+  expect not keeps_the_rules(seats, pairs([(0, 1)]))
+  expect not keeps_the_rules(seats, pairs([(0, 2), (0, 2)]))
+  expect not keeps_the_rules(seats, pairs([(4, 0)]))
+  expect not keeps_the_rules(seats, pairs([(0, 2), (0, 3), (0, 4)]))
+  expect not keeps_the_rules(seats, pairs([(0, 2), (1, 2), (3, 2)]))
+}
+
+fn pairs(numbers: [(Size, Size)]) -> List<Pair> {
+  numbers.map(((reviewer, author)) => Pair { reviewer, author })
+}

@@ -1,6 +1,6 @@
 // Finds a largest matching by augmenting paths. Nearly every pair is allowed, so it doesn't build
 // the graph. It keeps a list of the works that a search hasn't reached, which soon becomes short.
-import ./matching { Pair, Seat, may_review }
+import ./matching { Bottleneck, Pair, Seat, may_review }
 
 type Search {
   reviewers_of: List<List<Size>>,  // the plan so far, by author
@@ -11,7 +11,8 @@ type Search {
   open_works: List<Size>,
 }
 
-pub fn run(seats: [Seat], hint: [Pair]) -> List<Pair> {
+// Returns a plan, and the bottleneck that shows there's no larger one.
+pub fn run(seats: [Seat], hint: [Pair]) -> (List<Pair>, Bottleneck) {
   var search = Search {
     reviewers_of: List.filled(seats.size, List<Size>()),
     loads: List.filled(seats.size, Size(0)),
@@ -26,7 +27,13 @@ pub fn run(seats: [Seat], hint: [Pair]) -> List<Pair> {
     }
   }
 
-  search.plan()
+  (search.plan(), search.bottleneck())
+}
+
+fn Search.bottleneck(self) -> Bottleneck {
+  var is_contested = List.filled(@is_stuck.size, true)
+  for author in @open_works { is_contested[author] = false }
+  Bottleneck { is_stuck: @is_stuck, is_contested }
 }
 
 fn Search.plan(self) -> List<Pair> {
