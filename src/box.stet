@@ -1,9 +1,12 @@
 // The shared folder. It holds:
 //   round.json  the round, which is only ever replaced whole, so a reader needs no lock
 //   lock        an empty file, locked by whoever is changing the round
+//   files/      each work and review, named by its SHA-256, so a name never changes its meaning
+import codec
 import io
 import json
-import ./round { Round }
+import sha256
+import ./round { Digest, Round }
 
 // A run that has been suspended keeps its lock, so the others don't wait for ever.
 const lock_wait = 30s
@@ -24,12 +27,35 @@ pub Problem is Shown {
 // Puts a new round in the box. If it has one with the same roster, that's kept, so that this can be
 // run again after an interruption.
 pub fn open(folder: Path, fresh: Round) {
-  io.make_folders(folder)
+  io.make_folders("{folder}/files")
   _lock = lock(folder)
   kept = load(folder) catch Problem.no_round { copy fresh }
   if not kept.has_same_roster(fresh) { fail Problem.other_round }
   save(folder, kept)
 }
+
+// Changes the round while other runs wait, and returns once the change is on the disk. If the
+// change will refer to a file, pass its contents as the `attachment`.
+pub fn change<T: Owned, E>(
+  folder: Path,
+  attachment: [u8]?,
+  apply: fn(edit Round) -> T fails E,
+) -> T {
+  // A mistyped folder shouldn't be left with a lock file.
+  if not io.exists("{folder}/round.json") { fail Problem.no_round }
+  _lock = lock(folder)
+  var round = load(folder)
+  answer = apply(edit round)
+
+  // The file goes first, so that the round never names one that isn't there.
+  if attachment is some(contents) { io.save("{folder}/files/{digest_of(contents)}", contents) }
+
+  // This saves even if nothing changed, since the last run may have been killed before its sync.
+  save(folder, round)
+  answer
+}
+
+pub fn digest_of(contents: [u8]) -> Digest { codec.hex(sha256.sha256(contents)) }
 
 pub fn load(folder: Path) -> Round {
   saved = io.read("{folder}/round.json") catch io.Error { reason: :missing, .. } {

@@ -5,6 +5,8 @@ import settings
 import system
 import ./box
 import ./roster
+import ./round
+import ./student
 import ./teacher
 
 // Swaps classmates' work for peer review, through a shared folder.
@@ -14,6 +16,7 @@ data Options {
 }
 
 type Command =
+  | hand_in(name: Text, file: cli.File)  // student: hand in your work
   | open(roster: cli.File)  // teacher: start a round. The roster has a line for each team
 
 Options is cli.Cli { box as "--box FOLDER", command as "COMMAND" }
@@ -26,6 +29,7 @@ table Exit  | code: u8 {
 
 fn run(folder: Path, command: Command) -> Text {
   match command {
+    :hand_in(name, file) => student.hand_in(folder, name, file.path())
     :open(roster_file) => teacher.open(folder, roster_file.path())
   }
 }
@@ -48,6 +52,7 @@ fn main() -> u8 {
       box.Problem(:busy) => stop(:try_later, "{e}")
       box.Problem(:other_round) | roster.Problem(_) | teacher.UnworkableRoster(_) =>
         stop(:refused, "{e}")
+      round.Refusal(_) => stop(:refused, "{e}")
       box.Problem(_) | io.Error(_) => stop(:trouble, "{e}")
     }
   }

@@ -58,3 +58,31 @@ test "the box has to be named" with scenarios {
     expect_stop("open roster", 2, "name the shared folder with --box, or set SWAPBOX")
   })
 }
+
+// Opens a round, and gives each student a file of work, such as Ann.py.
+fn with_class(roster_text: Str, scene: fn()) {
+  with_machine(() => {
+    write_file("roster", roster_text)
+    _ = ok("open roster")
+    for at, entry in roster.parse(roster_text) { write_file("{entry.name}.py", "print({at})\n") }
+    scene()
+  })
+}
+
+test "work is handed in under a roster name, in any case" with scenarios {
+  with_class("Ann\nBob\nCy", () => {
+    expect ok("hand-in ann Ann.py") == "Your work is handed in.\n"
+    expect read_file("box/files/{box.digest_of("print(0)\n")}") == "print(0)\n"
+
+    write_file("signed.py", "# by Ann\n")
+    expect ok("hand-in Ann signed.py").contains("Careful: your name is in the file")
+
+    write_file("blank.py", " \n")
+    expect_stop("hand-in Ann blank.py", 1, "that file is empty")
+    expect_stop("hand-in Zed Bob.py", 1, "Zed isn't on the roster")
+    expect read_file("box/files/{box.digest_of("print(1)\n")}") is none
+    expect_stop("hand-in Ann lost.py", 2, `"lost.py": no such file or folder`)
+    expect_stop("--box . hand-in Ann Ann.py", 2, "no round has been opened in this box")
+    expect read_file("lock") is none
+  })
+}

@@ -1,0 +1,47 @@
+// Keeps a student's name away from the classmates who get their files.
+import unicode
+
+// All that's kept of a file's name, so that a copy opens in the right editor. It may be empty.
+pub type Extension = Text where it.bytes.all(b => b == '.' or b.is_letter() or b.is_digit())
+
+// Returns the extension with its dot, unless it's unusual or gives the student away.
+pub fn safe_extension(path: Str, student_name: Str) -> Extension {
+  (stem, some(ending)) = path.cut_last('.') else return ""
+  extension = if stem.ends_with(".tar") { ".tar.{ending}" } else { ".{ending}" }
+  if ending.is_empty() or mentions(extension, student_name) { return "" }
+  Extension.of(extension) else ""
+}
+
+// Whether any part of the name appears as a word. Initials are too common in code to count.
+pub fn mentions(contents: [u8], student_name: Str) -> Bool {
+  parts = words_of(student_name).filter(part => part.char_count() > 1)
+  for line in contents.split('\n') {
+    if words_of(line.utf8_lossy()).any(word => parts.has(word)) { return true }
+  }
+
+  false
+}
+
+fn words_of(text: Str) -> List<Text> {
+  letters = unicode.name_key(text).char_list()
+  letters.split_where(c => not unicode.is_letter(c)).map(word => {
+    var spelled = ""
+    for c in word { spelled.push_char(c) }
+    spelled
+  })
+}
+
+test "only a plain extension is kept" {
+  expect safe_extension("home/ann/ann_sort.py", "Ann Lee") == ".py"
+  expect safe_extension("ann.tar.gz", "Ann Lee") == ".tar.gz"
+  expect safe_extension(each("Makefile", "sort.", "v1.0/sort", "a.b c", "sort.LEE"), "Ann Lee")
+    == ""
+  expect safe_extension("sort.c", "Ann C. Lee") == ".c"
+}
+
+test "a name is noticed as a whole word, in any case" {
+  expect mentions("x = 1\n# by ANN_2027", "Ann Lee")
+  expect mentions("// zoë", "Zoë")
+  expect not mentions("channel = sleep(c)", "Ann C. Lee")
+  expect not mentions([0xff, 0], "Ann")
+}
