@@ -4,8 +4,8 @@ import io
 import settings
 import system
 import ./box
+import ./refusal { Refusal }
 import ./roster
-import ./round
 import ./student
 import ./teacher
 
@@ -52,7 +52,7 @@ fn main() -> u8 {
       box.Problem(:busy) => stop(:try_later, "{e}")
       box.Problem(:other_round) | roster.Problem(_) | teacher.UnworkableRoster(_) =>
         stop(:refused, "{e}")
-      round.Refusal(_) => stop(:refused, "{e}")
+      Refusal(_) => stop(:refused, "{e}")
       box.Problem(_) | io.Error(_) => stop(:trouble, "{e}")
     }
   }

@@ -1,8 +1,11 @@
 // One round of peer review, and the rules for changing it. Nothing here touches a file.
 import json { Json }
+import splitmix
 import unicode
-import ./matching { Seat, reviews_each }
+import ./drawing
+import ./matching { Pair, Seat, reviews_each }
 import ./privacy
+import ./refusal { Refusal }
 import ./roster
 
 // Names a file that the box keeps, by its contents.
@@ -11,20 +14,13 @@ pub type Digest = Text where it.size == 64 and it.bytes.all(b => b is '0'..='9' 
 pub data Work { digest: Digest, extension: privacy.Extension }
 pub data Student { name: Text, team: Size, work: Work? = none }
 
-pub type Refusal = unknown_name(Text) | empty_file
+pub type Progress = open | returned(review: Digest)
+pub data Draw { reviewer: Size, author: Size, progress: Progress = :open }
 
-pub Refusal is Shown {
-  fn text(self) -> Text {
-    match self {
-      :unknown_name(name) => "{name} isn't on the roster"
-      :empty_file => "that file is empty"
-    }
-  }
-}
-
-// A student is known by their position in `students`.
+// A student is known by their position in `students`, and a draw by its position in `draws`.
 pub type Round {
   pub readonly students: List<Student>,
+  pub readonly draws: List<Draw> = [],
   seed: u64,  // decides which work is drawn, where several would do
 }
 
@@ -48,12 +44,70 @@ pub fn Round.find(self, name: Str) -> Size {
 pub fn Round.hand_in(edit self, author: Size, work: Work) {
   require author < @students.size
 
+  if @students[author].work == work { return }
+  if @draws.any(draw => draw.author == author) { fail Refusal.work_was_drawn }
+  if @draws.any(draw => draw.reviewer == author) { fail Refusal.has_seen_others }
   @students[author].work = work
+}
+
+// Returns the draw that the reviewer is working on, and makes a new one only if there's none.
+pub fn Round.draw(edit self, reviewer: Size) -> Size {
+  require reviewer < @students.size
+
+  if @open_draw(reviewer) is some(at) { return at }
+  if @students[reviewer].work is none { fail Refusal.hand_in_first }
+  seats = @seats()
+  if seats[reviewer].owes == 0 { fail Refusal.all_done }
+
+  author = drawing.first_safe(seats, reviewer, @works_on_offer(seats)) else {
+    has_hope = any author in 0..seats.size {
+      drawing.is_available(seats, Pair { reviewer, author })
+    }
+
+    fail if has_hope { Refusal.not_yet } else { Refusal.nothing_left }
+  }
+
+  @draws.push(Draw { reviewer, author })
+  @draws.size - 1
+}
+
+fn Round.open_draw(self, reviewer: Size) -> Size? {
+  @draws.find_where(draw => draw.reviewer == reviewer and draw.progress is :open)
+}
+
+// The authors who have handed in, with the least reviewed first. Ties are shuffled, or a student
+// could work out an author from the roster's order.
+fn Round.works_on_offer(self, seats: [Seat]) -> List<Size> {
+  require seats.size == @students.size
+
+  var authors = List<Size>()
+  for author, student in @students {
+    if student.work is not none { authors.push(author) }
+  }
+
+  salt = splitmix.mix(@seed +% u64(@draws.size))
+  authors.sorted_by(author => (-seats[author].needs, splitmix.mix(salt +% u64(author))))
+}
+
+// Records a review, or replaces the one that was handed back for that draw.
+pub fn Round.hand_back(edit self, reviewer: Size, at: Size, review: Digest) {
+  if at >= @draws.size or @draws[at].reviewer != reviewer { fail Refusal.not_your_copy }
+  @draws[at].progress = :returned(review)
 }
 
 // What's left to share out.
 pub fn Round.seats(self) -> List<Seat> {
-  @students.map(student => Seat { team: student.team, owes: reviews_each, needs: reviews_each })
+  var seats = @students.map(student => {
+    Seat { team: student.team, owes: reviews_each, needs: reviews_each }
+  })
+
+  for draw in @draws {
+    seats[draw.reviewer].drawn.push(draw.author)
+    seats[draw.reviewer].owes -= 1
+    seats[draw.author].needs -= 1
+  }
+
+  seats
 }
 
 pub fn Round.can_be_completed(self) -> Bool {

@@ -2,7 +2,8 @@
 import io
 import ./box
 import ./privacy
-import ./round { Refusal, Work }
+import ./refusal { Refusal }
+import ./round { Work }
 
 pub fn hand_in(folder: Path, name: Str, file: Path) -> Text {
   contents = read_submission(file)

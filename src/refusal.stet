@@ -1,0 +1,29 @@
+// The reasons that the rules give for saying no. None of them may name another student.
+
+pub type Refusal =
+  | unknown_name(Text)
+  | empty_file
+  | work_was_drawn
+  | has_seen_others
+  | hand_in_first
+  | all_done
+  | not_yet
+  | nothing_left
+  | not_your_copy
+
+pub Refusal is Shown {
+  fn text(self) -> Text {
+    match self {
+      :unknown_name(name) => "{name} isn't on the roster"
+      :empty_file => "that file is empty"
+      :work_was_drawn => "your work has already been drawn, so it can't be replaced"
+      :has_seen_others => "you've drawn a classmate's work, so yours can't be replaced"
+      :hand_in_first => "hand in your own work before you draw"
+      :all_done => "you've handed back both of your reviews, so there's nothing more to draw"
+      :not_yet =>
+        "there's nothing that you can draw yet. Ask again when more work has been handed in"
+      :nothing_left => "after a dropout, no work is left that you may review. Tell your teacher"
+      :not_your_copy => "you haven't drawn a copy with that number"
+    }
+  }
+}
