@@ -57,6 +57,12 @@ pub fn change<T: Owned, E>(
 
 pub fn digest_of(contents: [u8]) -> Digest { codec.hex(sha256.sha256(contents)) }
 
+pub fn read_attachment(folder: Path, digest: Digest) -> List<u8> {
+  contents = io.read("{folder}/files/{digest}")
+  if digest_of(contents) != digest { fail Problem.damaged("files/{digest} has been altered") }
+  contents
+}
+
 pub fn load(folder: Path) -> Round {
   saved = io.read("{folder}/round.json") catch io.Error { reason: :missing, .. } {
     fail Problem.no_round

@@ -6,6 +6,7 @@ import system
 import ./box
 import ./refusal { Refusal }
 import ./roster
+import ./round { CopyNumber }
 import ./student
 import ./teacher
 
@@ -17,8 +18,16 @@ data Options {
 
 type Command =
   | hand_in(name: Text, file: cli.File)  // student: hand in your work
+  | draw(name: Text, Destination)        // student: get a copy of a classmate's work to review
+  // student: return your review of a copy
+  | hand_back(name: Text, number: CopyNumber, file: cli.File)
   | open(roster: cli.File)  // teacher: start a round. The roster has a line for each team
 
+data Destination {
+  to: cli.File?,  // where to put the copy, if not in the current folder
+}
+
+Destination is cli.Cli { to as "--to FOLDER" }
 Options is cli.Cli { box as "--box FOLDER", command as "COMMAND" }
 
 table Exit  | code: u8 {
@@ -30,6 +39,8 @@ table Exit  | code: u8 {
 fn run(folder: Path, command: Command) -> Text {
   match command {
     :hand_in(name, file) => student.hand_in(folder, name, file.path())
+    :draw(name, destination) => student.draw(folder, name, destination.to?.path() else ".")
+    :hand_back(name, number, file) => student.hand_back(folder, name, number, file.path())
     :open(roster_file) => teacher.open(folder, roster_file.path())
   }
 }
@@ -49,7 +60,7 @@ fn main() -> u8 {
   // Printing comes after the lock is released, so a stalled terminal holds nobody else up.
   output = run(folder, options.command) catch e {
     return match e {
-      box.Problem(:busy) => stop(:try_later, "{e}")
+      box.Problem(:busy) | Refusal(:not_yet) => stop(:try_later, "{e}")
       box.Problem(:other_round) | roster.Problem(_) | teacher.UnworkableRoster(_) =>
         stop(:refused, "{e}")
       Refusal(_) => stop(:refused, "{e}")

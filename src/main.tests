@@ -86,3 +86,78 @@ test "work is handed in under a roster name, in any case" with scenarios {
     expect read_file("lock") is none
   })
 }
+
+// Ann and Bob have handed in, so each can only draw the other's work. Cy hasn't.
+fn with_two_works(scene: fn()) {
+  with_class("Ann\nBob\nCy", () => {
+    _ = ok("hand-in Ann Ann.py")
+    _ = ok("hand-in Bob Bob.py")
+    write_file("review.txt", "Nice loop.\n")
+    scene()
+  })
+}
+
+test "a draw gives an anonymous copy, and the same one until it's reviewed" with scenarios {
+  with_two_works(() => {
+    expect_stop("draw Cy", 1, "hand in your own work before you draw")
+    first = ok("draw Ann")
+    expect first
+      == "You're reviewing copy 1, which is in copy-1.py.\n"
+        + "When you've written your review: swapbox hand-back Ann 1 FILE\n"
+    expect read_file("copy-1.py") == "print(1)\n"
+
+    _ = ok("hand-in Cy Cy.py")
+    expect ok("draw Ann") == first
+    expect ok("draw Ann --to desk") == first
+    expect read_file("desk/copy-1.py") == "print(1)\n"
+
+    expect ok("hand-back Ann 1 review.txt") == "Your review of copy 1 is handed back.\n"
+    _ = ok("draw Ann")
+    expect read_file("copy-2.py") == "print(2)\n"
+  })
+}
+
+test "a student who has to wait gets an exit code of its own" with scenarios {
+  with_two_works(() => {
+    _ = ok("draw Ann")
+    _ = ok("hand-back Ann 1 review.txt")
+    expect_stop(
+      "draw Ann",
+      3,
+      "there's nothing that you can draw yet. Ask again when more work has been handed in",
+    )
+  })
+}
+
+test "notes in a copy aren't overwritten" with scenarios {
+  with_two_works(() => {
+    _ = ok("draw Ann")
+    write_file("copy-1.py", "print(1)  # why?\n")
+    expect_stop(
+      "draw Ann",
+      1,
+      "your draw stands, but a different copy-1.py is already there. Move it, or use --to",
+    )
+    expect read_file("copy-1.py") == "print(1)  # why?\n"
+  })
+}
+
+test "a review has to be text, and for one's own copy" with scenarios {
+  with_two_works(() => {
+    _ = ok("draw Ann")
+    expect_stop("hand-back Bob 1 review.txt", 1, "you haven't drawn a copy with that number")
+    expect run_command("hand-back Ann 0 review.txt").exit_code == 2
+    write_file("review.doc", [0xd0, 0xcf])
+    expect_stop("hand-back Ann 1 review.doc", 1, "a review has to be plain text, in UTF-8")
+  })
+}
+
+test "an altered work isn't given out, and handing it in again mends it" with scenarios {
+  with_two_works(() => {
+    stored = "files/{box.digest_of("print(1)\n")}"
+    write_file("box/{stored}", "print(7)\n")
+    expect_stop("draw Ann", 2, "the box is damaged: {stored} has been altered")
+    _ = ok("hand-in Bob Bob.py")
+    expect ok("draw Ann").contains("copy 1,")
+  })
+}

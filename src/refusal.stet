@@ -9,7 +9,9 @@ pub type Refusal =
   | all_done
   | not_yet
   | nothing_left
+  | copy_is_in_the_way(file_name: Text)
   | not_your_copy
+  | not_text
 
 pub Refusal is Shown {
   fn text(self) -> Text {
@@ -23,6 +25,9 @@ pub Refusal is Shown {
       :not_yet =>
         "there's nothing that you can draw yet. Ask again when more work has been handed in"
       :nothing_left => "after a dropout, no work is left that you may review. Tell your teacher"
+      :copy_is_in_the_way(file_name) =>
+        "your draw stands, but a different {file_name} is already there. Move it, or use --to"
+      :not_text => "a review has to be plain text, in UTF-8"
       :not_your_copy => "you haven't drawn a copy with that number"
     }
   }

@@ -17,6 +17,9 @@ pub data Student { name: Text, team: Size, work: Work? = none }
 pub type Progress = open | returned(review: Digest)
 pub data Draw { reviewer: Size, author: Size, progress: Progress = :open }
 
+// People know a draw by the number of its copy, which is its position plus 1.
+pub type CopyNumber = Int where it >= 1
+
 // A student is known by their position in `students`, and a draw by its position in `draws`.
 pub type Round {
   pub readonly students: List<Student>,
@@ -89,8 +92,19 @@ fn Round.works_on_offer(self, seats: [Seat]) -> List<Size> {
   authors.sorted_by(author => (-seats[author].needs, splitmix.mix(salt +% u64(author))))
 }
 
+// What a reviewer is given. It leaves out the author.
+pub data Assignment { copy_number: CopyNumber, work: Work }
+
+pub fn Round.assignment(self, at: Size) -> Assignment {
+  require at < @draws.size
+
+  work = @students[@draws[at].author].work else panic("only work that's handed in is drawn")
+  Assignment { copy_number: at + 1, work }
+}
+
 // Records a review, or replaces the one that was handed back for that draw.
-pub fn Round.hand_back(edit self, reviewer: Size, at: Size, review: Digest) {
+pub fn Round.hand_back(edit self, reviewer: Size, copy_number: CopyNumber, review: Digest) {
+  at = copy_number - 1
   if at >= @draws.size or @draws[at].reviewer != reviewer { fail Refusal.not_your_copy }
   @draws[at].progress = :returned(review)
 }

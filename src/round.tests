@@ -12,7 +12,7 @@ fn Round.hand_in_all(edit self) {
 
 fn Round.review(edit self, reviewer: Size) {
   at = @draw(reviewer)
-  @hand_back(reviewer, at, digest(9))
+  @hand_back(reviewer, at + 1, digest(9))
 }
 
 test "asking again gives the same draw, until its review is handed back" {
@@ -23,10 +23,10 @@ test "asking again gives the same draw, until its review is handed back" {
   expect round.draw(1) == 1
   expect round.draw(0) == 0 and round.draws.size == 2
 
-  expect round.hand_back(0, each(1, 2), digest(9)) fails :not_your_copy
-  round.hand_back(0, 0, digest(9))
+  expect round.hand_back(0, each(2, 3), digest(9)) fails :not_your_copy
+  round.hand_back(0, 1, digest(9))
   expect round.draw(0) == 2
-  round.hand_back(0, 2, digest(9))
+  round.hand_back(0, 3, digest(9))
   expect round.draw(0) fails :all_done
 }
 

@@ -1,9 +1,10 @@
 // The students' commands. Each returns the text to print.
 import io
+import shlex
 import ./box
 import ./privacy
 import ./refusal { Refusal }
-import ./round { Work }
+import ./round { CopyNumber, Work }
 
 pub fn hand_in(folder: Path, name: Str, file: Path) -> Text {
   contents = read_submission(file)
@@ -14,6 +15,40 @@ pub fn hand_in(folder: Path, name: Str, file: Path) -> Text {
 
   box.change(folder, contents, (edit round) => round.hand_in(round.find(name), work))
   "Your work is handed in.\n" + name_warning(contents, name)
+}
+
+// The draw is saved before the copy is written. So nobody sees a work that they weren't assigned,
+// and whatever interrupts this, the next run finishes the same draw.
+pub fn draw(folder: Path, name: Str, destination: Path) -> Text {
+  assignment = box.change(folder, none, (edit round) => {
+    at = round.draw(round.find(name))
+    round.assignment(at)
+  })
+
+  number = assignment.copy_number
+  file_name = "copy-{number}{assignment.work.extension}"
+  write_copy(destination, file_name, box.read_attachment(folder, assignment.work.digest))
+  "You're reviewing copy {number}, which is in {file_name}.\n"
+    + "When you've written your review: swapbox hand-back {shlex.join([name])} {number} FILE\n"
+}
+
+// The copy is a new file, so it has none of the original's times or attributes. One that's already
+// there may have the student's notes in it, so it's never replaced.
+fn write_copy(destination: Path, file_name: Str, contents: [u8]) {
+  io.make_folders(destination)
+  path: Path = "{destination}/{file_name}"
+  io.save_new(path, contents) catch io.Error { reason: :exists, .. } {
+    if io.read(path) != contents { fail Refusal.copy_is_in_the_way(file_name) }
+    io.sync_parent(path)  // The run that wrote it may have been killed before its sync.
+  }
+}
+
+pub fn hand_back(folder: Path, name: Str, number: CopyNumber, file: Path) -> Text {
+  contents = read_submission(file)
+  if contents.utf8() is none { fail Refusal.not_text }
+  review = box.digest_of(contents)
+  box.change(folder, contents, (edit round) => round.hand_back(round.find(name), number, review))
+  "Your review of copy {number} is handed back.\n" + name_warning(contents, name)
 }
 
 // This comes before the lock is taken, since the file may be a slow pipe.
