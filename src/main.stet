@@ -21,7 +21,10 @@ type Command =
   | draw(name: Text, Destination)        // student: get a copy of a classmate's work to review
   // student: return your review of a copy
   | hand_back(name: Text, number: CopyNumber, file: cli.File)
+  | feedback(name: Text)    // student: read the reviews of your work
   | open(roster: cli.File)  // teacher: start a round. The roster has a line for each team
+  | status                  // teacher: see the students, the assignments and the outlook
+  | reviews                 // teacher: read every review
 
 data Destination {
   to: cli.File?,  // where to put the copy, if not in the current folder
@@ -41,7 +44,10 @@ fn run(folder: Path, command: Command) -> Text {
     :hand_in(name, file) => student.hand_in(folder, name, file.path())
     :draw(name, destination) => student.draw(folder, name, destination.to?.path() else ".")
     :hand_back(name, number, file) => student.hand_back(folder, name, number, file.path())
+    :feedback(name) => student.feedback(folder, name)
     :open(roster_file) => teacher.open(folder, roster_file.path())
+    :status => teacher.status(folder)
+    :reviews => teacher.reviews(folder)
   }
 }
 
@@ -68,6 +74,9 @@ fn main() -> u8 {
     }
   }
 
-  io.write_stdout(output) catch e { return stop(:trouble, "it's done, but output was lost: {e}") }
+  io.write_stdout(output) catch e {
+    return stop(:trouble, "the command ran, but its output was lost: {e}")
+  }
+
   0
 }

@@ -161,3 +161,50 @@ test "an altered work isn't given out, and handing it in again mends it" with sc
     expect ok("draw Ann").contains("copy 1,")
   })
 }
+
+test "an author reads reviews without names, and the teacher with them" with scenarios {
+  with_two_works(() => {
+    _ = ok("draw Ann")
+    expect ok("feedback Bob") == "No review of your work has come back yet.\n"
+    expect ok("reviews") == "No review has come back yet.\n"
+
+    _ = ok("hand-back Ann 1 review.txt")
+    expect ok("feedback Bob") == "Review 1 of your work:\n    Nice loop.\n"
+    expect ok("feedback Ann") == "No review of your work has come back yet.\n"
+
+    write_file("review.txt", "Second thoughts.")
+    _ = ok("hand-back Ann 1 review.txt")
+    expect ok("reviews") == "Copy 1: Ann's review of Bob's work\n    Second thoughts.\n"
+  })
+}
+
+test "the teacher sees who has done what" with scenarios {
+  with_two_works(() => {
+    _ = ok("draw Ann")
+    _ = ok("draw Bob")
+    _ = ok("hand-back Ann 1 review.txt")
+    expect ok("status") == """
+      Student  Team  Work        Reviews written  Reviews received
+      Ann      1     handed in   1                0
+      Bob      2     handed in   0                1
+      Cy       3     not in yet  0                0
+
+      Copy  Reviewer  Author  Review
+      1     Ann       Bob     handed back
+      2     Bob       Ann     under way
+
+      The round can be completed. Reviews under way: 1. Still to draw: 4.
+
+      """
+
+    _ = ok("hand-in Cy Cy.py")
+    _ = ok("hand-back Bob 2 review.txt")
+    for at, name in ["Ann", "Bob", "Cy", "Cy"] {
+      _ = ok("draw {name}")
+      expect not ok("status").contains("The round is complete")
+      _ = ok("hand-back {name} {at + 3} review.txt")
+    }
+
+    expect ok("status").ends_with("\nThe round is complete.\n")
+  })
+}

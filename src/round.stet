@@ -109,6 +109,13 @@ pub fn Round.hand_back(edit self, reviewer: Size, copy_number: CopyNumber, revie
   @draws[at].progress = :returned(review)
 }
 
+// The reviews of an author's work, without their reviewers.
+pub fn Round.feedback(self, author: Size) -> List<Digest> {
+  @draws.filter_map(draw => {
+    if draw.author == author and draw.progress is :returned(review) { review } else { none }
+  })
+}
+
 // What's left to share out.
 pub fn Round.seats(self) -> List<Seat> {
   var seats = @students.map(student => {
@@ -122,10 +129,4 @@ pub fn Round.seats(self) -> List<Seat> {
   }
 
   seats
-}
-
-pub fn Round.can_be_completed(self) -> Bool {
-  seats = @seats()
-  size = matching.best_plan(seats).size
-  size == seats.sum(seat => seat.owes) and size == seats.sum(seat => seat.needs)
 }

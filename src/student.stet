@@ -2,6 +2,7 @@
 import io
 import shlex
 import ./box
+import ./layout
 import ./privacy
 import ./refusal { Refusal }
 import ./round { CopyNumber, Work }
@@ -49,6 +50,22 @@ pub fn hand_back(folder: Path, name: Str, number: CopyNumber, file: Path) -> Tex
   review = box.digest_of(contents)
   box.change(folder, contents, (edit round) => round.hand_back(round.find(name), number, review))
   "Your review of copy {number} is handed back.\n" + name_warning(contents, name)
+}
+
+pub fn feedback(folder: Path, name: Str) -> Text {
+  round = box.load(folder)
+  var sections = List<Text>()
+  for at, review in round.feedback(round.find(name)) {
+    sections.push(
+      layout.review("Review {at + 1} of your work:", box.read_attachment(folder, review))
+    )
+  }
+
+  if sections.is_empty() {
+    "No review of your work has come back yet.\n"
+  } else {
+    sections.join("\n")
+  }
 }
 
 // This comes before the lock is taken, since the file may be a slow pipe.
