@@ -25,6 +25,8 @@ type Command =
   | open(roster: cli.File)  // teacher: start a round. The roster has a line for each team
   | status                  // teacher: see the students, the assignments and the outlook
   | reviews                 // teacher: read every review
+  | what_if(name: Text?)    // teacher: see what a dropout would do, for one student or for each
+  | drop(name: Text)        // teacher: take a student out of the round, for good
 
 data Destination {
   to: cli.File?,  // where to put the copy, if not in the current folder
@@ -48,6 +50,9 @@ fn run(folder: Path, command: Command) -> Text {
     :open(roster_file) => teacher.open(folder, roster_file.path())
     :status => teacher.status(folder)
     :reviews => teacher.reviews(folder)
+    :what_if(some(name)) => teacher.what_if(folder, name)
+    :what_if(none) => teacher.what_if_anyone(folder)
+    :drop(name) => teacher.drop_out(folder, name)
   }
 }
 

@@ -208,3 +208,88 @@ test "the teacher sees who has done what" with scenarios {
     expect ok("status").ends_with("\nThe round is complete.\n")
   })
 }
+
+// Ann and Bob have drawn each other's work, and Ann has handed back her review.
+fn with_draws_under_way(scene: fn()) {
+  with_class("Ann\nBob\nCy\nDee\nEve", () => {
+    write_file("review.txt", "Nice loop.\n")
+    for command in ["hand-in Ann Ann.py", "hand-in Bob Bob.py", "draw Ann", "draw Bob"] {
+      _ = ok(command)
+    }
+
+    _ = ok("hand-back Ann 1 review.txt")
+    scene()
+  })
+}
+
+test "what-if shows the effects of a dropout, and changes nothing" with scenarios {
+  with_draws_under_way(() => {
+    saved = read_file("box/round.json")
+    expect ok("what-if") == """
+      Dropping out  Completable  Copies canceled  Too few written  Too few received
+      Ann           no           1                1                0
+      Bob           no           1                0                1
+      Cy            yes          0                0                0
+      Dee           yes          0                0                0
+      Eve           yes          0                0                0
+
+      """
+
+    preview = ok("what-if bob").lines().map(line => copy line)
+    expect preview[..3] == [
+      "If Bob drops out:",
+      "Copy 2 is canceled: Bob's review of Ann's work.",
+      "The round can't be completed in full. Reviews under way: 0. Still to draw: 7.",
+    ]
+
+    expect read_file("box/round.json") == saved
+    expect ok("drop bob") == "Bob has dropped out.\n{preview[1..].join("\n")}\n"
+    expect not ok("what-if").contains("Bob")
+  })
+}
+
+test "a dropout's reviews stand, and whoever held their work draws again" with scenarios {
+  with_draws_under_way(() => {
+    _ = ok("drop Ann")
+    for command in ["hand-in Ann Ann.py", "draw Ann", "hand-back Ann 1 review.txt"] {
+      expect_stop(command, 1, "you've been dropped from this round")
+    }
+
+    expect ok("feedback Bob").contains("Nice loop.")
+    expect_stop(
+      "hand-back Bob 2 review.txt",
+      1,
+      "that copy was canceled, since its author dropped out. Draw again",
+    )
+
+    _ = ok("hand-in Cy Cy.py")
+    expect ok("draw Bob")
+      .starts_with("Copy 2 was canceled, since its author dropped out.\nYou're reviewing copy 3,")
+    expect ok("status").contains("2     Bob       Ann     canceled\n")
+  })
+}
+
+test "a round that a dropout leaves short goes as far as it can" with scenarios {
+  with_two_works(() => {
+    _ = ok("drop Cy")
+    for at, name in ["Ann", "Bob"] {
+      _ = ok("draw {name}")
+      _ = ok("hand-back {name} {at + 1} review.txt")
+    }
+
+    expect_stop(
+      "draw Ann",
+      1,
+      "after a dropout, no work is left that you may review. Tell your teacher",
+    )
+    expect ok("status").ends_with("""
+      The round can't be completed in full. Reviews under way: 0. Still to draw: 0.
+      It ends like this:
+        Ann writes 1 review too few
+        Ann gets 1 review too few
+        Bob writes 1 review too few
+        Bob gets 1 review too few
+
+      """)
+  })
+}

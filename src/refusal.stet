@@ -2,6 +2,7 @@
 
 pub type Refusal =
   | unknown_name(Text)
+  | dropped
   | empty_file
   | work_was_drawn
   | has_seen_others
@@ -11,12 +12,14 @@ pub type Refusal =
   | nothing_left
   | copy_is_in_the_way(file_name: Text)
   | not_your_copy
+  | canceled
   | not_text
 
 pub Refusal is Shown {
   fn text(self) -> Text {
     match self {
       :unknown_name(name) => "{name} isn't on the roster"
+      :dropped => "you've been dropped from this round"
       :empty_file => "that file is empty"
       :work_was_drawn => "your work has already been drawn, so it can't be replaced"
       :has_seen_others => "you've drawn a classmate's work, so yours can't be replaced"
@@ -27,8 +30,9 @@ pub Refusal is Shown {
       :nothing_left => "after a dropout, no work is left that you may review. Tell your teacher"
       :copy_is_in_the_way(file_name) =>
         "your draw stands, but a different {file_name} is already there. Move it, or use --to"
-      :not_text => "a review has to be plain text, in UTF-8"
       :not_your_copy => "you haven't drawn a copy with that number"
+      :canceled => "that copy was canceled, since its author dropped out. Draw again"
+      :not_text => "a review has to be plain text, in UTF-8"
     }
   }
 }

@@ -12,9 +12,9 @@ import ./roster
 pub type Digest = Text where it.size == 64 and it.bytes.all(b => b is '0'..='9' | 'a'..='f')
 
 pub data Work { digest: Digest, extension: privacy.Extension }
-pub data Student { name: Text, team: Size, work: Work? = none }
+pub data Student { name: Text, team: Size, work: Work? = none, has_dropped: Bool = false }
 
-pub type Progress = open | returned(review: Digest)
+pub type Progress = open | returned(review: Digest) | canceled
 pub data Draw { reviewer: Size, author: Size, progress: Progress = :open }
 
 // People know a draw by the number of its copy, which is its position plus 1.
@@ -47,6 +47,7 @@ pub fn Round.find(self, name: Str) -> Size {
 pub fn Round.hand_in(edit self, author: Size, work: Work) {
   require author < @students.size
 
+  if @students[author].has_dropped { fail Refusal.dropped }
   if @students[author].work == work { return }
   if @draws.any(draw => draw.author == author) { fail Refusal.work_was_drawn }
   if @draws.any(draw => draw.reviewer == author) { fail Refusal.has_seen_others }
@@ -57,6 +58,7 @@ pub fn Round.hand_in(edit self, author: Size, work: Work) {
 pub fn Round.draw(edit self, reviewer: Size) -> Size {
   require reviewer < @students.size
 
+  if @students[reviewer].has_dropped { fail Refusal.dropped }
   if @open_draw(reviewer) is some(at) { return at }
   if @students[reviewer].work is none { fail Refusal.hand_in_first }
   seats = @seats()
@@ -93,20 +95,45 @@ fn Round.works_on_offer(self, seats: [Seat]) -> List<Size> {
 }
 
 // What a reviewer is given. It leaves out the author.
-pub data Assignment { copy_number: CopyNumber, work: Work }
+pub data Assignment {
+  copy_number: CopyNumber,
+  work: Work,
+  replaces: CopyNumber?,  // the reviewer's previous draw, if that was canceled
+}
 
 pub fn Round.assignment(self, at: Size) -> Assignment {
   require at < @draws.size
 
   work = @students[@draws[at].author].work else panic("only work that's handed in is drawn")
-  Assignment { copy_number: at + 1, work }
+  previous = @draws[..at].find_last_where(draw => draw.reviewer == @draws[at].reviewer)
+  var replaces: CopyNumber? = none
+  if previous is some(earlier) and @draws[earlier].progress is :canceled { replaces = earlier + 1 }
+  Assignment { copy_number: at + 1, work, replaces }
 }
 
 // Records a review, or replaces the one that was handed back for that draw.
 pub fn Round.hand_back(edit self, reviewer: Size, copy_number: CopyNumber, review: Digest) {
   at = copy_number - 1
   if at >= @draws.size or @draws[at].reviewer != reviewer { fail Refusal.not_your_copy }
+  if @students[reviewer].has_dropped { fail Refusal.dropped }
+  if @draws[at].progress is :canceled { fail Refusal.canceled }
   @draws[at].progress = :returned(review)
+}
+
+// Takes a student out of the round. Reviews that have been handed back still count.
+pub fn Round.drop_out(edit self, student: Size) {
+  require student < @students.size
+
+  @draws = @draws.map(draw => {
+    if draw.depends_on(student) { Draw { ..draw, progress: :canceled } } else { draw }
+  })
+
+  @students[student].has_dropped = true
+}
+
+// Whether the draw would be canceled if this student dropped out.
+pub fn Draw.depends_on(self, student: Size) -> Bool {
+  @progress is :open and (@reviewer == student or @author == student)
 }
 
 // The reviews of an author's work, without their reviewers.
@@ -119,13 +146,15 @@ pub fn Round.feedback(self, author: Size) -> List<Digest> {
 // What's left to share out.
 pub fn Round.seats(self) -> List<Seat> {
   var seats = @students.map(student => {
-    Seat { team: student.team, owes: reviews_each, needs: reviews_each }
+    quota = if student.has_dropped { 0 } else { reviews_each }
+    Seat { team: student.team, owes: quota, needs: quota }
   })
 
   for draw in @draws {
     seats[draw.reviewer].drawn.push(draw.author)
-    seats[draw.reviewer].owes -= 1
-    seats[draw.author].needs -= 1
+    if draw.progress is :canceled { continue }
+    if not @students[draw.reviewer].has_dropped { seats[draw.reviewer].owes -= 1 }
+    if not @students[draw.author].has_dropped { seats[draw.author].needs -= 1 }
   }
 
   seats

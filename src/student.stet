@@ -29,7 +29,13 @@ pub fn draw(folder: Path, name: Str, destination: Path) -> Text {
   number = assignment.copy_number
   file_name = "copy-{number}{assignment.work.extension}"
   write_copy(destination, file_name, box.read_attachment(folder, assignment.work.digest))
-  "You're reviewing copy {number}, which is in {file_name}.\n"
+  var message = ""
+  if assignment.replaces is some(canceled) {
+    message += "Copy {canceled} was canceled, since its author dropped out.\n"
+  }
+
+  message += "You're reviewing copy {number}, which is in {file_name}.\n"
+  message
     + "When you've written your review: swapbox hand-back {shlex.join([name])} {number} FILE\n"
 }
 

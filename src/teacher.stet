@@ -5,7 +5,7 @@ import ./box
 import ./layout
 import ./outlook { Outlook }
 import ./roster
-import ./round { Round }
+import ./round { Draw, Round, Student }
 
 pub data UnworkableRoster {}
 
@@ -41,13 +41,18 @@ fn student_table(round: Round) -> Text {
     rows.push([
       student.name,
       "{student.team + 1}",
-      if student.work is none { "not in yet" } else { "handed in" },
+      describe_work(student),
       "{returned.count(draw => draw.reviewer == at)}",
       "{returned.count(draw => draw.author == at)}",
     ])
   }
 
   unicode.format_table(rows, [])
+}
+
+fn describe_work(student: Student) -> Text {
+  if student.has_dropped { return "dropped out" }
+  if student.work is none { "not in yet" } else { "handed in" }
 }
 
 fn draw_table(round: Round) -> Text {
@@ -60,6 +65,7 @@ fn draw_table(round: Round) -> Text {
       match draw.progress {
         :open => "under way"
         :returned(_) => "handed back"
+        :canceled => "canceled"
       },
     ])
   }
@@ -68,10 +74,29 @@ fn draw_table(round: Round) -> Text {
 }
 
 fn describe_outlook(round: Round) -> Text {
-  to_draw = Outlook.of(round.seats()).plan.size
+  outlook = Outlook.of(round.seats())
   open_count = round.draws.count(draw => draw.progress is :open)
-  if to_draw == 0 and open_count == 0 { return "The round is complete.\n" }
-  "The round can be completed. Reviews under way: {open_count}. Still to draw: {to_draw}.\n"
+  remaining = "Reviews under way: {open_count}. Still to draw: {outlook.plan.size}.\n"
+  if outlook.is_completable() {
+    if outlook.plan.is_empty() and open_count == 0 { return "The round is complete.\n" }
+    return "The round can be completed. {remaining}"
+  }
+
+  var text = "The round can't be completed in full. {remaining}"
+  text += if outlook.plan.is_empty() {
+    "It ends like this:\n"
+  } else {
+    "It can end like this at best, though later draws may change who is left short:\n"
+  }
+
+  for at, student in round.students {
+    for (verb, missing) in [("writes", outlook.unwritten[at]), ("gets", outlook.unreceived[at])] {
+      if missing == 0 { continue }
+      text += "  {student.name} {verb} {missing.with_noun("review", "reviews")} too few\n"
+    }
+  }
+
+  text
 }
 
 pub fn reviews(folder: Path) -> Text {
@@ -79,10 +104,66 @@ pub fn reviews(folder: Path) -> Text {
   var sections = List<Text>()
   for at, draw in round.draws {
     :returned(review) = draw.progress else continue
-    (reviewer, author) = (round.students[draw.reviewer].name, round.students[draw.author].name)
-    heading = "Copy {at + 1}: {reviewer}'s review of {author}'s work"
+    heading = "Copy {at + 1}: {describe_draw(round, draw)}"
     sections.push(layout.review(heading, box.read_attachment(folder, review)))
   }
 
   if sections.is_empty() { "No review has come back yet.\n" } else { sections.join("\n") }
+}
+
+pub fn drop_out(folder: Path, name: Str) -> Text {
+  box.change(folder, none, (edit round) => {
+    student = round.find(name)
+    effects = drop_and_describe(edit round, student)
+    "{round.students[student].name} has dropped out.\n{effects}"
+  })
+}
+
+fn drop_and_describe(edit round: Round, student: Size) -> Text {
+  var text = ""
+  for at, draw in round.draws {
+    if draw.depends_on(student) {
+      text += "Copy {at + 1} is canceled: {describe_draw(round, draw)}.\n"
+    }
+  }
+
+  round.drop_out(student)
+  text + describe_outlook(round)
+}
+
+fn describe_draw(round: Round, draw: Draw) -> Text {
+  "{round.students[draw.reviewer].name}'s review of {round.students[draw.author].name}'s work"
+}
+
+// Shows what would happen if this student dropped out, and changes nothing.
+pub fn what_if(folder: Path, name: Str) -> Text {
+  var round = box.load(folder)
+  student = round.find(name)
+  effects = drop_and_describe(edit round, student)
+  "If {round.students[student].name} drops out:\n{effects}"
+}
+
+// The same for each student in turn, in one line each.
+pub fn what_if_anyone(folder: Path) -> Text {
+  round = box.load(folder)
+  plan = Outlook.of(round.seats()).plan
+  var rows: List<List<Text>> = [
+    ["Dropping out", "Completable", "Copies canceled", "Too few written", "Too few received"],
+  ]
+
+  for at, student in round.students {
+    if student.has_dropped { continue }
+    var after = copy round
+    after.drop_out(at)
+    outlook = Outlook.of(after.seats(), hint: plan)
+    rows.push([
+      student.name,
+      if outlook.is_completable() { "yes" } else { "no" },
+      "{round.draws.count(draw => draw.depends_on(at))}",
+      "{outlook.unwritten.sum()}",
+      "{outlook.unreceived.sum()}",
+    ])
+  }
+
+  unicode.format_table(rows, [])
 }
