@@ -72,3 +72,148 @@ test "every work is drawn once before any is drawn twice, where that's safe" (se
   for reviewer in 0..6 { round.review(reviewer) }
   expect Set.of(round.draws.map(draw => draw.author)).size == 6
 }
+
+// A model of the rules, which tries every way to go on and shares no code with the round.
+data Ticket { by: Int, of: Int, is_returned: Bool = false, is_void: Bool = false }
+
+type Model {
+  teams: List<Size>,
+  handed_in: Set<Int> = Set(),
+  dropped: Set<Int> = Set(),
+  tickets: List<Ticket> = [],
+}
+
+fn Model.allows(self, by: Int, of: Int) -> Bool {
+  by != of
+    and @teams[by] != @teams[of]
+    and not (@dropped.has(by) or @dropped.has(of))
+    and not @tickets.any(ticket => ticket.by == by and ticket.of == of)
+    and @tickets.count(ticket => ticket.by == by and not ticket.is_void) < 2
+    and @tickets.count(ticket => ticket.of == of and not ticket.is_void) < 2
+}
+
+// The most draws that can still be made, among the pairs that are numbered `from` or higher.
+fn Model.most(edit self, from: Int = 0) -> Int {
+  size = @teams.size
+  var most = 0
+  for pair in from..size * size {
+    if not @allows(pair / size, pair % size) { continue }
+    @tickets.push(Ticket { by: pair / size, of: pair % size })
+    most = max(most, 1 + @most(pair + 1))
+    _ = @tickets.pop()
+    if most == 2 * (size - from / size) { break }  // Nobody makes more than two.
+  }
+
+  most
+}
+
+fn Model.is_safe(edit self, by: Int, of: Int) -> Bool {
+  if not @allows(by, of) { return false }
+  before = @most()
+  @tickets.push(Ticket { by, of })
+  after = @most()
+  _ = @tickets.pop()
+  after == before - 1
+}
+
+// Asks for a draw, and checks the answer against the model.
+fn checked_draw(edit round: Round, edit model: Model, student: Size) -> Size? {
+  held = model.tickets.find_where(t => t.by == student and not t.is_returned and not t.is_void)
+  at = round.draw(student) catch refusal {
+    expect held is none
+    if model.dropped.has(student) {
+      expect refusal == :dropped
+    } else if not model.handed_in.has(student) {
+      expect refusal == :hand_in_first
+    } else if model.tickets.count(ticket => ticket.by == student and not ticket.is_void) == 2 {
+      expect refusal == :all_done
+    } else {
+      var safe = List<Int>()
+      for author in 0..model.teams.size {
+        if model.is_safe(student, author) { safe.push(author) }
+      }
+
+      expect not safe.any(author => model.handed_in.has(author))
+      expect refusal == if safe.is_empty() { :nothing_left } else { :not_yet }
+    }
+
+    return none
+  }
+
+  expect at == (held else model.tickets.size)
+  if held is none {
+    author = round.draws[at].author
+    expect model.handed_in.has(student) and model.handed_in.has(author)
+    expect model.is_safe(student, author)
+    model.tickets.push(Ticket { by: student, of: author })
+  }
+
+  at
+}
+
+type Who = Int where 0 <= it <= 4
+type Layout = Int where 0 <= it <= 4
+type Step = hand_in(Who) | ask(Who) | review(Who) | drop_out(Who)
+
+fn play(edit round: Round, edit model: Model, step: Step) {
+  match step {
+    :hand_in(who) => if model.dropped.has(who) {
+      expect round.hand_in(who, work(0)) fails :dropped
+    } else {
+      round.hand_in(who, work(0))
+      _ = model.handed_in.add(who)
+    }
+    :ask(who) => _ = checked_draw(edit round, edit model, who)
+    :review(who) => if checked_draw(edit round, edit model, who) is some(at) {
+      round.hand_back(who, at + 1, digest(9))
+      model.tickets[at].is_returned = true
+    }
+    :drop_out(who) => {
+      round.drop_out(who)
+      _ = model.dropped.add(who)
+      for edit ticket in model.tickets {
+        if not ticket.is_returned and (ticket.by == who or ticket.of == who) {
+          ticket.is_void = true
+        }
+      }
+    }
+  }
+
+  expect model.tickets == round.draws.map(draw => Ticket {
+    by: draw.reviewer,
+    of: draw.author,
+    is_returned: draw.progress is :returned(_),
+    is_void: draw.progress is :canceled,
+  })
+}
+
+// Random steps seldom get far on their own, so some students hand in and review before them.
+test "any order of events matches the model, and then the round can be played out" (
+  layout: Layout,
+  seed: u64,
+  early: [Who; 6],
+  steps: List<Step>,
+) {
+  set_time_limit(120s)
+  layouts: List<List<Size>> = [
+    [0, 1, 2, 3, 4],
+    [0, 0, 1, 2, 3],
+    [0, 0, 1, 1, 2],
+    [0, 1, 0, 1, 2],
+    [0, 0, 0, 1, 2],
+  ]
+  var round = round_of(layouts[layout], seed), model = Model { teams: layouts[layout] }
+  for who in early {
+    play(edit round, edit model, :hand_in(who))
+    play(edit round, edit model, :review(who))
+  }
+
+  for step in steps { play(edit round, edit model, step) }
+
+  expected_draws = model.tickets.size + model.most()
+  for who in 0..5 { play(edit round, edit model, :hand_in(who)) }
+  for turn in 0..10 { play(edit round, edit model, :review(turn % 5)) }
+  expect round.draws.size == expected_draws
+  expect not round.draws.any(draw => draw.progress is :open)
+  expect json.decode_saved<Round>(json.encode(round)) == round
+}
