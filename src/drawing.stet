@@ -1,5 +1,20 @@
 // Chooses a work for a student, such that the rest of the reviews can still be shared out.
-import ./matching { Pair, Seat, best_plan, may_review }
+import ./matching {
+  Pair, Seat, best_plan, is_best_plan, is_plan, may_review, received_by, written_by,
+}
+
+part proofs/drawing
+
+// The pair and `rest` together share out as many reviews as any plan does.
+pub spec fn loses_nothing(seats: [Seat], pair: Pair, rest: [Pair]) -> Bool {
+  is_plan(seats, rest + [pair]) and every other: List<Pair> {
+    if is_plan(seats, other) { other.size <= rest.size + 1 }
+  }
+}
+
+pub spec fn is_harmless(seats: [Seat], pair: Pair) -> Bool {
+  any rest: List<Pair> { loses_nothing(seats, pair, rest) }
+}
 
 pub fn is_available(seats: [Seat], pair: Pair) -> Bool {
   may_review(seats, pair.reviewer, pair.author)
@@ -9,9 +24,29 @@ pub fn is_available(seats: [Seat], pair: Pair) -> Bool {
 
 // Returns the first of `authors` whose work the reviewer can safely draw.
 pub fn first_safe(seats: [Seat], reviewer: Size, authors: [Size]) -> Size? {
+  claim if result is some(author) {
+    authors.has(author)
+      and is_available(seats, Pair { reviewer, author })
+      and is_harmless(seats, Pair { reviewer, author })
+  }
+
+  claim if result is none {
+    every author in authors { not is_harmless(seats, Pair { reviewer, author }) }
+  }
+
   plan = best_plan(seats)
-  for author in authors {
+  for at, author in authors {
+    invariant every passed in authors[..at] {
+      not is_harmless(seats, Pair { reviewer, author: passed })
+    }
+
     pair = Pair { reviewer, author }
+    prove every rest: List<Pair> {
+      if is_plan(seats, rest + [pair]) { is_available(seats, pair) }
+    } by {
+      last_pair_is_available(seats, pair, rest)
+    }
+
     if is_available(seats, pair) and is_safe(seats, plan, pair) { return author }
   }
 
@@ -21,11 +56,22 @@ pub fn first_safe(seats: [Seat], reviewer: Size, authors: [Size]) -> Size? {
 // A draw is safe if it costs the best plan only the one review that it takes care of. That keeps a
 // completable round completable, and keeps one that a dropout has left short from getting worse.
 fn is_safe(seats: [Seat], best: [Pair], pair: Pair) -> Bool {
-  best_plan(after_draw(seats, pair), hint: best).size + 1 >= best.size
+  proved require is_best_plan(seats, best), is_available(seats, pair)
+  claim result == is_harmless(seats, pair)
+
+  after = after_draw(seats, pair)
+  rest = best_plan(after, hint: best)
+  prove every other: List<Pair> { is_plan(after, other) == is_plan(seats, other + [pair]) } by {
+    plans_correspond(seats, after, pair, other)
+  }
+
+  prove if rest.size + 1 >= best.size { loses_nothing(seats, pair, rest) }
+  rest.size + 1 >= best.size
 }
 
 fn after_draw(seats: [Seat], pair: Pair) -> List<Seat> {
   require is_available(seats, pair)
+  claim follows(seats, result, pair)
 
   var after = copy seats
   after[pair.reviewer].owes -= 1
