@@ -7,6 +7,9 @@ import ./matching { Pair, Seat, reviews_each }
 import ./privacy
 import ./refusal { Refusal }
 import ./roster
+import ./rules { completes, drawn_by, drawn_from, has_drawn, has_open_draw, is_completable }
+
+part proofs/round
 
 // Names a file that the box keeps, by its contents.
 pub type Digest = Text where it.size == 64 and it.bytes.all(b => b is '0'..='9' | 'a'..='f')
@@ -26,6 +29,54 @@ pub type Round {
   pub readonly draws: List<Draw> = [],
   seed: u64,  // decides which work is drawn, where several would do
 }
+  claim every draw in @draws {
+    draw.reviewer < @students.size
+      and draw.author < @students.size
+      and @students[draw.author].work is not none
+  }
+
+  // Nobody draws their own work, a teammate's, or the same work twice.
+  claim every draw in @draws {
+    draw.reviewer != draw.author and @students[draw.reviewer].team != @students[draw.author].team
+  }
+
+  // allow(slow-guard): a round is one class, with about two draws for each student
+  claim every later in 0..@draws.size {
+    every at in 0..later {
+      @draws[at].reviewer != @draws[later].reviewer or @draws[at].author != @draws[later].author
+    }
+  }
+
+  // Nobody is asked for more than two reviews, and no work gets more than two.
+  // allow(slow-guard): a round is one class, with about two draws for each student
+  claim every at in 0..@students.size { drawn_by(@draws, at) <= 2 and drawn_from(@draws, at) <= 2 }
+
+  // Only a student's latest draw can be open, and only while both students are in the round.
+  // allow(slow-guard): a round is one class, with about two draws for each student
+  claim every later in 0..@draws.size {
+    every at in 0..later {
+      @draws[at].reviewer != @draws[later].reviewer or @draws[at].progress is not :open
+    }
+  }
+
+  claim every draw in @draws {
+    if draw.progress is :open {
+      not @students[draw.reviewer].has_dropped and not @students[draw.author].has_dropped
+    }
+  }
+
+  // A draw is never removed, given to someone else or pointed at another file, and one whose review
+  // is back stays that way.
+  claim every method {
+    @draws.size >= old @draws.size
+      and @students.size == old @students.size
+      and every at, was in old @draws {
+        @draws[at].reviewer == was.reviewer
+          and @draws[at].author == was.author
+          and @students[was.author].work == (old @students)[was.author].work
+          and (was.progress is not :returned(_) or @draws[at].progress is :returned(_))
+      }
+  }
 
 pub Round is Json { is_saved = true }
 
@@ -58,10 +109,45 @@ pub fn Round.hand_in(edit self, author: Size, work: Work) {
 pub fn Round.draw(edit self, reviewer: Size) -> Size {
   require reviewer < @students.size
 
+  // Asking again gives the same draw, and uses up nothing. Nor does a refusal.
+  claim if succeeds {
+    result < @draws.size
+      and @draws[result].reviewer == reviewer
+      and @draws[result].progress is :open
+  }
+
+  claim if has_open_draw(old @draws, reviewer) { succeeds and identical(self, old self) }
+  claim if fails { identical(self, old self) }
+
+  // A completable round stays completable.
+  claim if is_completable(old @students, old @draws) { is_completable(@students, @draws) }
+
+  // A student who has handed in is only refused if no way to complete the round gives them a work
+  // that's in the box.
+  claim if fails and @students[reviewer].work is not none {
+    every author in 0..@students.size {
+      every rest: List<Pair> {
+        if completes(@students, @draws, rest + [Pair { reviewer, author }]) {
+          @students[author].work is none
+        }
+      }
+    }
+  }
+
+  seats = @seats()
+  prove every author in 0..@students.size {
+    every rest: List<Pair> {
+      if completes(@students, @draws, rest + [Pair { reviewer, author }]) {
+        seats[reviewer].owes > 0 and drawing.is_harmless(seats, Pair { reviewer, author })
+      }
+    }
+  } by {
+    completing_draw_is_harmless(@students, @draws, seats, Pair { reviewer, author }, rest)
+  }
+
   if @students[reviewer].has_dropped { fail Refusal.dropped }
   if @open_draw(reviewer) is some(at) { return at }
   if @students[reviewer].work is none { fail Refusal.hand_in_first }
-  seats = @seats()
   if seats[reviewer].owes == 0 { fail Refusal.all_done }
 
   author = drawing.first_safe(seats, reviewer, @works_on_offer(seats)) else {
@@ -72,6 +158,7 @@ pub fn Round.draw(edit self, reviewer: Size) -> Size {
     fail if has_hope { Refusal.not_yet } else { Refusal.nothing_left }
   }
 
+  proof harmless_draw_keeps_completable(@students, @draws, seats, Draw { reviewer, author })
   @draws.push(Draw { reviewer, author })
   @draws.size - 1
 }
@@ -84,9 +171,17 @@ fn Round.open_draw(self, reviewer: Size) -> Size? {
 // could work out an author from the roster's order.
 fn Round.works_on_offer(self, seats: [Seat]) -> List<Size> {
   require seats.size == @students.size
+  claim every author in result {
+    author < @students.size and @students[author].work is not none
+  }
+
+  claim every author in 0..@students.size { @students[author].work is none or result.has(author) }
 
   var authors = List<Size>()
   for author, student in @students {
+    invariant every listed in authors { listed < author and @students[listed].work is not none }
+    invariant every earlier in 0..author { @students[earlier].work is none or authors.has(earlier) }
+
     if student.work is not none { authors.push(author) }
   }
 
@@ -145,12 +240,16 @@ pub fn Round.feedback(self, author: Size) -> List<Digest> {
 
 // What's left to share out.
 pub fn Round.seats(self) -> List<Seat> {
+  claim describes(result, @students, @draws)
+
   var seats = @students.map(student => {
     quota = if student.has_dropped { 0 } else { reviews_each }
     Seat { team: student.team, owes: quota, needs: quota }
   })
 
-  for draw in @draws {
+  for at, draw in @draws {
+    invariant describes(seats, @students, @draws[..at])
+
     seats[draw.reviewer].drawn.push(draw.author)
     if draw.progress is :canceled { continue }
     if not @students[draw.reviewer].has_dropped { seats[draw.reviewer].owes -= 1 }

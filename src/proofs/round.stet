@@ -1,0 +1,130 @@
+part of round
+
+// The seats say exactly what's left of the round.
+spec fn describes(seats: [Seat], students: [Student], draws: [Draw]) -> Bool {
+  seats.size == students.size and every at in 0..seats.size {
+    seats[at].team == students[at].team
+      and seats[at].owes == (if students[at].has_dropped { 0 } else { 2 - drawn_by(draws, at) })
+      and seats[at].needs == (if students[at].has_dropped { 0 } else { 2 - drawn_from(draws, at) })
+      and every author: Size { seats[at].drawn.has(author) == has_drawn(draws, at, author) }
+  }
+}
+
+// The plan uses up every quota.
+spec fn fills(seats: [Seat], plan: [Pair]) -> Bool {
+  matching.is_plan(seats, plan) and every at in 0..seats.size {
+    matching.written_by(plan, at) == seats[at].owes
+      and matching.received_by(plan, at) == seats[at].needs
+  }
+}
+
+proof fn completing_is_filling(students: [Student], draws: [Draw], seats: [Seat], plan: [Pair]) {
+  require describes(seats, students, draws)
+  claim completes(students, draws, plan) == fills(seats, plan)
+}
+
+spec fn written_below(plan: [Pair], count: Int) -> Int { plan.count(pair => pair.reviewer < count) }
+spec fn received_below(plan: [Pair], count: Int) -> Int { plan.count(pair => pair.author < count) }
+
+proof fn counts_of_one_more(plan: [Pair], at: Int) {
+  claim written_below(plan, at + 1) == written_below(plan, at) + matching.written_by(plan, at)
+  claim received_below(plan, at + 1) == received_below(plan, at) + matching.received_by(plan, at)
+
+  if plan.size > 0 { counts_of_one_more(plan[..plan.size - 1], at) }
+}
+
+// No student has more in `plan` than in `full`, so the totals are only equal if each student's are.
+proof fn compare_below(seats: [Seat], full: [Pair], plan: [Pair], count: Int) {
+  require fills(seats, full), matching.is_plan(seats, plan), 0 <= count <= seats.size
+  claim written_below(plan, count) <= written_below(full, count)
+  claim received_below(plan, count) <= received_below(full, count)
+  claim if written_below(plan, count) == written_below(full, count) {
+    every at in 0..count { matching.written_by(plan, at) == seats[at].owes }
+  }
+
+  claim if received_below(plan, count) == received_below(full, count) {
+    every at in 0..count { matching.received_by(plan, at) == seats[at].needs }
+  }
+
+  if count > 0 {
+    compare_below(seats, full, plan, count - 1)
+    counts_of_one_more(full, count - 1)
+    counts_of_one_more(plan, count - 1)
+  }
+}
+
+proof fn full_plans_are_the_largest(seats: [Seat], full: [Pair], plan: [Pair]) {
+  require fills(seats, full), matching.is_plan(seats, plan)
+  claim plan.size <= full.size
+  claim if plan.size == full.size { fills(seats, plan) }
+
+  compare_below(seats, full, plan, seats.size)
+  prove written_below(plan, seats.size) == plan.size
+    and received_below(plan, seats.size) == plan.size
+  prove written_below(full, seats.size) == full.size
+    and received_below(full, seats.size) == full.size
+}
+
+proof fn completing_draw_is_harmless(
+  students: [Student],
+  draws: [Draw],
+  seats: [Seat],
+  pair: Pair,
+  rest: [Pair],
+) {
+  require describes(seats, students, draws), completes(students, draws, rest + [pair])
+  claim pair.reviewer < seats.size and seats[pair.reviewer].owes > 0
+  claim drawing.loses_nothing(seats, pair, rest)
+
+  completing_is_filling(students, draws, seats, rest + [pair])
+  prove (rest + [pair])[rest.size] == pair
+  prove matching.written_by(rest + [pair], pair.reviewer) > 0
+  prove every other: List<Pair> {
+    if matching.is_plan(seats, other) { other.size <= rest.size + 1 }
+  } by {
+    full_plans_are_the_largest(seats, rest + [pair], other)
+  }
+}
+
+spec fn pair_of(draw: Draw) -> Pair { Pair { reviewer: draw.reviewer, author: draw.author } }
+
+proof fn the_rest_still_completes(students: [Student], draws: [Draw], draw: Draw, rest: [Pair]) {
+  require draw.progress is :open, completes(students, draws, rest + [pair_of(draw)])
+  claim completes(students, draws + [draw], rest)
+
+  spec pair = pair_of(draw)
+  prove (rest + [pair])[rest.size] == pair
+  prove every i in 0..rest.size { (rest + [pair])[i] == rest[i] and rest[i] != pair }
+  prove every at in 0..students.size {
+    matching.written_by(rest + [pair], at)
+        == matching.written_by(rest, at) + Int(at == pair.reviewer)
+      and matching.received_by(rest + [pair], at)
+        == matching.received_by(rest, at) + Int(at == pair.author)
+      and drawn_by(draws + [draw], at) == drawn_by(draws, at) + Int(at == pair.reviewer)
+      and drawn_from(draws + [draw], at) == drawn_from(draws, at) + Int(at == pair.author)
+  }
+}
+
+proof fn harmless_draw_keeps_completable(
+  students: [Student],
+  draws: [Draw],
+  seats: [Seat],
+  draw: Draw,
+) {
+  require describes(seats, students, draws), draw.progress is :open
+  require drawing.is_harmless(seats, pair_of(draw))
+  claim if is_completable(students, draws) { is_completable(students, draws + [draw]) }
+
+  prove every full: List<Pair> {
+    every rest: List<Pair> {
+      if completes(students, draws, full) and drawing.loses_nothing(seats, pair_of(draw), rest) {
+        completes(students, draws + [draw], rest)
+      }
+    }
+  } by {
+    completing_is_filling(students, draws, seats, full)
+    full_plans_are_the_largest(seats, full, rest + [pair_of(draw)])
+    completing_is_filling(students, draws, seats, rest + [pair_of(draw)])
+    the_rest_still_completes(students, draws, draw, rest)
+  }
+}

@@ -1,0 +1,43 @@
+// The terms in which the round's claims are stated. The code doesn't use them.
+import ./matching { Pair, received_by, written_by }
+import ./round { Draw, Student }
+
+pub spec fn drawn_by(draws: [Draw], student: Int) -> Int {
+  draws.count(draw => draw.reviewer == student and draw.progress is not :canceled)
+}
+
+pub spec fn drawn_from(draws: [Draw], student: Int) -> Int {
+  draws.count(draw => draw.author == student and draw.progress is not :canceled)
+}
+
+pub spec fn has_drawn(draws: [Draw], reviewer: Int, author: Int) -> Bool {
+  any draw in draws { draw.reviewer == reviewer and draw.author == author }
+}
+
+pub spec fn has_open_draw(draws: [Draw], reviewer: Int) -> Bool {
+  any draw in draws { draw.reviewer == reviewer and draw.progress is :open }
+}
+
+// Drawing these pairs would break no rule, and would leave everyone who's still in the round with
+// two reviews to their name and two of their work. It counts on work that isn't handed in yet.
+pub spec fn completes(students: [Student], draws: [Draw], rest: [Pair]) -> Bool {
+  (every pair in rest {
+    pair.reviewer < students.size
+      and pair.author < students.size
+      and students[pair.reviewer].team != students[pair.author].team
+      and not has_drawn(draws, pair.reviewer, pair.author)
+  })
+    and rest.all_distinct(pair => pair)
+    and every at in 0..students.size {
+      if students[at].has_dropped {
+        written_by(rest, at) == 0 and received_by(rest, at) == 0
+      } else {
+        drawn_by(draws, at) + written_by(rest, at) == 2
+          and drawn_from(draws, at) + received_by(rest, at) == 2
+      }
+    }
+}
+
+pub spec fn is_completable(students: [Student], draws: [Draw]) -> Bool {
+  any rest: List<Pair> { completes(students, draws, rest) }
+}
