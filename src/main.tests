@@ -1,5 +1,8 @@
 // These tests run the real main on a simulated machine.
-import server/scenarios { CommandResult, check_all_or_nothing, read_file, run_command, write_file }
+import server/scenarios {
+  CommandResult, check_all_or_nothing, check_concurrent, read_file, run_command, start_command,
+  write_file,
+}
 
 fn with_machine(scene: fn()) {
   scenarios.run(main, autostart: false, settings: ["SWAPBOX=box"], scene: scene)
@@ -291,5 +294,54 @@ test "a round that a dropout leaves short goes as far as it can" with scenarios 
         Bob gets 1 review too few
 
       """)
+  })
+}
+
+// Commands that all succeed after `with_draws_under_way`, and that can get in each other's way.
+table Racer  | arguments: Str {
+  hand_in    | "hand-in Dee Dee.py"
+  replace    | "hand-in Cy Eve.py"
+  draw       | "draw Ann"
+  other_draw | "draw Cy"
+  redraw     | "draw Bob --to desk"
+  hand_back  | "hand-back Bob 2 review.txt"
+  drop       | "drop Ann"
+  reopen     | "open roster"
+  read       | "reviews"
+}
+
+test "two commands at once act as if one ran after the other" with scenarios {
+  set_time_limit(120s)
+  (first, second) = (each(Racer.all), each(Racer.all))
+  with_draws_under_way(() => {
+    _ = ok("hand-in Cy Cy.py")
+    check_concurrent(first.arguments, second.arguments, reads: ["status", "reviews"])
+  })
+}
+
+test "after a kill, a power cut or a failing disk, running it again finishes the job"
+    with scenarios {
+  set_time_limit(120s)
+  command = each("hand-in Dee Dee.py", "draw Ann", "hand-back Bob 2 review.txt", "drop Ann")
+  with_draws_under_way(() => {
+    _ = ok("hand-in Cy Cy.py")
+    check_all_or_nothing(command, reads: ["status", "reviews"])
+  })
+}
+
+test "opening a round is all or nothing" with scenarios {
+  with_machine(() => {
+    write_file("roster", "Ann\nBob\nCy\n")
+    check_all_or_nothing("open roster", reads: ["status"], ignored_files: ["box/round.json"])
+  })
+}
+
+test "a draw whose answer was lost isn't used up" with scenarios {
+  with_two_works(() => {
+    process = start_command("draw Ann")
+    process.close_output()
+    expect process.wait_for_exit(1m) == 2
+    expect ok("draw Ann").starts_with("You're reviewing copy 1,")
+    expect ok("status").contains("Reviews under way: 1. Still to draw: 5.")
   })
 }
