@@ -1,10 +1,33 @@
 #!/bin/sh
-# Plays a round through the built program, $PROGRAM. It runs in an empty folder.
+# Tries what only the real system shows: modes, times, pipes and locks. It runs the built program,
+# $PROGRAM, in an empty folder.
 set -eu
 export SWAPBOX="$PWD/box"
 
-printf 'Ann, Bob\nCy\nDee\n' > roster
-"$PROGRAM" open roster | grep -q '4 students in 3 teams'
+printf 'Ann Lee\nBob\nCy\n' > roster
+"$PROGRAM" open roster | grep -q '3 students in 3 teams'
 
 # Other logins can't look in the box.
 [ "$(stat -c %a box)" = 700 ]
+
+# Work may come through a pipe.
+printf 'print(0)\n' | "$PROGRAM" hand-in 'ann lee' /dev/stdin > /dev/null
+
+# A copy has the original's bytes, but not its name or its time.
+printf 'print(1)\n\377\000' > bob_sort.py
+touch -d 2020-01-01 bob_sort.py
+"$PROGRAM" hand-in Bob bob_sort.py > /dev/null
+"$PROGRAM" draw 'Ann Lee' | grep -qF "swapbox hand-back 'Ann Lee' 1 FILE"
+cmp bob_sort.py copy-1.py
+[ copy-1.py -nt bob_sort.py ]
+
+# While another process has the lock, a draw waits and a reader doesn't.
+exec 9< box/lock
+flock 9
+"$PROGRAM" draw Bob 9<&- > drawn &
+waiter=$!
+sleep 1
+"$PROGRAM" status | grep -q 'under way: 1'
+flock -u 9
+wait "$waiter"
+grep -q 'copy 2' drawn

@@ -1,0 +1,23 @@
+#!/bin/sh
+# A lecture course of 1,000, in the layout that makes a draw slowest: one team is half of the class
+# and hasn't handed in, so every work in the box has to be tried and turned down.
+set -eu
+export SWAPBOX="$PWD/box"
+
+{ seq -f 's%g' 1 500; seq -f 's%g' -s , 501 1000; } > roster
+"$PROGRAM" open roster > /dev/null
+echo 'print(1)' > work.py
+for n in $(seq 500); do "$PROGRAM" hand-in "s$n" work.py > /dev/null; done
+
+code=0
+"$PROGRAM" draw s1 2> refused || code=$?
+[ "$code" = 3 ]
+
+head -c 50000000 /dev/zero | tr '\0' x > big.txt
+"$PROGRAM" hand-in s1000 big.txt > /dev/null
+"$PROGRAM" draw s1 > /dev/null
+cmp big.txt copy-1.txt
+
+[ "$("$PROGRAM" what-if | wc -l)" = 1001 ]
+"$PROGRAM" drop s2 | grep -q "can't be completed in full"
+"$PROGRAM" status | grep -q 'Reviews under way: 1\.'
