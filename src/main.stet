@@ -18,7 +18,7 @@ data Options {
 
 type Command =
   | hand_in(name: Text, file: cli.File)  // student: hand in your work
-  | draw(name: Text, Destination)        // student: get a copy of a classmate's work to review
+  | draw(name: Text)                     // student: copy a classmate's work into the current folder
   // student: return your review of a copy
   | hand_back(name: Text, number: CopyNumber, file: cli.File)
   | feedback(name: Text)    // student: read the reviews of your work
@@ -28,11 +28,6 @@ type Command =
   | what_if(name: Text?)    // teacher: see what a dropout would do, for one student or for each
   | drop(name: Text)        // teacher: take a student out of the round, for good
 
-data Destination {
-  to: cli.File?,  // where to put the copy, if not in the current folder
-}
-
-Destination is cli.Cli { to as "--to FOLDER" }
 Options is cli.Cli { box as "--box FOLDER", command as "COMMAND" }
 
 table Exit  | code: u8 {
@@ -44,7 +39,7 @@ table Exit  | code: u8 {
 fn run(folder: Path, command: Command) -> Text {
   match command {
     :hand_in(name, file) => student.hand_in(folder, name, file.path())
-    :draw(name, destination) => student.draw(folder, name, destination.to?.path() else ".")
+    :draw(name) => student.draw(folder, name)
     :hand_back(name, number, file) => student.hand_back(folder, name, number, file.path())
     :feedback(name) => student.feedback(folder, name)
     :open(roster_file) => teacher.open(folder, roster_file.path())

@@ -1,7 +1,7 @@
 // These tests run the real main on a simulated machine.
 import server/scenarios {
-  CommandResult, check_all_or_nothing, check_concurrent, read_file, run_command, start_command,
-  write_file,
+  CommandResult, check_all_or_nothing, check_concurrent, read_file, remove_file, run_command,
+  start_command, write_file,
 }
 
 fn with_machine(scene: fn()) {
@@ -111,8 +111,9 @@ test "a draw gives an anonymous copy, and the same one until it's reviewed" with
 
     _ = ok("hand-in Cy Cy.py")
     expect ok("draw Ann") == first
-    expect ok("draw Ann --to desk") == first
-    expect read_file("desk/copy-1.py") == "print(1)\n"
+    remove_file("copy-1.py")
+    expect ok("draw Ann") == first
+    expect read_file("copy-1.py") == "print(1)\n"
 
     expect ok("hand-back Ann 1 review.txt") == "Your review of copy 1 is handed back.\n"
     _ = ok("draw Ann")
@@ -139,7 +140,7 @@ test "notes in a copy aren't overwritten" with scenarios {
     expect_stop(
       "draw Ann",
       1,
-      "your draw stands, but a different copy-1.py is already there. Move it, or use --to",
+      "your draw stands, but a different copy-1.py is already there. Move it, and draw again",
     )
     expect read_file("copy-1.py") == "print(1)  # why?\n"
   })
@@ -303,7 +304,7 @@ table Racer  | arguments: Str {
   replace    | "hand-in Cy Eve.py"
   draw       | "draw Ann"
   other_draw | "draw Cy"
-  redraw     | "draw Bob --to desk"
+  redraw     | "draw Bob"
   hand_back  | "hand-back Bob 2 review.txt"
   drop       | "drop Ann"
   reopen     | "open roster"

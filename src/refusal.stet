@@ -29,7 +29,7 @@ pub Refusal is Shown {
         "there's nothing that you can draw yet. Ask again when more work has been handed in"
       :nothing_left => "after a dropout, no work is left that you may review. Tell your teacher"
       :copy_is_in_the_way(file_name) =>
-        "your draw stands, but a different {file_name} is already there. Move it, or use --to"
+        "your draw stands, but a different {file_name} is already there. Move it, and draw again"
       :not_your_copy => "you haven't drawn a copy with that number"
       :canceled => "that copy was canceled, since its author dropped out. Draw again"
       :not_text => "a review has to be plain text, in UTF-8"

@@ -20,7 +20,7 @@ pub fn hand_in(folder: Path, name: Str, file: Path) -> Text {
 
 // The draw is saved before the copy is written. So nobody sees a work that they weren't assigned,
 // and whatever interrupts this, the next run finishes the same draw.
-pub fn draw(folder: Path, name: Str, destination: Path) -> Text {
+pub fn draw(folder: Path, name: Str) -> Text {
   assignment = box.change(folder, none, (edit round) => {
     at = round.draw(round.find(name))
     round.assignment(at)
@@ -28,7 +28,7 @@ pub fn draw(folder: Path, name: Str, destination: Path) -> Text {
 
   number = assignment.copy_number
   file_name = "copy-{number}{assignment.work.extension}"
-  write_copy(destination, file_name, box.read_attachment(folder, assignment.work.digest))
+  write_copy(file_name, box.read_attachment(folder, assignment.work.digest))
   var message = ""
   if assignment.replaces is some(canceled) {
     message += "Copy {canceled} was canceled, since its author dropped out.\n"
@@ -41,9 +41,8 @@ pub fn draw(folder: Path, name: Str, destination: Path) -> Text {
 
 // The copy is a new file, so it has none of the original's times or attributes. One that's already
 // there may have the student's notes in it, so it's never replaced.
-fn write_copy(destination: Path, file_name: Str, contents: [u8]) {
-  io.make_folders(destination)
-  path: Path = "{destination}/{file_name}"
+fn write_copy(file_name: Str, contents: [u8]) {
+  path: Path = "./{file_name}"
   io.save_new(path, contents) catch io.Error { reason: :exists, .. } {
     if io.read(path) != contents { fail Refusal.copy_is_in_the_way(file_name) }
     io.sync_parent(path)  // The run that wrote it may have been killed before its sync.

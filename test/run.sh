@@ -31,3 +31,12 @@ sleep 1
 flock -u 9
 wait "$waiter"
 grep -q 'copy 2' drawn
+
+# The box and the work may be reached by links from the student's folder.
+mkdir home
+cd home
+ln -s ../box shared
+ln -s ../bob_sort.py linked.py
+"$PROGRAM" --box shared hand-in Cy linked.py > /dev/null
+"$PROGRAM" --box shared draw 'Ann Lee' > /dev/null
+cmp linked.py copy-1.py
