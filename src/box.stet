@@ -41,6 +41,9 @@ pub fn change<T: Owned, E>(
   attachment: [u8]?,
   apply: fn(edit Round) -> T fails E,
 ) -> T {
+  claim before load(_) { io.lock returned _ }
+  claim if succeeds { save returned _ }
+
   // A mistyped folder shouldn't be left with a lock file.
   if not io.exists("{folder}/round.json") { fail Problem.no_round }
   _lock = lock(folder)
@@ -71,7 +74,11 @@ pub fn load(folder: Path) -> Round {
   json.decode_saved<Round>(saved) catch e { fail Problem.damaged("round.json: {e}") }
 }
 
-fn save(folder: Path, round: Round) { io.save("{folder}/round.json", json.encode(round)) }
+fn save(folder: Path, round: Round) {
+  claim if succeeds { io.save returned _ }
+
+  io.save("{folder}/round.json", json.encode(round))
+}
 
 // This locks a file, since a lock on a folder may not reach the other machines that share it.
 fn lock(folder: Path) -> io.Lock {

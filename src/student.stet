@@ -21,6 +21,8 @@ pub fn hand_in(folder: Path, name: Str, file: Path) -> Text {
 // The draw is saved before the copy is written. So nobody sees a work that they weren't assigned,
 // and whatever interrupts this, the next run finishes the same draw.
 pub fn draw(folder: Path, name: Str) -> Text {
+  claim before write_copy(_, _) { box.change returned _ }
+
   assignment = box.change(folder, none, (edit round) => {
     at = round.draw(round.find(name))
     round.assignment(at)
