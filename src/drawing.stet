@@ -35,11 +35,7 @@ pub fn first_safe(seats: [Seat], reviewer: Size, authors: [Size]) -> Size? {
   }
 
   plan = best_plan(seats)
-  for at, author in authors {
-    invariant every passed in authors[..at] {
-      not is_harmless(seats, Pair { reviewer, author: passed })
-    }
-
+  for author in authors {
     pair = Pair { reviewer, author }
     prove every rest: List<Pair> {
       if is_plan(seats, rest + [pair]) { is_available(seats, pair) }
@@ -65,7 +61,6 @@ fn is_safe(seats: [Seat], best: [Pair], pair: Pair) -> Bool {
     plans_correspond(seats, after, pair, other)
   }
 
-  prove if rest.size + 1 >= best.size { loses_nothing(seats, pair, rest) }
   rest.size + 1 >= best.size
 }
 

@@ -73,7 +73,6 @@ fn keeps_the_rules(seats: [Seat], plan: [Pair]) -> Bool {
   var written = List.filled(seats.size, 0), received = List.filled(seats.size, 0)
   var seen = Set<Pair>()
   for at, pair in plan {
-    invariant written.size == seats.size and received.size == seats.size
     invariant every i in 0..at { seen.has(plan[i]) }
     invariant plan[..at].all_distinct(earlier => earlier)
     invariant every student in 0..seats.size {
@@ -105,6 +104,7 @@ fn Bottleneck.capacity(self, seats: [Seat]) -> Int {
 
   var total = 0
   for student, seat in seats {
+    // This ties the loop to the term that `no_plan_exceeds` is stated in.
     invariant total == quotas_through(self, seats, student)
 
     if not @is_stuck[student] { total += seat.owes }
@@ -128,11 +128,8 @@ fn Bottleneck.ways_around(self, seats: [Seat]) -> List<Pair> {
 
   var ways = List<Pair>()
   for reviewer in 0..seats.size {
-    invariant has_ways_around(self, seats, ways, reviewer)
-
     if not @is_stuck[reviewer] { continue }
     for author in 0..seats.size {
-      invariant has_ways_around(self, seats, ways, reviewer)
       invariant every earlier in 0..author {
         if goes_around(self, seats, reviewer, earlier) {
           ways.has(Pair { reviewer, author: earlier })

@@ -179,9 +179,6 @@ fn Round.works_on_offer(self, seats: [Seat]) -> List<Size> {
 
   var authors = List<Size>()
   for author, student in @students {
-    invariant every listed in authors { listed < author and @students[listed].work is not none }
-    invariant every earlier in 0..author { @students[earlier].work is none or authors.has(earlier) }
-
     if student.work is not none { authors.push(author) }
   }
 

@@ -21,23 +21,9 @@ spec fn is_allowed(seats: [Seat], pair: Pair) -> Bool {
 proof fn last_pair_is_available(seats: [Seat], pair: Pair, rest: [Pair]) {
   require is_plan(seats, rest + [pair])
   claim is_allowed(seats, pair) and seats[pair.reviewer].owes > 0 and seats[pair.author].needs > 0
-
-  prove (rest + [pair])[rest.size] == pair
-  prove written_by(rest + [pair], pair.reviewer) > 0
-  prove received_by(rest + [pair], pair.author) > 0
 }
 
 proof fn plans_correspond(seats: [Seat], after: [Seat], pair: Pair, rest: [Pair]) {
   require follows(seats, after, pair), is_allowed(seats, pair)
   claim is_plan(after, rest) == is_plan(seats, rest + [pair])
-
-  prove every at in 0..seats.size {
-    written_by(rest + [pair], at) == written_by(rest, at) + Int(at == pair.reviewer)
-      and received_by(rest + [pair], at) == received_by(rest, at) + Int(at == pair.author)
-  }
-
-  prove (rest + [pair])[rest.size] == pair
-  prove every i in 0..rest.size { (rest + [pair])[i] == rest[i] }
-  prove if is_plan(after, rest) { is_plan(seats, rest + [pair]) }
-  prove if is_plan(seats, rest + [pair]) { is_plan(after, rest) }
 }

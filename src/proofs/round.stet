@@ -18,11 +18,6 @@ spec fn fills(seats: [Seat], plan: [Pair]) -> Bool {
   }
 }
 
-proof fn completing_is_filling(students: [Student], draws: [Draw], seats: [Seat], plan: [Pair]) {
-  require describes(seats, students, draws)
-  claim completes(students, draws, plan) == fills(seats, plan)
-}
-
 spec fn written_below(plan: [Pair], count: Int) -> Int { plan.count(pair => pair.reviewer < count) }
 spec fn received_below(plan: [Pair], count: Int) -> Int { plan.count(pair => pair.author < count) }
 
@@ -48,6 +43,8 @@ proof fn compare_below(seats: [Seat], full: [Pair], plan: [Pair], count: Int) {
 
   if count > 0 {
     compare_below(seats, full, plan, count - 1)
+
+    // Each total grows by the last student's share.
     counts_of_one_more(full, count - 1)
     counts_of_one_more(plan, count - 1)
   }
@@ -61,8 +58,6 @@ proof fn full_plans_are_the_largest(seats: [Seat], full: [Pair], plan: [Pair]) {
   compare_below(seats, full, plan, seats.size)
   prove written_below(plan, seats.size) == plan.size
     and received_below(plan, seats.size) == plan.size
-  prove written_below(full, seats.size) == full.size
-    and received_below(full, seats.size) == full.size
 }
 
 proof fn completing_draw_is_harmless(
@@ -76,9 +71,6 @@ proof fn completing_draw_is_harmless(
   claim pair.reviewer < seats.size and seats[pair.reviewer].owes > 0
   claim drawing.loses_nothing(seats, pair, rest)
 
-  completing_is_filling(students, draws, seats, rest + [pair])
-  prove (rest + [pair])[rest.size] == pair
-  prove matching.written_by(rest + [pair], pair.reviewer) > 0
   prove every other: List<Pair> {
     if matching.is_plan(seats, other) { other.size <= rest.size + 1 }
   } by {
@@ -91,18 +83,6 @@ spec fn pair_of(draw: Draw) -> Pair { Pair { reviewer: draw.reviewer, author: dr
 proof fn the_rest_still_completes(students: [Student], draws: [Draw], draw: Draw, rest: [Pair]) {
   require draw.progress is :open, completes(students, draws, rest + [pair_of(draw)])
   claim completes(students, draws + [draw], rest)
-
-  spec pair = pair_of(draw)
-  prove (rest + [pair])[rest.size] == pair
-  prove every i in 0..rest.size { (rest + [pair])[i] == rest[i] and rest[i] != pair }
-  prove every at in 0..students.size {
-    matching.written_by(rest + [pair], at)
-        == matching.written_by(rest, at) + Int(at == pair.reviewer)
-      and matching.received_by(rest + [pair], at)
-        == matching.received_by(rest, at) + Int(at == pair.author)
-      and drawn_by(draws + [draw], at) == drawn_by(draws, at) + Int(at == pair.reviewer)
-      and drawn_from(draws + [draw], at) == drawn_from(draws, at) + Int(at == pair.author)
-  }
 }
 
 proof fn harmless_draw_keeps_completable(
@@ -122,9 +102,7 @@ proof fn harmless_draw_keeps_completable(
       }
     }
   } by {
-    completing_is_filling(students, draws, seats, full)
     full_plans_are_the_largest(seats, full, rest + [pair_of(draw)])
-    completing_is_filling(students, draws, seats, rest + [pair_of(draw)])
     the_rest_still_completes(students, draws, draw, rest)
   }
 }
