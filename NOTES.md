@@ -13,3 +13,18 @@
 5. Nobody is asked for more than two reviews, and no work gets more than two.
 6. What the box has accepted is never lost or mixed up, even if two of us run it at once or the power fails.
 7. The box never tells me whose work I drew, or who reviewed mine.
+
+## Other rules
+- A box holds one round, and its roster can't change. Opening it again with the same roster does nothing.
+- A roster that could never be completed is refused: one of under three students, or with a team of over half the class.
+- In a roster, `#` starts a comment. Names match in any case, so two can't differ only by case.
+- Each student hands in one file of their own, even on a team. A program of several files goes in as an archive. A blank file is refused.
+- A student has to hand in before drawing. They can replace their work until it has been drawn or they have drawn.
+- A draw prefers the works that have been drawn least, and picks among those at random.
+- A copy keeps the work's bytes and its extension, and nothing else. A student whose own name is a word in a work or a review is warned, but the file is accepted. Compressed files aren't searched.
+- A draw never overwrites a different file that has the copy's name. The draw stands, and the student is asked to move the file.
+- A review is UTF-8 text. Handing back again for the same copy replaces it.
+- Dropping a student can't be undone, and leaves them only `feedback`. It cancels the open draws by them and of their work, which is the one exception to rule 3. Whoever held their work draws again and is told that its author dropped out, which may give that author away.
+- Reviews that were handed back before a dropout still count, for both the reviewer and the author.
+- A command waits up to 30 seconds for the box's lock, and then says to try again. Commands that only read don't wait.
+- Files and folders that swapbox makes are private to the login.
