@@ -1,7 +1,7 @@
 // These tests run the real main on a simulated machine.
 import server/scenarios {
-  CommandResult, check_all_or_nothing, check_concurrent, read_file, remove_file, run_command,
-  start_command, write_file,
+  CommandResult, check_all_or_nothing, check_concurrent, main_host, read_file, remove_file,
+  run_command, start_command, wait, write_file,
 }
 
 fn with_machine(scene: fn()) {
@@ -344,5 +344,65 @@ test "a draw whose answer was lost isn't used up" with scenarios {
     expect process.wait_for_exit(1m) == 2
     expect ok("draw Ann").starts_with("You're reviewing copy 1,")
     expect ok("status").contains("Reviews under way: 1. Still to draw: 5.")
+  })
+}
+
+fn every_file() -> Map<Text, List<u8>> { main_host().edit_disk(disk => copy disk.files) }
+
+// Holds the box's lock, as a run that has been suspended would.
+fn with_lock_held(scene: fn()) {
+  main_host().run_function(() => {
+    _lock = io.lock("box/lock")
+    scene()
+  })
+}
+
+test "a change gives up after 30 seconds without the lock, and leaves the box alone"
+    with scenarios {
+  command =
+    each("hand-in Dee Dee.py", "draw Ann", "hand-back Bob 2 review.txt", "drop Ann", "open roster")
+
+  with_draws_under_way(() => {
+    _ = ok("hand-in Cy Cy.py")
+    files = every_file()
+    with_lock_held(() => {
+      process = start_command(command)
+      wait(29s)
+      expect process.exit_code() is none
+      expect process.wait_for_exit(2s) == 3
+      expect process.stdout() == ""
+      expect process.stderr() == "swapbox: another run has kept the box locked for 30s. Try again\n"
+    })
+
+    expect every_file() == files
+    _ = ok(command)
+  })
+}
+
+test "a change goes ahead if the lock is released in time" with scenarios {
+  with_two_works(() => {
+    var waiting = List<scenarios.HostProcess>()
+    with_lock_held(() => {
+      waiting.push(start_command("draw Ann"))
+      wait(29s)
+      expect read_file("copy-1.py") is none
+    })
+
+    expect waiting[0].wait_for_exit(1s) == 0
+    expect read_file("copy-1.py") == "print(1)\n"
+  })
+}
+
+test "a command that only reads doesn't wait for the lock, and writes nothing" with scenarios {
+  command = each("feedback Bob", "status", "reviews", "what-if", "what-if Ann")
+  with_draws_under_way(() => {
+    (output, files) = (ok(command), every_file())
+    with_lock_held(() => {
+      process = start_command(command)
+      expect process.wait_for_exit(1s) == 0
+      expect process.stdout() == output
+    })
+
+    expect every_file() == files
   })
 }
