@@ -7,7 +7,9 @@ import ./matching { Pair, Seat, reviews_each }
 import ./privacy
 import ./refusal { Refusal }
 import ./roster
-import ./rules { completes, drawn_by, drawn_from, has_drawn, has_open_draw, is_completable }
+import ./rules {
+  completes, drawn_by, drawn_from, has_drawn, has_open_draw, is_completable, is_previous_draw,
+}
 
 part proofs/round
 
@@ -33,6 +35,7 @@ pub type Round {
     draw.reviewer < @students.size
       and draw.author < @students.size
       and @students[draw.author].work is not none
+      and @students[draw.reviewer].work is not none
   }
 
   // Nobody draws their own work, a teammate's, or the same work twice.
@@ -78,9 +81,34 @@ pub type Round {
       }
   }
 
+  // A canceled draw stays canceled.
+  claim every method {
+    every at, was in old @draws {
+      if was.progress is :canceled { at < @draws.size and @draws[at].progress is :canceled }
+    }
+  }
+
+  // Names and teams never change, work that's handed in is never taken out, and a student who has
+  // dropped out stays as they were.
+  claim every method {
+    every at, was in old @students {
+      at < @students.size
+        and @students[at].name == was.name
+        and @students[at].team == was.team
+        and (was.work is none or @students[at].work is not none)
+        and (not was.has_dropped or @students[at] == was)
+    }
+  }
+
 pub Round is Json { is_saved = true }
 
 pub fn Round.new(entries: [roster.Entry], seed: u64) -> Round {
+  claim result.draws.is_empty() and result.students.size == entries.size
+  claim every at, entry in entries {
+    result.students[at]
+      == Student { name: entry.name, team: entry.team, work: none, has_dropped: false }
+  }
+
   Round { students: entries.map(entry => Student { name: entry.name, team: entry.team }), seed }
 }
 
@@ -90,6 +118,13 @@ pub fn Round.has_same_roster(self, other: Round) -> Bool {
 }
 
 pub fn Round.find(self, name: Str) -> Size {
+  claim succeeds
+    == any student in @students { unicode.name_key(student.name) == unicode.name_key(name) }
+
+  claim if succeeds {
+    result < @students.size and unicode.name_key(@students[result].name) == unicode.name_key(name)
+  }
+
   key = unicode.name_key(name)
   @students.find_where(student => unicode.name_key(student.name) == key)
     else fail Refusal.unknown_name(name)
@@ -97,6 +132,22 @@ pub fn Round.find(self, name: Str) -> Size {
 
 pub fn Round.hand_in(edit self, author: Size, work: Work) {
   require author < @students.size
+
+  // The work becomes that student's, and nothing else changes.
+  claim if succeeds {
+    @students == (old @students).with_item_at(author, Student { ..(old @students)[author], work })
+      and @draws == old @draws
+  }
+
+  claim if fails { identical(self, old self) }
+
+  // A student's first work is always accepted. It can be replaced until they're part of a draw.
+  spec was = (old @students)[author]
+  claim if was.work is none and not was.has_dropped { succeeds }
+  claim fails
+    == (was.has_dropped
+      or (was.work != work
+        and any draw in old @draws { draw.author == author or draw.reviewer == author }))
 
   if @students[author].has_dropped { fail Refusal.dropped }
   if @students[author].work == work { return }
@@ -118,6 +169,12 @@ pub fn Round.draw(edit self, reviewer: Size) -> Size {
 
   claim if has_open_draw(old @draws, reviewer) { succeeds and identical(self, old self) }
   claim if fails { identical(self, old self) }
+
+  // Otherwise it adds that one draw, and changes nothing else.
+  claim @students == old @students
+  claim if succeeds and not has_open_draw(old @draws, reviewer) {
+    @draws == old @draws + [@draws[result]] and result == old @draws.size
+  }
 
   // A completable round stays completable.
   claim if is_completable(old @students, old @draws) { is_completable(@students, @draws) }
@@ -196,6 +253,17 @@ pub data Assignment {
 pub fn Round.assignment(self, at: Size) -> Assignment {
   require at < @draws.size
 
+  // The copy is of the drawn author's work, and has the number that `hand_back` will ask for.
+  claim @students[@draws[at].author].work == result.work
+  claim result.copy_number == at + 1
+
+  // The reviewer is told of a canceled copy exactly when that was their previous one.
+  claim if result.replaces is some(number) { number <= at }
+  claim every earlier in 0..at {
+    (result.replaces == earlier + 1)
+      == (is_previous_draw(@draws, earlier, at) and @draws[earlier].progress is :canceled)
+  }
+
   work = @students[@draws[at].author].work else panic("only work that's handed in is drawn")
   previous = @draws[..at].find_last_where(draw => draw.reviewer == @draws[at].reviewer)
   var replaces: CopyNumber? = none
@@ -205,6 +273,24 @@ pub fn Round.assignment(self, at: Size) -> Assignment {
 
 // Records a review, or replaces the one that was handed back for that draw.
 pub fn Round.hand_back(edit self, reviewer: Size, copy_number: CopyNumber, review: Digest) {
+  // It's accepted exactly when the copy is the reviewer's own, and neither it nor they are out.
+  claim succeeds
+    == (copy_number <= old @draws.size
+      and (old @draws)[copy_number - 1].reviewer == reviewer
+      and (old @draws)[copy_number - 1].progress is not :canceled
+      and not (old @students)[reviewer].has_dropped)
+
+  // The review goes on that draw, and nothing else changes.
+  claim if succeeds {
+    @students == old @students
+      and @draws == (old @draws).with_item_at(copy_number - 1, Draw {
+        ..(old @draws)[copy_number - 1],
+        progress: :returned(review),
+      })
+  }
+
+  claim if fails { identical(self, old self) }
+
   at = copy_number - 1
   if at >= @draws.size or @draws[at].reviewer != reviewer { fail Refusal.not_your_copy }
   if @students[reviewer].has_dropped { fail Refusal.dropped }
@@ -215,6 +301,22 @@ pub fn Round.hand_back(edit self, reviewer: Size, copy_number: CopyNumber, revie
 // Takes a student out of the round. Reviews that have been handed back still count.
 pub fn Round.drop_out(edit self, student: Size) {
   require student < @students.size
+
+  // Only that student drops out.
+  claim @students == (old @students).with_item_at(student, Student {
+    ..(old @students)[student],
+    has_dropped: true,
+  })
+
+  // It cancels the open draws by them and of their work, and leaves every other draw alone.
+  claim @draws.size == old @draws.size
+  claim every at, was in old @draws {
+    if was.progress is :open and (was.reviewer == student or was.author == student) {
+      @draws[at] == Draw { ..was, progress: :canceled }
+    } else {
+      @draws[at] == was
+    }
+  }
 
   @draws = @draws.map(draw => {
     if draw.depends_on(student) { Draw { ..draw, progress: :canceled } } else { draw }
@@ -230,6 +332,12 @@ pub fn Draw.depends_on(self, student: Size) -> Bool {
 
 // The reviews of an author's work, without their reviewers.
 pub fn Round.feedback(self, author: Size) -> List<Digest> {
+  // The author gets each review of their work once, and no review of anyone else's.
+  claim every review: Digest {
+    result.count_of(review)
+      == @draws.count(draw => draw.author == author and draw.progress == :returned(review))
+  }
+
   @draws.filter_map(draw => {
     if draw.author == author and draw.progress is :returned(review) { review } else { none }
   })

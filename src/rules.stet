@@ -18,6 +18,13 @@ pub spec fn has_open_draw(draws: [Draw], reviewer: Int) -> Bool {
   any draw in draws { draw.reviewer == reviewer and draw.progress is :open }
 }
 
+// The same reviewer made both of these draws, and none in between.
+pub spec fn is_previous_draw(draws: [Draw], earlier: Int, later: Int) -> Bool {
+  0 <= earlier < later < draws.size
+    and draws[earlier].reviewer == draws[later].reviewer
+    and every between in earlier + 1..later { draws[between].reviewer != draws[later].reviewer }
+}
+
 // Drawing these pairs would break no rule, and would leave everyone who's still in the round with
 // two reviews to their name and two of their work. It counts on work that isn't handed in yet.
 pub spec fn completes(students: [Student], draws: [Draw], rest: [Pair]) -> Bool {
