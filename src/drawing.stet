@@ -34,7 +34,20 @@ pub fn first_safe(seats: [Seat], reviewer: Size, authors: [Size]) -> Size? {
     every author in authors { not is_harmless(seats, Pair { reviewer, author }) }
   }
 
+  // If the rules allow the reviewer any work at all, in `authors` or not, then some work is safe.
+  claim if any author in 0..seats.size { is_available(seats, Pair { reviewer, author }) } {
+    any author in 0..seats.size { is_harmless(seats, Pair { reviewer, author }) }
+  }
+
   plan = best_plan(seats)
+  prove every author in 0..seats.size {
+    if is_available(seats, Pair { reviewer, author }) {
+      any other in 0..seats.size { is_harmless(seats, Pair { reviewer, author: other }) }
+    }
+  } by {
+    some_work_is_harmless(seats, plan, Pair { reviewer, author })
+  }
+
   for author in authors {
     pair = Pair { reviewer, author }
     prove every rest: List<Pair> {

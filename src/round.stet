@@ -8,7 +8,8 @@ import ./privacy
 import ./refusal { Refusal }
 import ./roster
 import ./rules {
-  completes, drawn_by, drawn_from, has_drawn, has_open_draw, is_completable, is_previous_draw,
+  can_follow, can_reach, completes, is_best_way, is_safe_draw, drawn_by, drawn_from, has_drawn,
+  has_open_draw, is_completable, is_previous_draw,
 }
 
 part proofs/round
@@ -179,6 +180,11 @@ pub fn Round.draw(edit self, reviewer: Size) -> Size {
   // A completable round stays completable.
   claim if is_completable(old @students, old @draws) { is_completable(@students, @draws) }
 
+  // Nor does a round that a dropout has left short get any shorter.
+  claim every total: Int {
+    if can_reach(old @students, old @draws, total) { can_reach(@students, @draws, total) }
+  }
+
   // A student who has handed in is only refused if no way to complete the round gives them a work
   // that's in the box.
   claim if fails and @students[reviewer].work is not none {
@@ -191,7 +197,35 @@ pub fn Round.draw(edit self, reviewer: Size) -> Size {
     }
   }
 
+  // In any round, short or not, they're only refused if no work in the box is safe for them.
+  claim if fails and @students[reviewer].work is not none {
+    every author in 0..@students.size {
+      if is_safe_draw(@students, @draws, Pair { reviewer, author }) {
+        @students[author].work is none
+      }
+    }
+  }
+
+  // They're only told to wait if a work that isn't in yet would be safe, and only told that
+  // nothing is left if no work ever will be.
+  claim if fails Refusal.not_yet {
+    any author in 0..@students.size { is_safe_draw(@students, @draws, Pair { reviewer, author }) }
+  }
+
+  claim if fails Refusal.nothing_left or fails Refusal.all_done {
+    every author in 0..@students.size {
+      not can_follow(@students, @draws, [Pair { reviewer, author }])
+    }
+  }
+
   seats = @seats()
+  prove every author in 0..@students.size {
+    is_safe_draw(@students, @draws, Pair { reviewer, author })
+      == drawing.is_harmless(seats, Pair { reviewer, author })
+  } by {
+    safe_means_harmless(@students, @draws, seats, Pair { reviewer, author })
+  }
+
   prove every author in 0..@students.size {
     every rest: List<Pair> {
       if completes(@students, @draws, rest + [Pair { reviewer, author }]) {
@@ -216,6 +250,7 @@ pub fn Round.draw(edit self, reviewer: Size) -> Size {
   }
 
   proof harmless_draw_keeps_completable(@students, @draws, seats, Draw { reviewer, author })
+  proof safe_draw_loses_nothing(@students, @draws, Draw { reviewer, author })
   @draws.push(Draw { reviewer, author })
   @draws.size - 1
 }

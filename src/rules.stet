@@ -48,3 +48,41 @@ pub spec fn completes(students: [Student], draws: [Draw], rest: [Pair]) -> Bool 
 pub spec fn is_completable(students: [Student], draws: [Draw]) -> Bool {
   any rest: List<Pair> { completes(students, draws, rest) }
 }
+
+// Drawing these pairs would break no rule, though it may leave some students short.
+pub spec fn can_follow(students: [Student], draws: [Draw], rest: [Pair]) -> Bool {
+  (every pair in rest {
+    pair.reviewer < students.size
+      and pair.author < students.size
+      and students[pair.reviewer].team != students[pair.author].team
+      and not has_drawn(draws, pair.reviewer, pair.author)
+  })
+    and rest.all_distinct(pair => pair)
+    and every at in 0..students.size {
+      if students[at].has_dropped {
+        written_by(rest, at) == 0 and received_by(rest, at) == 0
+      } else {
+        drawn_by(draws, at) + written_by(rest, at) <= 2
+          and drawn_from(draws, at) + received_by(rest, at) <= 2
+      }
+    }
+}
+
+// No way to go on shares out more reviews than this one.
+pub spec fn is_best_way(students: [Student], draws: [Draw], rest: [Pair]) -> Bool {
+  can_follow(students, draws, rest) and every other: List<Pair> {
+    if can_follow(students, draws, other) { other.size <= rest.size }
+  }
+}
+
+// The pair is part of some best way to go on.
+pub spec fn is_safe_draw(students: [Student], draws: [Draw], pair: Pair) -> Bool {
+  any rest: List<Pair> { is_best_way(students, draws, rest + [pair]) }
+}
+
+// The round can still end with at least this many draws.
+pub spec fn can_reach(students: [Student], draws: [Draw], total: Int) -> Bool {
+  any rest: List<Pair> {
+    can_follow(students, draws, rest) and draws.size + rest.size >= total
+  }
+}

@@ -27,3 +27,37 @@ proof fn plans_correspond(seats: [Seat], after: [Seat], pair: Pair, rest: [Pair]
   require follows(seats, after, pair), is_allowed(seats, pair)
   claim is_plan(after, rest) == is_plan(seats, rest + [pair])
 }
+
+// If a best plan has no work for this reviewer, the pair can take another's place in it.
+proof fn some_work_is_harmless(seats: [Seat], best: [Pair], pair: Pair) {
+  require is_best_plan(seats, best), best.size <= Size.max_items(), is_allowed(seats, pair)
+  require seats[pair.reviewer].owes > 0, seats[pair.author].needs > 0
+  claim any author in 0..seats.size { is_harmless(seats, Pair { reviewer: pair.reviewer, author }) }
+
+  prove is_plan(seats, [pair])
+  prove best.size > 0
+
+  if best.find_where(other => other.reviewer == pair.reviewer) is some(at) {
+    swap_is_harmless(seats, best, at, best[at])
+    prove is_harmless(seats, Pair { reviewer: pair.reviewer, author: best[at].author })
+  } else {
+    swap_is_harmless(
+      seats,
+      best,
+      best.find_where(other => other.author == pair.author) else 0,
+      pair,
+    )
+    prove is_harmless(seats, Pair { reviewer: pair.reviewer, author: pair.author })
+  }
+}
+
+proof fn swap_is_harmless(seats: [Seat], best: [Pair], at: Int, pair: Pair) {
+  require is_best_plan(seats, best), 0 <= at < best.size <= Size.max_items()
+  require is_allowed(seats, pair), seats[pair.reviewer].owes > 0, seats[pair.author].needs > 0
+  require pair == best[at] or written_by(best, pair.reviewer) == 0
+  require pair.author == best[at].author or received_by(best, pair.author) == 0
+  claim is_harmless(seats, pair)
+
+  prove is_plan(seats, best.without(at) + [pair])
+  prove loses_nothing(seats, pair, best.without(at))
+}

@@ -106,3 +106,45 @@ proof fn harmless_draw_keeps_completable(
     the_rest_still_completes(students, draws, draw, rest)
   }
 }
+
+proof fn plans_can_follow(students: [Student], draws: [Draw], seats: [Seat], rest: [Pair]) {
+  require describes(seats, students, draws)
+  claim matching.is_plan(seats, rest) == can_follow(students, draws, rest)
+}
+
+proof fn safe_means_harmless(students: [Student], draws: [Draw], seats: [Seat], pair: Pair) {
+  require describes(seats, students, draws)
+  claim is_safe_draw(students, draws, pair) == drawing.is_harmless(seats, pair)
+
+  prove every other: List<Pair> {
+    matching.is_plan(seats, other) == can_follow(students, draws, other)
+  } by {
+    plans_can_follow(students, draws, seats, other)
+  }
+
+  prove every rest: List<Pair> {
+    is_best_way(students, draws, rest + [pair]) == drawing.loses_nothing(seats, pair, rest)
+  } by {
+    plans_can_follow(students, draws, seats, rest + [pair])
+  }
+}
+
+proof fn the_rest_can_still_follow(students: [Student], draws: [Draw], draw: Draw, rest: [Pair]) {
+  require draw.progress is :open, can_follow(students, draws, rest + [pair_of(draw)])
+  claim can_follow(students, draws + [draw], rest)
+}
+
+proof fn safe_draw_loses_nothing(students: [Student], draws: [Draw], draw: Draw) {
+  require draw.progress is :open, is_safe_draw(students, draws, pair_of(draw))
+  claim every total: Int {
+    if can_reach(students, draws, total) { can_reach(students, draws + [draw], total) }
+  }
+
+  prove every rest: List<Pair> {
+    if is_best_way(students, draws, rest + [pair_of(draw)]) {
+      can_follow(students, draws + [draw], rest)
+    }
+  } by {
+    the_rest_can_still_follow(students, draws, draw, rest)
+  }
+}
