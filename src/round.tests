@@ -1,3 +1,6 @@
+import graph
+import random
+
 fn digest(digit: Int) -> Digest { "{digit}".repeat(64) }
 
 fn work(version: Int) -> Work { Work { digest: digest(version), extension: "" } }
@@ -73,7 +76,7 @@ test "every work is drawn once before any is drawn twice, where that's safe" (se
   expect Set.of(round.draws.map(draw => draw.author)).size == 6
 }
 
-// A model of the rules, which tries every way to go on and shares no code with the round.
+// A model of the rules, which shares no code with the round.
 data Ticket { by: Int, of: Int, is_returned: Bool = false, is_void: Bool = false }
 
 type Model {
@@ -92,14 +95,38 @@ fn Model.allows(self, by: Int, of: Int) -> Bool {
     and @tickets.count(ticket => ticket.of == of and not ticket.is_void) < 2
 }
 
-// The most draws that can still be made, among the pairs that are numbered `from` or higher.
-fn Model.most(edit self, from: Int = 0) -> Int {
+// The most draws that can still be made. Only a small class can be searched in full.
+fn Model.most(edit self) -> Int {
+  if @teams.size <= 5 { @most_by_search() } else { @most_by_flow() }
+}
+
+fn Model.most_by_flow(self) -> Int {
+  size = @teams.size
+  (source, sink) = (2 * size, 2 * size + 1)
+  var edges = List<(Int, Int)>(), capacities = List<u32>()
+  for who in 0..size {
+    edges.extend([(source, who), (size + who, sink)])
+    capacities.push(u32(2 - @tickets.count(ticket => ticket.by == who and not ticket.is_void)))
+    capacities.push(u32(2 - @tickets.count(ticket => ticket.of == who and not ticket.is_void)))
+    for of in 0..size {
+      if not @allows(who, of) { continue }
+      edges.push((who, size + of))
+      capacities.push(1)
+    }
+  }
+
+  network = graph.Network.from_edges(sink + 1, edges) else panic("every node is in range")
+  network.max_flow(source, sink, capacities).total
+}
+
+// Tries every way to go on, among the pairs that are numbered `from` or higher.
+fn Model.most_by_search(edit self, from: Int = 0) -> Int {
   size = @teams.size
   var most = 0
   for pair in from..size * size {
     if not @allows(pair / size, pair % size) { continue }
     @tickets.push(Ticket { by: pair / size, of: pair % size })
-    most = max(most, 1 + @most(pair + 1))
+    most = max(most, 1 + @most_by_search(pair + 1))
     _ = @tickets.pop()
     if most == 2 * (size - from / size) { break }  // Nobody makes more than two.
   }
@@ -153,22 +180,22 @@ fn checked_draw(edit round: Round, edit model: Model, student: Size) -> Size? {
 
 type Who = Int where 0 <= it <= 4
 type Layout = Int where 0 <= it <= 4
-type Step = hand_in(Who) | ask(Who) | review(Who) | drop_out(Who)
+type Action = hand_in | ask | review | drop_out
 
-fn play(edit round: Round, edit model: Model, step: Step) {
-  match step {
-    :hand_in(who) => if model.dropped.has(who) {
+fn play(edit round: Round, edit model: Model, action: Action, who: Size) {
+  match action {
+    :hand_in => if model.dropped.has(who) {
       expect round.hand_in(who, work(0)) fails :dropped
     } else {
       round.hand_in(who, work(0))
       _ = model.handed_in.add(who)
     }
-    :ask(who) => _ = checked_draw(edit round, edit model, who)
-    :review(who) => if checked_draw(edit round, edit model, who) is some(at) {
+    :ask => _ = checked_draw(edit round, edit model, who)
+    :review => if checked_draw(edit round, edit model, who) is some(at) {
       round.hand_back(who, at + 1, digest(9))
       model.tickets[at].is_returned = true
     }
-    :drop_out(who) => {
+    :drop_out => {
       round.drop_out(who)
       _ = model.dropped.add(who)
       for edit ticket in model.tickets {
@@ -187,12 +214,23 @@ fn play(edit round: Round, edit model: Model, step: Step) {
   })
 }
 
+// Everyone who's left finishes, and the round has to end with as many draws as it could.
+fn play_out(edit round: Round, edit model: Model) {
+  size = model.teams.size
+  expected_draws = model.tickets.size + model.most()
+  for who in 0..size { play(edit round, edit model, :hand_in, who) }
+  for turn in 0..2 * size { play(edit round, edit model, :review, turn % size) }
+  expect round.draws.size == expected_draws
+  expect not round.draws.any(draw => draw.progress is :open)
+  expect json.decode_saved<Round>(json.encode(round)) == round
+}
+
 // Random steps seldom get far on their own, so some students hand in and review before them.
 test "any order of events matches the model, and then the round can be played out" (
   layout: Layout,
   seed: u64,
   early: [Who; 6],
-  steps: List<Step>,
+  steps: List<(Action, Who)>,
 ) {
   set_time_limit(120s)
   layouts: List<List<Size>> = [
@@ -204,16 +242,40 @@ test "any order of events matches the model, and then the round can be played ou
   ]
   var round = round_of(layouts[layout], seed), model = Model { teams: layouts[layout] }
   for who in early {
-    play(edit round, edit model, :hand_in(who))
-    play(edit round, edit model, :review(who))
+    play(edit round, edit model, :hand_in, who)
+    play(edit round, edit model, :review, who)
   }
 
-  for step in steps { play(edit round, edit model, step) }
+  for (action, who) in steps { play(edit round, edit model, action, who) }
+  expect model.most_by_flow() == model.most_by_search()
+  play_out(edit round, edit model)
+}
 
-  expected_draws = model.tickets.size + model.most()
-  for who in 0..5 { play(edit round, edit model, :hand_in(who)) }
-  for turn in 0..10 { play(edit round, edit model, :review(turn % 5)) }
-  expect round.draws.size == expected_draws
-  expect not round.draws.any(draw => draw.progress is :open)
-  expect json.decode_saved<Round>(json.encode(round)) == round
+type ClassSize = Int where 6 <= it <= 20
+type Dropouts = Int where 0 <= it <= 4
+
+// One team is about half of the class, so most dropouts leave the round short, with little slack.
+test "a larger class with dropouts matches the model" (
+  size: ClassSize,
+  dropouts: Dropouts,
+  seed: u64,
+) {
+  set_time_limit(120s)
+  var rng = random.new(seed)
+  large_team = size / 2 - rng.below(2)
+  var teams =
+    List.filled_by(size, at => Size(if at < large_team { 0 } else { 1 + rng.below(size) }))
+  rng.shuffle(edit teams)
+
+  var steps = List<(Action, Size)>()
+  for who in 0..size {
+    for action in [Action.hand_in, :hand_in, :ask, :review, :review] { steps.push((action, who)) }
+  }
+
+  for _ in 0..dropouts { steps.push((:drop_out, rng.below(size))) }
+  rng.shuffle(edit steps)
+
+  var round = round_of(teams, seed), model = Model { teams }
+  for (action, who) in steps { play(edit round, edit model, action, who) }
+  play_out(edit round, edit model)
 }
