@@ -1,5 +1,5 @@
 // How a round will end, at best.
-import ./matching { Pair, Seat }
+import ./matching { Pair, Seat, is_best_plan, received_by, written_by }
 
 pub data Outlook {
   plan: List<Pair>,  // one best way to share out the draws that remain
@@ -11,9 +11,21 @@ pub data Outlook {
 }
 
 pub fn Outlook.of(seats: [Seat], hint: [Pair] = []) -> Outlook {
+  claim is_best_plan(seats, result.plan)
+  claim result.unwritten.size == seats.size and result.unreceived.size == seats.size
+  claim every at, seat in seats {
+    result.unwritten[at] == seat.owes - written_by(result.plan, at)
+      and result.unreceived[at] == seat.needs - received_by(result.plan, at)
+  }
+
   plan = matching.best_plan(seats, hint)
   var unwritten = seats.map(seat => Int(seat.owes)), unreceived = seats.map(seat => Int(seat.needs))
-  for pair in plan {
+  for done, pair in plan {
+    invariant every at, seat in seats {
+      unwritten[at] == seat.owes - written_by(plan[..done], at)
+        and unreceived[at] == seat.needs - received_by(plan[..done], at)
+    }
+
     unwritten[pair.reviewer] -= 1
     unreceived[pair.author] -= 1
   }

@@ -4,6 +4,7 @@ import splitmix
 import unicode
 import ./drawing
 import ./matching { Pair, Seat, reviews_each }
+import ./outlook { Outlook }
 import ./privacy
 import ./refusal { Refusal }
 import ./roster
@@ -378,8 +379,31 @@ pub fn Round.feedback(self, author: Size) -> List<Digest> {
   })
 }
 
+// How the round will end, at best. `hint` only affects the speed and the choice among equals.
+pub fn Round.outlook(self, hint: [Pair] = []) -> Outlook {
+  claim result.is_completable() == is_completable(@students, @draws)
+
+  // Its plan is a best way to go on, and the shortfalls are what that leaves each student short of.
+  claim is_best_way(@students, @draws, result.plan)
+  claim result.unwritten.size == @students.size and result.unreceived.size == @students.size
+  claim every at, student in @students {
+    if student.has_dropped {
+      result.unwritten[at] == 0 and result.unreceived[at] == 0
+    } else {
+      drawn_by(@draws, at) + matching.written_by(result.plan, at) + result.unwritten[at] == 2
+        and drawn_from(@draws, at) + matching.received_by(result.plan, at) + result.unreceived[at]
+          == 2
+    }
+  }
+
+  seats = @seats()
+  best = Outlook.of(seats, hint)
+  proof best_plan_decides(@students, @draws, seats, best.plan)
+  best
+}
+
 // What's left to share out.
-pub fn Round.seats(self) -> List<Seat> {
+fn Round.seats(self) -> List<Seat> {
   claim describes(result, @students, @draws)
 
   var seats = @students.map(student => {

@@ -76,6 +76,27 @@ test "every work is drawn once before any is drawn twice, where that's safe" (se
   expect Set.of(round.draws.map(draw => draw.author)).size == 6
 }
 
+// Every way to split `size` students into teams of at most `largest`.
+fn team_sizes(size: Int, largest: Int) -> List<List<Int>> {
+  if size == 0 { return [[]] }
+  var splits = List<List<Int>>()
+  for first in 1..=min(size, largest) {
+    for rest in team_sizes(size - first, first) { splits.push([first] + rest) }
+  }
+
+  splits
+}
+
+// This is what `open` tells a teacher whose roster it refuses.
+test "a new round is completable if it has three students, and no team of over half" {
+  size = each(1..=14)
+  for sizes in team_sizes(size, size) {
+    var teams = List<Size>()
+    for team, members in sizes { teams.grow_by(members, team) }
+    expect round_of(teams).outlook().is_completable() == (size >= 3 and 2 * sizes[0] <= size)
+  }
+}
+
 // A model of the rules, which shares no code with the round.
 data Ticket { by: Int, of: Int, is_returned: Bool = false, is_void: Bool = false }
 

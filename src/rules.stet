@@ -86,3 +86,8 @@ pub spec fn can_reach(students: [Student], draws: [Draw], total: Int) -> Bool {
     can_follow(students, draws, rest) and draws.size + rest.size >= total
   }
 }
+
+// Everyone who's still in the round has handed back two reviews, and has been given two.
+pub spec fn is_complete(students: [Student], draws: [Draw]) -> Bool {
+  completes(students, draws, []) and every draw in draws { draw.progress is not :open }
+}

@@ -3,9 +3,10 @@ import io
 import unicode
 import ./box
 import ./layout
-import ./outlook { Outlook }
+import ./matching { Pair }
 import ./roster
 import ./round { Draw, Round, Student }
+import ./rules { is_completable, is_complete }
 
 pub data UnworkableRoster {}
 
@@ -17,9 +18,16 @@ pub UnworkableRoster is Shown {
 }
 
 pub fn open(folder: Path, roster_file: Path) -> Text {
+  // The roster is refused if its round could never be completed, and otherwise goes to the box.
+  claim before box.open(_, fresh) { is_completable(fresh.students, fresh.draws) }
+  claim if succeeds { box.open returned _ }
+  claim if fails UnworkableRoster(_) {
+    any Round.new(_, _) returned fresh { not is_completable(fresh.students, fresh.draws) }
+  }
+
   entries = roster.parse(io.read_text(roster_file))
   fresh = Round.new(entries, Random.bytes(8).load_le64(0))
-  if not Outlook.of(fresh.seats()).is_completable() { fail UnworkableRoster {} }
+  if not fresh.outlook().is_completable() { fail UnworkableRoster {} }
   box.open(folder, fresh)
 
   teams = Set.of(entries.map(entry => entry.team))
@@ -27,11 +35,14 @@ pub fn open(folder: Path, roster_file: Path) -> Text {
 }
 
 pub fn status(folder: Path) -> Text {
+  claim if succeeds {
+    any box.load(_) returned round { result.ends_with(describe_outlook(round)) }
+  }
+
   round = box.load(folder)
   var sections: List<Text> = [student_table(round)]
   if not round.draws.is_empty() { sections.push(draw_table(round)) }
-  sections.push(describe_outlook(round))
-  sections.join("\n")
+  sections.join("\n") + "\n" + describe_outlook(round)
 }
 
 fn student_table(round: Round) -> Text {
@@ -73,8 +84,21 @@ fn draw_table(round: Round) -> Text {
   unicode.format_table(rows, [])
 }
 
+// The text begins with the verdict that's true of the round.
+spec fn tells_outlook(text: [u8], round: Round) -> Bool {
+  if is_complete(round.students, round.draws) {
+    text == "The round is complete.\n".bytes
+  } else if is_completable(round.students, round.draws) {
+    "The round can be completed. ".bytes.is_prefix_of(text)
+  } else {
+    "The round can't be completed in full. ".bytes.is_prefix_of(text)
+  }
+}
+
 fn describe_outlook(round: Round) -> Text {
-  outlook = Outlook.of(round.seats())
+  claim tells_outlook(result, round)
+
+  outlook = round.outlook()
   open_count = round.draws.count(draw => draw.progress is :open)
   remaining = "Reviews under way: {open_count}. Still to draw: {outlook.plan.size}.\n"
   if outlook.is_completable() {
@@ -120,6 +144,10 @@ pub fn drop_out(folder: Path, name: Str) -> Text {
 }
 
 fn drop_and_describe(edit round: Round, student: Size) -> Text {
+  require student < round.students.size
+  claim round == after_dropout(old round, student)
+  claim result.ends_with(describe_outlook(round))
+
   var text = ""
   for at, draw in round.draws {
     if draw.depends_on(student) {
@@ -131,12 +159,27 @@ fn drop_and_describe(edit round: Round, student: Size) -> Text {
   text + describe_outlook(round)
 }
 
+fn after_dropout(round: Round, student: Size) -> Round {
+  require student < round.students.size
+
+  var after = copy round
+  after.drop_out(student)
+  after
+}
+
 fn describe_draw(round: Round, draw: Draw) -> Text {
   "{round.students[draw.reviewer].name}'s review of {round.students[draw.author].name}'s work"
 }
 
 // Shows what would happen if this student dropped out, and changes nothing.
 pub fn what_if(folder: Path, name: Str) -> Text {
+  claim never uses files except [files.read]
+  claim if succeeds {
+    any box.load(_) returned round {
+      result.ends_with(describe_outlook(after_dropout(round, round.find(name))))
+    }
+  }
+
   var round = box.load(folder)
   student = round.find(name)
   effects = drop_and_describe(edit round, student)
@@ -145,25 +188,33 @@ pub fn what_if(folder: Path, name: Str) -> Text {
 
 // The same for each student in turn, in one line each.
 pub fn what_if_anyone(folder: Path) -> Text {
+  claim never uses files except [files.read]
+
   round = box.load(folder)
-  plan = Outlook.of(round.seats()).plan
+  plan = round.outlook().plan
   var rows: List<List<Text>> = [
     ["Dropping out", "Completable", "Copies canceled", "Too few written", "Too few received"],
   ]
 
   for at, student in round.students {
-    if student.has_dropped { continue }
-    var after = copy round
-    after.drop_out(at)
-    outlook = Outlook.of(after.seats(), hint: plan)
-    rows.push([
-      student.name,
-      if outlook.is_completable() { "yes" } else { "no" },
-      "{round.draws.count(draw => draw.depends_on(at))}",
-      "{outlook.unwritten.sum()}",
-      "{outlook.unreceived.sum()}",
-    ])
+    if not student.has_dropped { rows.push(dropout_row(round, at, hint: plan)) }
   }
 
   unicode.format_table(rows, [])
+}
+
+fn dropout_row(round: Round, student: Size, hint: [Pair]) -> List<Text> {
+  require student < round.students.size
+  spec after = after_dropout(round, student)
+  claim result.size == 5 and result[0] == round.students[student].name
+  claim result[1] == if is_completable(after.students, after.draws) { "yes" } else { "no" }
+
+  outlook = after_dropout(round, student).outlook(hint)
+  [
+    round.students[student].name,
+    if outlook.is_completable() { "yes" } else { "no" },
+    "{round.draws.count(draw => draw.depends_on(student))}",
+    "{outlook.unwritten.sum()}",
+    "{outlook.unreceived.sum()}",
+  ]
 }

@@ -148,3 +148,24 @@ proof fn safe_draw_loses_nothing(students: [Student], draws: [Draw], draw: Draw)
     the_rest_can_still_follow(students, draws, draw, rest)
   }
 }
+
+proof fn best_plan_decides(students: [Student], draws: [Draw], seats: [Seat], best: [Pair]) {
+  require describes(seats, students, draws)
+  require matching.is_best_plan(seats, best), best.size <= Size.max_items()
+  claim is_best_way(students, draws, best)
+  claim fills(seats, best) == completes(students, draws, best)
+  claim fills(seats, best) == is_completable(students, draws)
+
+  prove every other: List<Pair> {
+    matching.is_plan(seats, other) == can_follow(students, draws, other)
+  } by {
+    plans_can_follow(students, draws, seats, other)
+  }
+
+  prove every full: List<Pair> {
+    if completes(students, draws, full) { fills(seats, best) }
+  } by {
+    prove fills(seats, full)
+    full_plans_are_the_largest(seats, full, best)
+  }
+}
