@@ -7,6 +7,7 @@ import io
 import json
 import sha256
 import ./round { Digest, Round }
+import ./rules { keeps_draws, keeps_students }
 
 // A run that has been suspended keeps its lock, so the others don't wait for ever.
 const lock_wait = 30s
@@ -27,6 +28,15 @@ pub Problem is Shown {
 // Puts a new round in the box. If it has one with the same roster, that's kept, so that this can be
 // run again after an interruption.
 pub fn open(folder: Path, fresh: Round) {
+  claim before load(_) { io.lock returned _ }
+  claim if succeeds { save returned _ }
+
+  // A round that's there is never replaced, even if it's damaged.
+  claim before save(_, now) {
+    (last load(folder) returned was and identical(now, was))
+      or (load(folder) failed Problem.no_round and identical(now, fresh))
+  }
+
   io.make_folders("{folder}/files")
   _lock = lock(folder)
   kept = load(folder) catch Problem.no_round { copy fresh }
@@ -44,14 +54,22 @@ pub fn change<T: Owned, E>(
   claim before load(_) { io.lock returned _ }
   claim if succeeds { save returned _ }
 
+  // Whatever the command is, it can't undo what the box has accepted.
+  claim before save(_, now) {
+    last load(folder) returned was and keeps_draws(was, now) and keeps_students(was, now)
+  }
+
+  // The file goes first, so that the round never names one that isn't there.
+  claim before save(_, _) {
+    if attachment is some(contents) { save_attachment(folder, contents) returned _ }
+  }
+
   // A mistyped folder shouldn't be left with a lock file.
   if not io.exists("{folder}/round.json") { fail Problem.no_round }
   _lock = lock(folder)
   var round = load(folder)
   answer = apply(edit round)
-
-  // The file goes first, so that the round never names one that isn't there.
-  if attachment is some(contents) { io.save("{folder}/files/{digest_of(contents)}", contents) }
+  if attachment is some(contents) { save_attachment(folder, contents) }
 
   // This saves even if nothing changed, since the last run may have been killed before its sync.
   save(folder, round)
@@ -60,7 +78,17 @@ pub fn change<T: Owned, E>(
 
 pub fn digest_of(contents: [u8]) -> Digest { codec.hex(sha256.sha256(contents)) }
 
+fn save_attachment(folder: Path, contents: [u8]) {
+  claim if succeeds {
+    any io.save(_, saved, durable) returned _ { saved == contents and durable }
+  }
+
+  io.save("{folder}/files/{digest_of(contents)}", contents)
+}
+
 pub fn read_attachment(folder: Path, digest: Digest) -> List<u8> {
+  claim if succeeds { digest_of(result) == digest }
+
   contents = io.read("{folder}/files/{digest}")
   if digest_of(contents) != digest { fail Problem.damaged("files/{digest} has been altered") }
   contents
@@ -75,7 +103,9 @@ pub fn load(folder: Path) -> Round {
 }
 
 fn save(folder: Path, round: Round) {
-  claim if succeeds { io.save returned _ }
+  claim if succeeds {
+    any io.save(_, saved, durable) returned _ { saved == json.encode(round).bytes and durable }
+  }
 
   io.save("{folder}/round.json", json.encode(round))
 }

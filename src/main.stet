@@ -10,6 +10,9 @@ import ./round { CopyNumber }
 import ./student
 import ./teacher
 
+// The box's claims cover every command, since there's no other way to write to it.
+claim never uses files except [files.read, box.open, box.change, student.write_copy]
+
 // Swaps classmates' work for peer review, through a shared folder.
 data Options {
   box: cli.File?,  // the shared folder, if it isn't the one that SWAPBOX names

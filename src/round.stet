@@ -10,7 +10,7 @@ import ./refusal { Refusal }
 import ./roster
 import ./rules {
   can_follow, can_reach, completes, is_best_way, is_safe_draw, drawn_by, drawn_from, has_drawn,
-  has_open_draw, is_completable, is_previous_draw,
+  has_open_draw, is_completable, is_previous_draw, keeps_draws, keeps_students,
 }
 
 part proofs/round
@@ -70,36 +70,14 @@ pub type Round {
     }
   }
 
-  // A draw is never removed, given to someone else or pointed at another file, and one whose review
-  // is back stays that way.
+  // No change undoes what has happened.
   claim every method {
-    @draws.size >= old @draws.size
-      and @students.size == old @students.size
-      and every at, was in old @draws {
-        @draws[at].reviewer == was.reviewer
-          and @draws[at].author == was.author
-          and @students[was.author].work == (old @students)[was.author].work
-          and (was.progress is not :returned(_) or @draws[at].progress is :returned(_))
-      }
+    keeps_draws(old self, self) and keeps_students(old self, self)
   }
 
-  // A canceled draw stays canceled.
-  claim every method {
-    every at, was in old @draws {
-      if was.progress is :canceled { at < @draws.size and @draws[at].progress is :canceled }
-    }
-  }
-
-  // Names and teams never change, work that's handed in is never taken out, and a student who has
-  // dropped out stays as they were.
-  claim every method {
-    every at, was in old @students {
-      at < @students.size
-        and @students[at].name == was.name
-        and @students[at].team == was.team
-        and (was.work is none or @students[at].work is not none)
-        and (not was.has_dropped or @students[at] == was)
-    }
+  // Only a dropout can make a completable round impossible to complete.
+  claim every method except [drop_out] {
+    if is_completable(old @students, old @draws) { is_completable(@students, @draws) }
   }
 
 pub Round is Json { is_saved = true }
@@ -178,10 +156,8 @@ pub fn Round.draw(edit self, reviewer: Size) -> Size {
     @draws == old @draws + [@draws[result]] and result == old @draws.size
   }
 
-  // A completable round stays completable.
-  claim if is_completable(old @students, old @draws) { is_completable(@students, @draws) }
-
-  // Nor does a round that a dropout has left short get any shorter.
+  // A completable round stays completable, as Round claims, and one that a dropout has left short
+  // gets no shorter.
   claim every total: Int {
     if can_reach(old @students, old @draws, total) { can_reach(@students, @draws, total) }
   }

@@ -1,6 +1,6 @@
 // The terms in which the round's claims are stated. The code doesn't use them.
 import ./matching { Pair, received_by, written_by }
-import ./round { Draw, Student }
+import ./round { Draw, Round, Student }
 
 pub spec fn drawn_by(draws: [Draw], student: Int) -> Int {
   draws.count(draw => draw.reviewer == student and draw.progress is not :canceled)
@@ -23,6 +23,31 @@ pub spec fn is_previous_draw(draws: [Draw], earlier: Int, later: Int) -> Bool {
   0 <= earlier < later < draws.size
     and draws[earlier].reviewer == draws[later].reviewer
     and every between in earlier + 1..later { draws[between].reviewer != draws[later].reviewer }
+}
+
+// A draw is never removed, given to someone else or pointed at another file. One whose review is
+// back stays that way, and so does one that's canceled.
+pub spec fn keeps_draws(was: Round, now: Round) -> Bool {
+  now.draws.size >= was.draws.size
+    and now.students.size == was.students.size
+    and every at, draw in was.draws {
+      now.draws[at].reviewer == draw.reviewer
+        and now.draws[at].author == draw.author
+        and now.students[draw.author].work == was.students[draw.author].work
+        and (draw.progress is not :returned(_) or now.draws[at].progress is :returned(_))
+        and (draw.progress is not :canceled or now.draws[at].progress is :canceled)
+    }
+}
+
+// Names and teams never change, work that's handed in is never taken out, and a student who has
+// dropped out stays as they were.
+pub spec fn keeps_students(was: Round, now: Round) -> Bool {
+  now.students.size == was.students.size and every at, student in was.students {
+    now.students[at].name == student.name
+      and now.students[at].team == student.team
+      and (student.work is none or now.students[at].work is not none)
+      and (not student.has_dropped or now.students[at] == student)
+  }
 }
 
 // Drawing these pairs would break no rule, and would leave everyone who's still in the round with
