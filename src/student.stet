@@ -5,9 +5,25 @@ import ./box
 import ./layout
 import ./privacy
 import ./refusal { Refusal }
-import ./round { CopyNumber, Work }
+import ./round { CopyNumber, Round, Work }
+
+// The name that was typed has been looked up, and is this student's.
+spec fn is_named(student: Size, name: Str) -> Bool { Round.find(_, name) returned student }
+
+spec fn is_submitted(attachment: [u8]?, file: Path) -> Bool {
+  any io.read(from, _) returned contents { from == file and attachment == contents }
+}
 
 pub fn hand_in(folder: Path, name: Str, file: Path) -> Text {
+  // The file's bytes are what's kept, and what's recorded as the named student's work.
+  claim if succeeds { box.change returned _ and Round.hand_in returned _ }
+  claim before box.change(_, attachment, _) { is_submitted(attachment, file) }
+  claim before Round.hand_in(_, author, work) {
+    is_named(author, name) and any io.read(from, _) returned contents {
+      from == file and work.digest == box.digest_of(contents)
+    }
+  }
+
   contents = read_submission(file)
   work = Work {
     digest: box.digest_of(contents),
@@ -22,6 +38,15 @@ pub fn hand_in(folder: Path, name: Str, file: Path) -> Text {
 // and whatever interrupts this, the next run finishes the same draw.
 pub fn draw(folder: Path, name: Str) -> Text {
   claim before write_copy(_, _) { box.change returned _ }
+  claim if succeeds { write_copy returned _ }
+
+  // The copy has the checksum of the work that the named student drew.
+  claim before write_copy(_, contents) {
+    any Round.draw(round, reviewer) returned at {
+      is_named(reviewer, name)
+        and round.students[round.draws[at].author].work?.digest == box.digest_of(contents)
+    }
+  }
 
   assignment = box.change(folder, none, (edit round) => {
     at = round.draw(round.find(name))
@@ -52,6 +77,16 @@ fn write_copy(file_name: Str, contents: [u8]) {
 }
 
 pub fn hand_back(folder: Path, name: Str, number: CopyNumber, file: Path) -> Text {
+  // The file's bytes are what's kept, and what's recorded as the named student's review of that
+  // copy.
+  claim if succeeds { box.change returned _ and Round.hand_back returned _ }
+  claim before box.change(_, attachment, _) { is_submitted(attachment, file) }
+  claim before Round.hand_back(_, reviewer, copy_number, review) {
+    is_named(reviewer, name) and copy_number == number and any io.read(from, _) returned contents {
+      from == file and review == box.digest_of(contents)
+    }
+  }
+
   contents = read_submission(file)
   if contents.utf8() is none { fail Refusal.not_text }
   review = box.digest_of(contents)
@@ -60,6 +95,16 @@ pub fn hand_back(folder: Path, name: Str, number: CopyNumber, file: Path) -> Tex
 }
 
 pub fn feedback(folder: Path, name: Str) -> Text {
+  // It opens no file of the box's but the round, and the reviews of the named student's work.
+  claim never uses files except [box.load, box.read_attachment]
+  claim before box.read_attachment(_, review) {
+    any box.load(_) returned round {
+      any draw in round.draws {
+        is_named(draw.author, name) and draw.progress == :returned(review)
+      }
+    }
+  }
+
   round = box.load(folder)
   var sections = List<Text>()
   for at, review in round.feedback(round.find(name)) {

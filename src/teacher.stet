@@ -136,6 +136,9 @@ pub fn reviews(folder: Path) -> Text {
 }
 
 pub fn drop_out(folder: Path, name: Str) -> Text {
+  claim if succeeds { box.change returned _ and Round.drop_out returned _ }
+  claim before Round.drop_out(_, student) { Round.find(_, name) returned student }
+
   box.change(folder, none, (edit round) => {
     student = round.find(name)
     effects = drop_and_describe(edit round, student)
