@@ -3,6 +3,7 @@ import cli
 import io
 import settings
 import system
+import ./anonymity
 import ./box
 import ./refusal { Refusal }
 import ./roster

@@ -156,6 +156,17 @@ pub fn Round.draw(edit self, reviewer: Size) -> Size {
     @draws == old @draws + [@draws[result]] and result == old @draws.size
   }
 
+  // Some refusals follow from the student's own standing. The others are up to the matching.
+  claim if @students[reviewer].has_dropped {
+    fails Refusal.dropped
+  } else if @students[reviewer].work is none {
+    fails Refusal.hand_in_first
+  } else if drawn_by(old @draws, reviewer) == 2 and not has_open_draw(old @draws, reviewer) {
+    fails Refusal.all_done
+  } else {
+    succeeds or fails Refusal.not_yet or fails Refusal.nothing_left
+  }
+
   // A completable round stays completable, as Round claims, and one that a dropout has left short
   // gets no shorter.
   claim every total: Int {

@@ -1,0 +1,85 @@
+// The proof that the round's answers to a student don't depend on who wrote or reviewed a work.
+// Nothing calls these functions. Each asks the same of two rounds that look alike to the student.
+import ./refusal { Refusal }
+import ./round { CopyNumber, Digest, Round, Work }
+import ./rules { drawn_by, has_open_draw }
+
+// The rounds agree on all that the student may know: their own standing, the works that they drew,
+// and what became of the draws by them and of their work. Anything else may differ, such as who is
+// on the other side of those draws, and every classmate's name and team.
+pub spec fn look_alike(one: Round, other: Round, student: Int) -> Bool {
+  0 <= student < min(one.students.size, other.students.size)
+    and one.students[student] == other.students[student]
+    and one.draws.size == other.draws.size
+    and every at, draw in one.draws {
+      twin = other.draws[at]
+      (draw.reviewer == student) == (twin.reviewer == student)
+        and (draw.author == student) == (twin.author == student)
+        and (if draw.reviewer == student or draw.author == student {
+          draw.progress == twin.progress
+        })
+        and (if draw.reviewer == student {
+          one.students[draw.author].work == other.students[twin.author].work
+        })
+    }
+}
+
+pub proof fn feedback_is_anonymous(one: Round, other: Round, student: Size) {
+  require look_alike(one, other, student)
+  claim one.feedback(student) == other.feedback(student)
+}
+
+pub proof fn assignment_is_anonymous(one: Round, other: Round, student: Size, at: Size) {
+  require look_alike(one, other, student), at < one.draws.size, one.draws[at].reviewer == student
+  claim one.assignment(at) == other.assignment(at)
+}
+
+pub fn hand_in_is_anonymous(edit one: Round, edit other: Round, student: Size, work: Work) -> Bool
+    fails nothing {
+  proved require look_alike(one, other, student)
+  claim result
+
+  refusal_of(() => one.hand_in(student, work)) == refusal_of(() => other.hand_in(student, work))
+}
+
+pub fn hand_back_is_anonymous(
+  edit one: Round,
+  edit other: Round,
+  student: Size,
+  number: CopyNumber,
+  review: Digest,
+) -> Bool fails nothing {
+  proved require look_alike(one, other, student)
+  claim result
+
+  refusal_of(() => one.hand_back(student, number, review))
+    == refusal_of(() => other.hand_back(student, number, review))
+}
+
+// Whether a new draw is granted has to depend on the rest of the class, or it couldn't keep the
+// round completable. That's the only way in which the two answers can differ.
+pub fn draw_is_anonymous(edit one: Round, edit other: Round, student: Size) -> Bool fails nothing {
+  proved require look_alike(one, other, student)
+  claim result
+
+  prove drawn_by(one.draws, student) == drawn_by(other.draws, student)
+  prove has_open_draw(one.draws, student) == has_open_draw(other.draws, student)
+  next = one.draws.size
+  (first, second) = (ask(edit one, student), ask(edit other, student))
+  first == second or (is_up_to_the_matching(first, next) and is_up_to_the_matching(second, next))
+}
+
+type Answer = drawn(Size) | refused(Refusal)
+
+fn ask(edit round: Round, student: Size) -> Answer {
+  :drawn(round.draw(student) catch refusal { return :refused(refusal) })
+}
+
+fn is_up_to_the_matching(answer: Answer, next: Size) -> Bool {
+  answer == :drawn(next) or answer is :refused(:not_yet | :nothing_left)
+}
+
+fn refusal_of(change: fn() fails Refusal) -> Refusal? {
+  change() catch refusal { return refusal }
+  none
+}
