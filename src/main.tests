@@ -1,4 +1,5 @@
 // These tests run the real main on a simulated machine.
+import json { Json }
 import server/scenarios {
   CommandResult, check_all_or_nothing, check_concurrent, main_host, read_file, remove_file,
   run_command, start_command, wait, write_file,
@@ -404,5 +405,121 @@ test "a command that only reads doesn't wait for the lock, and writes nothing" w
     })
 
     expect every_file() == files
+  })
+}
+
+// round.json, in a form that a test can edit.
+data SavedRound is Json { students: List<round.Student>, draws: List<round.Draw>, seed: u64 }
+
+fn saved_round() -> SavedRound { json.decode<SavedRound>(read_file("box/round.json") else "") }
+
+// Rewrites the round so that each of the student's classmates has done what the next one really
+// did. So every work that the student drew has another author, and every review another reviewer.
+fn recast_classmates(student: Size) {
+  real = saved_round()
+  classmates = List.filled_by(real.students.size, at => Size(at)).filter(at => at != student)
+  var actor_for = List.filled(real.students.size, student)
+  for at, classmate in classmates {
+    actor_for[classmate] = classmates[(at + 1) % classmates.size]
+  }
+
+  var recast = copy real
+  for at, role in real.students {
+    recast.students[actor_for[at]] = round.Student {
+      ..role,
+      name: real.students[actor_for[at]].name,
+    }
+  }
+
+  for edit draw in recast.draws {
+    (draw.reviewer, draw.author) = (actor_for[draw.reviewer], actor_for[draw.author])
+  }
+
+  write_file("box/round.json", json.encode(recast))
+}
+
+// Runs a command, and removes any copy that it makes. Returns all that a student sees of it.
+fn observe(arguments: Str) -> (CommandResult, List<(Text, List<u8>)>) {
+  before = every_file()
+  result = run_command(arguments)
+  copies = every_file().filter_map((path, contents) => {
+    if before.has(path) or path.starts_with("box/") { none } else { (path, contents) }
+  })
+
+  for (path, _) in copies { remove_file(path) }
+  (result, copies)
+}
+
+// Runs a student's command with the classmates recast, and then for real. They mustn't be able to
+// tell which was which.
+fn run_both_ways(student: Size, arguments: Str) -> CommandResult {
+  real = saved_round()
+  recast_classmates(student)
+  (recast_result, recast_copies) = observe(arguments)
+  write_file("box/round.json", json.encode(real))
+  (result, copies) = observe(arguments)
+
+  expect result == recast_result
+  if saved_round().draws.size == real.draws.size {
+    expect copies == recast_copies
+  } else {
+    // A new draw picks at random, so it may be of another work.
+    expect copies.map(made => made.0) == recast_copies.map(made => made.0)
+  }
+
+  result
+}
+
+// A round that meets every answer that depends on the draws. Each line has a command, and part of
+// its answer.
+const anonymous_round: List<(Text, Text)> = [
+  ("draw Ann", "hand in your own work"),
+  ("hand-in Ann other.py", "is handed in"),
+  ("hand-in Ann Ann.py", "is handed in"),
+  ("draw Ann", "nothing that you can draw yet"),
+  ("hand-in Bob Bob.py", "is handed in"),
+  ("draw Ann", "reviewing copy 1,"),
+  ("hand-in Bob other.py", "has already been drawn"),
+  ("hand-in Ann other.py", "you've drawn a classmate's work"),
+  ("hand-in Cy Cy.py", "is handed in"),
+  ("draw Ann", "reviewing copy 1,"),
+  ("hand-back Bob 1 Bob.py", "you haven't drawn a copy with that number"),
+  ("hand-back Cy 1 Cy.py", "you haven't drawn a copy with that number"),
+  ("hand-back Cy 2 Cy.py", "you haven't drawn a copy with that number"),
+  ("feedback Bob", "No review"),
+  ("hand-back Ann 1 Ann.py", "is handed back"),
+  ("feedback Bob", "Review 1 of"),
+  ("draw Ann", "reviewing copy 2,"),
+  ("hand-back Ann 2 other.py", "is handed back"),
+  ("draw Ann", "you've handed back both"),
+  ("draw Cy", "reviewing copy 3,"),
+  ("drop Ann", "Copy 3 is canceled"),
+  ("draw Ann", "you've been dropped"),
+  ("feedback Ann", "No review"),
+  ("hand-back Cy 3 Cy.py", "that copy was canceled"),
+  ("draw Cy", "Copy 3 was canceled"),
+  ("draw Cy", "reviewing copy 4,"),
+  ("hand-back Cy 4 Cy.py", "is handed back"),
+  ("feedback Bob", "Review 2 of"),
+  ("drop Dee", "has dropped out"),
+  ("draw Cy", "no work is left"),
+]
+
+test "what a student sees doesn't depend on who wrote or reviewed a work" with scenarios {
+  names = ["Ann", "Bob", "Cy", "Dee"]
+  with_class(names.join("\n"), () => {
+    write_file("other.py", "pass\n")
+    for (command, answer) in anonymous_round {
+      if command.starts_with("drop") {
+        expect ok(command).contains(answer)
+        continue
+      }
+
+      student = names.find_where(name => command.words().get(1) == name) else panic("no such name")
+      result = run_both_ways(student, command)
+      seen = result.stdout + result.stderr
+      expect seen.contains(answer)
+      expect not names.any(name => name != names[student] and seen.contains(name))
+    }
   })
 }
