@@ -122,6 +122,16 @@ test "a draw gives an anonymous copy, and the same one until it's reviewed" with
   })
 }
 
+test "a name in place of an extension isn't passed on" with scenarios {
+  with_class("Ann Lee\nBob\nCy", () => {
+    write_file("homework.AnnLee", "print(0)\n")
+    _ = ok("hand-in 'Ann Lee' homework.AnnLee")
+    _ = ok("hand-in Bob Bob.py")
+    expect ok("draw Bob").starts_with("You're reviewing copy 1, which is in copy-1.\n")
+    expect read_file("copy-1") == "print(0)\n"
+  })
+}
+
 test "a student who has to wait gets an exit code of its own" with scenarios {
   with_two_works(() => {
     _ = ok("draw Ann")

@@ -8,8 +8,25 @@ pub type Extension = Text where it.bytes.all(b => b == '.' or b.is_letter() or b
 pub fn safe_extension(path: Str, student_name: Str) -> Extension {
   (stem, some(ending)) = path.cut_last('.') else return ""
   extension = if stem.ends_with(".tar") { ".tar.{ending}" } else { ".{ending}" }
-  if ending.is_empty() or mentions(extension, student_name) { return "" }
+  if ending.is_empty() or mentions(extension, student_name) or spells(ending, student_name) {
+    return ""
+  }
+
   Extension.of(extension) else ""
+}
+
+// Whether the word is just parts of the name run together, as AnnLee and s1042 can be. A part
+// that's inside a longer word doesn't count, or Ava's would be the only copies without their .java.
+fn spells(word: Str, student_name: Str) -> Bool {
+  parts = runs_of(student_name, c => unicode.is_letter(c) or c.is_digit())
+  var rest = unicode.name_key(word), has_long_part = false
+  for part in parts.sorted_by(part => -part.size) {
+    (before, some(after)) = rest.cut_text(part) else continue
+    rest = "{before}{after}"
+    has_long_part = has_long_part or part.char_count() > 1
+  }
+
+  has_long_part and rest.bytes.all(b => b.is_digit())
 }
 
 // Whether any part of the name appears as a word. Initials are too common in code to count.
@@ -22,9 +39,11 @@ pub fn mentions(contents: [u8], student_name: Str) -> Bool {
   false
 }
 
-fn words_of(text: Str) -> List<Text> {
+fn words_of(text: Str) -> List<Text> { runs_of(text, c => unicode.is_letter(c)) }
+
+fn runs_of(text: Str, belongs: fn(Char) -> Bool) -> List<Text> {
   letters = unicode.name_key(text).char_list()
-  letters.split_where(c => not unicode.is_letter(c)).map(word => {
+  letters.split_where(c => not belongs(c)).map(word => {
     var spelled = ""
     for c in word { spelled.push_char(c) }
     spelled
@@ -37,6 +56,20 @@ test "only a plain extension is kept" {
   expect safe_extension(each("Makefile", "sort.", "v1.0/sort", "a.b c", "sort.LEE"), "Ann Lee")
     == ""
   expect safe_extension("sort.c", "Ann C. Lee") == ".c"
+}
+
+test "an extension that spells the student's name isn't kept" {
+  expect safe_extension(
+    each("hw.AnnLee", "hw.leeann2", "hw.AnnCLee", "hw.tar.AnnLee"),
+    "Ann C. Lee",
+  ) == ""
+  expect safe_extension("hw.S1042", "s1042") == ""
+  expect safe_extension("hw.20271042", "20271042") == ""
+  expect safe_extension("hw.OBrien", "Pat O'Brien") == ""
+
+  expect safe_extension("Sort.java", "Ava Lee") == ".java"
+  expect safe_extension("hw.7z", "Z 7") == ".7z"
+  expect safe_extension("sort.s", "s1042") == ".s"
 }
 
 test "a name is noticed as a whole word, in any case" {
