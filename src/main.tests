@@ -423,14 +423,14 @@ data SavedRound is Json { students: List<round.Student>, draws: List<round.Draw>
 
 fn saved_round() -> SavedRound { json.decode<SavedRound>(read_file("box/round.json") else "") }
 
-// Rewrites the round so that each of the student's classmates has done what the next one really
-// did. So every work that the student drew has another author, and every review another reviewer.
-fn recast_classmates(student: Size) {
+// Rewrites the round so that what each classmate did was done by the one who's `shift` places on.
+// So every work that the student drew has another author, and every review another reviewer.
+fn recast_classmates(student: Size, shift: Size) {
   real = saved_round()
   classmates = List.filled_by(real.students.size, at => Size(at)).filter(at => at != student)
   var actor_for = List.filled(real.students.size, student)
   for at, classmate in classmates {
-    actor_for[classmate] = classmates[(at + 1) % classmates.size]
+    actor_for[classmate] = classmates[(at + shift) % classmates.size]
   }
 
   var recast = copy real
@@ -462,9 +462,9 @@ fn observe(arguments: Str) -> (CommandResult, List<(Text, List<u8>)>) {
 
 // Runs a student's command with the classmates recast, and then for real. They mustn't be able to
 // tell which was which.
-fn run_both_ways(student: Size, arguments: Str) -> CommandResult {
+fn run_both_ways(student: Size, shift: Size, arguments: Str) -> CommandResult {
   real = saved_round()
-  recast_classmates(student)
+  recast_classmates(student, shift)
   (recast_result, recast_copies) = observe(arguments)
   write_file("box/round.json", json.encode(real))
   (result, copies) = observe(arguments)
@@ -516,7 +516,7 @@ const anonymous_round: List<(Text, Text)> = [
 ]
 
 test "what a student sees doesn't depend on who wrote or reviewed a work" with scenarios {
-  names = ["Ann", "Bob", "Cy", "Dee"]
+  (names, shift) = (["Ann", "Bob", "Cy", "Dee"], each(1, 2))
   with_class(names.join("\n"), () => {
     write_file("other.py", "pass\n")
     for (command, answer) in anonymous_round {
@@ -526,10 +526,20 @@ test "what a student sees doesn't depend on who wrote or reviewed a work" with s
       }
 
       student = names.find_where(name => command.words().get(1) == name) else panic("no such name")
-      result = run_both_ways(student, command)
+      result = run_both_ways(student, shift, command)
       seen = result.stdout + result.stderr
       expect seen.contains(answer)
       expect not names.any(name => name != names[student] and seen.contains(name))
     }
+  })
+}
+
+// With a seed that was known, a student could work out from the roster whose work they drew.
+test "each round has a seed of its own" with scenarios {
+  with_class("Ann\nBob\nCy", () => {
+    first = saved_round().seed
+    remove_file("box/round.json")
+    _ = ok("open roster")
+    expect saved_round().seed != first
   })
 }

@@ -69,6 +69,19 @@ test "the roster's order doesn't say whose work is drawn" {
   expect authors.keys().sorted() == [1, 2, 3, 4]
 }
 
+test "no classmate is a better guess than another for whose work was drawn" {
+  var counts = List.filled(5, 0)
+  for seed in 0..400 {
+    var round = round_of([0, 1, 2, 3, 4], u64(seed))
+    round.hand_in_all()
+    round.review(2)
+    counts[round.draws[0].author] += 1
+  }
+
+  // A fair draw gives each 100, give or take 9.
+  for author in [0, 1, 3, 4] { expect 70 <= counts[author] <= 130 }
+}
+
 test "every work is drawn once before any is drawn twice, where that's safe" (seed: u64) {
   var round = round_of([0, 1, 2, 3, 4, 5, 6, 7], seed)
   round.hand_in_all()
