@@ -30,6 +30,7 @@ pub Problem is Shown {
 pub fn open(folder: Path, fresh: Round) {
   claim before load(_) { io.lock returned _ }
   claim if succeeds { save returned _ }
+  claim before save(_, now) { now.has_same_roster(fresh) }
 
   // A round that's there is never replaced, even if it's damaged.
   claim before save(_, now) {

@@ -543,3 +543,33 @@ test "each round has a seed of its own" with scenarios {
     expect saved_round().seed != first
   })
 }
+
+type Damage = own_work | teammate | same_work_twice | third_draw | no_such_student | not_handed_in
+
+test "a saved round that breaks a rule is refused, without saying whose draw it is" with scenarios {
+  damage = each(Damage.all)
+  with_draws_under_way(() => {
+    for name in ["Cy", "Dee", "Eve"] { _ = ok("hand-in {name} {name}.py") }
+    var saved = saved_round()
+    reviewed = saved.draws[0]  // by Ann, of Bob's work
+    match damage {
+      :own_work => saved.draws[0].author = 0
+      :teammate => saved.students[1].team = saved.students[0].team
+      :same_work_twice => saved.draws.push(reviewed)
+      :third_draw => for author in [2, 3] { saved.draws.push(round.Draw { ..reviewed, author }) }
+      :no_such_student => saved.draws[0].author = 5
+      :not_handed_in => saved.students[1].work = none
+    }
+
+    write_file("box/round.json", json.encode(saved))
+    files = every_file()
+    for command in ["draw Cy", "hand-back Bob 2 review.txt", "feedback Bob", "open roster"] {
+      result = run_command(command)
+      expect (result.exit_code, result.stdout) == (2, "")
+      expect result.stderr.starts_with("swapbox: the box is damaged: round.json: breaks a rule")
+      expect not saved.students.any(student => result.stderr.contains(student.name))
+    }
+
+    expect every_file() == files
+  })
+}

@@ -52,3 +52,24 @@ test "a roster that can't be trusted is refused" {
   expect parse("Ann\tBob") fails :bad_name(1)
   expect parse("Ann\nBob, ANN") fails :repeated(2, "ANN")
 }
+
+// What a test puts between two names.
+table Gap | text: Str         | ends_team: Bool {
+  comma   | ","               | false
+  spaced  | " ,\t"            | false
+  newline | "\n"              | true
+  windows | "\r\n"            | true
+  blank   | "\n \n"           | true
+  comment | " # Zed, Yu\n#\n" | true
+}
+
+test "two students are teammates exactly when they share a line" (gaps: List<Gap>) {
+  var text = "Student 0", expected: List<Entry> = [Entry { name: "Student 0", team: 0 }]
+  for at, gap in gaps {
+    text += "{gap.text}Student {at + 1}"
+    team = expected[at].team + Int(gap.ends_team)
+    expected.push(Entry { name: "Student {at + 1}", team })
+  }
+
+  expect parse(text) == expected
+}

@@ -93,6 +93,11 @@ pub fn Round.new(entries: [roster.Entry], seed: u64) -> Round {
 }
 
 pub fn Round.has_same_roster(self, other: Round) -> Bool {
+  claim result
+    == (@students.size == other.students.size and every at, student in @students {
+      student.name == other.students[at].name and student.team == other.students[at].team
+    })
+
   @students.map(student => (student.name, student.team))
     == other.students.map(student => (student.name, student.team))
 }
