@@ -63,7 +63,6 @@ pub fn draw_is_anonymous(edit one: Round, edit other: Round, student: Size) -> B
   claim result
 
   prove drawn_by(one.draws, student) == drawn_by(other.draws, student)
-  prove has_open_draw(one.draws, student) == has_open_draw(other.draws, student)
   next = one.draws.size
   (first, second) = (ask(edit one, student), ask(edit other, student))
   first == second or (is_up_to_the_matching(first, next) and is_up_to_the_matching(second, next))

@@ -52,8 +52,6 @@ pub fn first_safe(seats: [Seat], reviewer: Size, authors: [Size]) -> Size? {
     pair = Pair { reviewer, author }
     prove every rest: List<Pair> {
       if is_plan(seats, rest + [pair]) { is_available(seats, pair) }
-    } by {
-      last_pair_is_available(seats, pair, rest)
     }
 
     if is_available(seats, pair) and is_safe(seats, plan, pair) { return author }

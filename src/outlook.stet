@@ -20,12 +20,7 @@ pub fn Outlook.of(seats: [Seat], hint: [Pair] = []) -> Outlook {
 
   plan = matching.best_plan(seats, hint)
   var unwritten = seats.map(seat => Int(seat.owes)), unreceived = seats.map(seat => Int(seat.needs))
-  for done, pair in plan {
-    invariant every at, seat in seats {
-      unwritten[at] == seat.owes - written_by(plan[..done], at)
-        and unreceived[at] == seat.needs - received_by(plan[..done], at)
-    }
-
+  for pair in plan {
     unwritten[pair.reviewer] -= 1
     unreceived[pair.author] -= 1
   }

@@ -18,11 +18,6 @@ spec fn is_allowed(seats: [Seat], pair: Pair) -> Bool {
     and not seats[pair.reviewer].drawn.has(pair.author)
 }
 
-proof fn last_pair_is_available(seats: [Seat], pair: Pair, rest: [Pair]) {
-  require is_plan(seats, rest + [pair])
-  claim is_allowed(seats, pair) and seats[pair.reviewer].owes > 0 and seats[pair.author].needs > 0
-}
-
 proof fn plans_correspond(seats: [Seat], after: [Seat], pair: Pair, rest: [Pair]) {
   require follows(seats, after, pair), is_allowed(seats, pair)
   claim is_plan(after, rest) == is_plan(seats, rest + [pair])
@@ -34,20 +29,19 @@ proof fn some_work_is_harmless(seats: [Seat], best: [Pair], pair: Pair) {
   require seats[pair.reviewer].owes > 0, seats[pair.author].needs > 0
   claim any author in 0..seats.size { is_harmless(seats, Pair { reviewer: pair.reviewer, author }) }
 
+  // So the best plan isn't empty.
   prove is_plan(seats, [pair])
-  prove best.size > 0
 
   if best.find_where(other => other.reviewer == pair.reviewer) is some(at) {
     swap_is_harmless(seats, best, at, best[at])
-    prove is_harmless(seats, Pair { reviewer: pair.reviewer, author: best[at].author })
   } else {
+    // It takes the work from someone who has it. If nobody does, any place will do.
     swap_is_harmless(
       seats,
       best,
       best.find_where(other => other.author == pair.author) else 0,
       pair,
     )
-    prove is_harmless(seats, Pair { reviewer: pair.reviewer, author: pair.author })
   }
 }
 
@@ -59,5 +53,4 @@ proof fn swap_is_harmless(seats: [Seat], best: [Pair], at: Int, pair: Pair) {
   claim is_harmless(seats, pair)
 
   prove is_plan(seats, best.without(at) + [pair])
-  prove loses_nothing(seats, pair, best.without(at))
 }

@@ -121,12 +121,6 @@ proof fn safe_means_harmless(students: [Student], draws: [Draw], seats: [Seat], 
   } by {
     plans_can_follow(students, draws, seats, other)
   }
-
-  prove every rest: List<Pair> {
-    is_best_way(students, draws, rest + [pair]) == drawing.loses_nothing(seats, pair, rest)
-  } by {
-    plans_can_follow(students, draws, seats, rest + [pair])
-  }
 }
 
 proof fn the_rest_can_still_follow(students: [Student], draws: [Draw], draw: Draw, rest: [Pair]) {
@@ -156,16 +150,9 @@ proof fn best_plan_decides(students: [Student], draws: [Draw], seats: [Seat], be
   claim fills(seats, best) == completes(students, draws, best)
   claim fills(seats, best) == is_completable(students, draws)
 
-  prove every other: List<Pair> {
-    matching.is_plan(seats, other) == can_follow(students, draws, other)
-  } by {
-    plans_can_follow(students, draws, seats, other)
-  }
-
   prove every full: List<Pair> {
     if completes(students, draws, full) { fills(seats, best) }
   } by {
-    prove fills(seats, full)
     full_plans_are_the_largest(seats, full, best)
   }
 }
