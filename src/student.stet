@@ -10,13 +10,18 @@ import ./round { CopyNumber, Round, Work }
 // The name that was typed has been looked up, and is this student's.
 spec fn is_named(student: Size, name: Str) -> Bool { Round.find(_, name) returned student }
 
+spec fn is_saved(round: Round) -> Bool { box.save(_, round) returned _ }
+
 spec fn is_submitted(attachment: [u8]?, file: Path) -> Bool {
   any io.read(from, _) returned contents { from == file and attachment == contents }
 }
 
 pub fn hand_in(folder: Path, name: Str, file: Path) -> Text {
   // The file's bytes are what's kept, and what's recorded as the named student's work.
-  claim if succeeds { box.change returned _ and Round.hand_in returned _ }
+  claim if succeeds {
+    any Round.hand_in(round, _, _) returned _ { is_saved(round) }
+  }
+
   claim before box.change(_, attachment, _) { is_submitted(attachment, file) }
   claim before Round.hand_in(_, author, work) {
     is_named(author, name) and any io.read(from, _) returned contents {
@@ -44,6 +49,7 @@ pub fn draw(folder: Path, name: Str) -> Text {
   claim before write_copy(_, contents) {
     any Round.draw(round, reviewer) returned at {
       is_named(reviewer, name)
+        and is_saved(round)
         and round.students[round.draws[at].author].work?.digest == box.digest_of(contents)
     }
   }
@@ -79,7 +85,10 @@ fn write_copy(file_name: Str, contents: [u8]) {
 pub fn hand_back(folder: Path, name: Str, number: CopyNumber, file: Path) -> Text {
   // The file's bytes are what's kept, and what's recorded as the named student's review of that
   // copy.
-  claim if succeeds { box.change returned _ and Round.hand_back returned _ }
+  claim if succeeds {
+    any Round.hand_back(round, _, _, _) returned _ { is_saved(round) }
+  }
+
   claim before box.change(_, attachment, _) { is_submitted(attachment, file) }
   claim before Round.hand_back(_, reviewer, copy_number, review) {
     is_named(reviewer, name) and copy_number == number and any io.read(from, _) returned contents {

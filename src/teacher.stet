@@ -136,7 +136,10 @@ pub fn reviews(folder: Path) -> Text {
 }
 
 pub fn drop_out(folder: Path, name: Str) -> Text {
-  claim if succeeds { box.change returned _ and Round.drop_out returned _ }
+  claim if succeeds {
+    any Round.drop_out(round, _) returned _ { box.save(_, round) returned _ }
+  }
+
   claim before Round.drop_out(_, student) { Round.find(_, name) returned student }
 
   box.change(folder, none, (edit round) => {
