@@ -96,6 +96,9 @@ pub fn read_attachment(folder: Path, digest: Digest) -> List<u8> {
 }
 
 pub fn load(folder: Path) -> Round {
+  // A round that can't be read mustn't pass for a missing one, or `open` would replace it.
+  claim if fails Problem.no_round { io.read failed io.Error { reason: :missing, .. } }
+
   saved = io.read("{folder}/round.json") catch io.Error { reason: :missing, .. } {
     fail Problem.no_round
   }
