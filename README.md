@@ -41,30 +41,54 @@ Names are taken on trust, and anyone at the login can run the teacher's commands
 NOTES.md has more on that, and the smaller rules.
 
 ## What's proved
-These are about the round's record. Reading the roster, looking up a name and printing are tested.
+Of the round's record:
 - Nobody draws their own work, a teammate's or the same work twice. Leaving out canceled draws,
   nobody draws more than two works, and no work is drawn more than twice.
-- A student who has an open draw gets that one again, and nothing changes. A refused draw changes
-  nothing either.
-- No draw is ever removed or reassigned, a work can't change once it's drawn, and a draw whose
-  review is back is never canceled or reopened.
-- A copy is only written after the round has been saved.
+- A student who has an open draw gets that one again, and nothing changes. A refused draw, hand-in
+  or hand-back changes nothing either.
+- A student's first work is accepted unless they've been dropped, and changes nobody else's.
+- A review is accepted exactly when it's for the reviewer's own copy, the copy isn't canceled and
+  they haven't been dropped. It goes on that draw alone, and into its author's feedback alone.
+- A drop cancels the open draws by that student and of their work, and no others.
+- Handing in, handing back, feedback and the copy of a draw are the same for a student whoever wrote
+  the works that they drew, and whoever drew theirs. So is the answer to `draw`, except for whether
+  a new one can be granted, and which work it is. Those have to depend on the rest of the class (see
+  NOTES.md). This proof stops short of the printed text, what's in the files, and timing.
+
+Of the commands. These take the disk and the lock on trust, and leave out the command line:
+- No command saves a round in which a name or a team has changed, a dropped student is back, a draw
+  is removed or reassigned, a drawn work has changed, a canceled draw is revived, or a draw whose
+  review is back is canceled or reopened. `open` never replaces a round that's there.
+- A hand-in, a hand-back or a drop only succeeds once it's saved, for the student who was named. A
+  work or a review is saved before the round that names it.
+- A copy is only written after its draw has been saved, and has the checksum of the drawn work.
+  `feedback` opens no review but those of the named student's work.
 
 ## What's checked on every call
 The matching search isn't proved. Each of its answers is checked to be valid and as large as
 possible, and the program stops without saving if one isn't. It's proved that, given that check:
-- A draw never makes a completable round impossible to complete.
-- In a completable round, a student who has handed in is only refused a draw if no way of completing
-  the round gives them another work that's in the box.
+- Nothing but a drop makes a completable round impossible to complete. In a round that a drop has
+  left short, a draw never lowers the number of reviews that the round can end with.
+- A student who has handed in is only refused a draw if no best way to go on gives them another work
+  that's in the box. The refusal says to wait exactly when a work that isn't in yet would do.
+- `open` refuses a roster as unworkable only if its round can't be completed, and opens no such
+  round.
+- `status` and `what-if NAME` say that the round is complete, can be completed or can't be, exactly
+  when that's so. So does each "yes" or "no" that's worked out for the table of `what-if`.
 
 The saved round is checked against the first rule above whenever it's read, and each work and review
 against its checksum.
 
 ## What's only tested
-- The search passes its check, and agrees with a maximum flow.
-- In a round that a dropout has left short, draws don't make it shorter. Whole rounds, with dropouts,
-  are compared with a model that tries every way to go on.
+- The search passes its check, and agrees with a maximum flow. Whole rounds with dropouts are
+  compared with a model, which tries every way to go on in classes of five, and uses a flow in those
+  up to 20.
+- Reading the roster, and which spellings of a name match. A roster is workable if it has three
+  students and no team of over half, which is tried for every split of up to 14.
 - Commands that run at once act as if they took turns. After a kill, a power cut or a failing disk,
   running a command again finishes it. Network file systems haven't been tried.
-- A student gets the right file and the right feedback, with no classmate's name added.
-- The teacher's reports, and a class of 1,000.
+- A command that can't get the lock in 30 seconds exits with 3, and changes no file.
+- What a student is shown, refusals included, stays the same when their classmates swap parts. Ties
+  between works are broken evenly, and an extension that spells its author's name is left off.
+- Writing the copy and printing the feedback, the rest of the teacher's reports, and a class of
+  1,000.
