@@ -122,6 +122,28 @@ test "a draw gives an anonymous copy, and the same one until it's reviewed" with
   })
 }
 
+// The arguments of the command that a draw says to run next.
+fn suggested_by(draw_output: Str, review_file: Str) -> Text {
+  (_, some(command)) = draw_output.cut_text(": swapbox ") else panic("a draw suggests a command")
+  "{command.trim_suffix("FILE\n")}{review_file}"
+}
+
+test "following a draw's advice doesn't replace a review in last week's box" with scenarios {
+  with_two_works(() => {
+    _ = ok("draw Ann")
+    _ = ok("hand-back Ann 1 review.txt")
+
+    for command in ["open roster", "hand-in Ann Ann.py", "hand-in Bob Bob.py"] {
+      _ = ok("--box week2 {command}")
+    }
+
+    write_file("second.txt", "Nice recursion.\n")
+    _ = ok(suggested_by(ok("--box week2 draw Ann"), "second.txt"))
+    expect ok("feedback Bob") == "Review 1 of your work:\n    Nice loop.\n"
+    expect ok("--box week2 feedback Bob") == "Review 1 of your work:\n    Nice recursion.\n"
+  })
+}
+
 test "a name in place of an extension isn't passed on" with scenarios {
   with_class("Ann Lee\nBob\nCy", () => {
     write_file("homework.AnnLee", "print(0)\n")
