@@ -1,5 +1,6 @@
 // These tests run the real main on a simulated machine.
 import json { Json }
+import shlex
 import server/scenarios {
   CommandResult, check_all_or_nothing, check_concurrent, main_host, read_file, remove_file,
   run_command, start_command, wait, write_file,
@@ -141,6 +142,23 @@ test "following a draw's advice doesn't replace a review in last week's box" wit
     _ = ok(suggested_by(ok("--box week2 draw Ann"), "second.txt"))
     expect ok("feedback Bob") == "Review 1 of your work:\n    Nice loop.\n"
     expect ok("--box week2 feedback Bob") == "Review 1 of your work:\n    Nice recursion.\n"
+  })
+}
+
+test "the command that a draw suggests hands back that copy, whatever the box and the name"
+    with scenarios {
+  name = each("Ann", "Pat O'Brien", "-Ann", "--help", "$HOME *")
+  folder: Str? = each(none, "other", "Period 3, Ann's", "-x")
+  option = if folder is some(named) { shlex.join(["--box={named}"]) } else { "" }
+  with_machine(() => {
+    write_file("roster", "{name}\nBob\nCy\n")
+    write_file("work.py", "pass\n")
+    write_file("review.txt", "Nice loop.\n")
+    _ = ok("{option} open roster")
+    for author in [name, "Bob"] { _ = ok("{option} hand-in -- {shlex.join([author])} work.py") }
+
+    _ = ok(suggested_by(ok("{option} draw -- {shlex.join([name])}"), "review.txt"))
+    expect ok("{option} reviews") == "Copy 1: {name}'s review of Bob's work\n    Nice loop.\n"
   })
 }
 
