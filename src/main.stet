@@ -40,10 +40,10 @@ table Exit  | code: u8 {
   try_later | 3
 }
 
-fn run(folder: Path, command: Command) -> Text {
-  match command {
+fn run(folder: Path, options: Options) -> Text {
+  match options.command {
     :hand_in(name, file) => student.hand_in(folder, name, file.path())
-    :draw(name) => student.draw(folder, name)
+    :draw(name) => student.draw(folder, name, options.box?.text())
     :hand_back(name, number, file) => student.hand_back(folder, name, number, file.path())
     :feedback(name) => student.feedback(folder, name)
     :open(roster_file) => teacher.open(folder, roster_file.path())
@@ -68,7 +68,7 @@ fn main() -> u8 {
   system.private_file_modes()
 
   // Printing comes after the lock is released, so a stalled terminal holds nobody else up.
-  output = run(folder, options.command) catch e {
+  output = run(folder, options) catch e {
     return match e {
       box.Problem(:busy) | Refusal(:not_yet) => stop(:try_later, "{e}")
       box.Problem(:other_round) | roster.Problem(_) | teacher.UnworkableRoster(_) =>

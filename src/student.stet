@@ -41,7 +41,8 @@ pub fn hand_in(folder: Path, name: Str, file: Path) -> Text {
 
 // The draw is saved before the copy is written. So nobody sees a work that they weren't assigned,
 // and whatever interrupts this, the next run finishes the same draw.
-pub fn draw(folder: Path, name: Str) -> Text {
+// `box_option` is what the student typed after --box, if anything.
+pub fn draw(folder: Path, name: Str, box_option: Str?) -> Text {
   claim before write_copy(_, _) { box.change returned _ }
   claim if succeeds { write_copy returned _ }
 
@@ -68,8 +69,17 @@ pub fn draw(folder: Path, name: Str) -> Text {
   }
 
   message += "You're reviewing copy {number}, which is in {file_name}.\n"
-  message
-    + "When you've written your review: swapbox hand-back {shlex.join([name])} {number} FILE\n"
+  message + "When you've written your review: {hand_back_command(name, number, box_option)}\n"
+}
+
+// It has to reach the box that was drawn from, since another may have a copy with the same number.
+fn hand_back_command(name: Str, number: CopyNumber, box_option: Str?) -> Text {
+  var words: List<Text> = ["swapbox"]
+  if box_option is some(folder) { words.push("--box={folder}") }
+  words.push("hand-back")
+  if name.starts_with("-") { words.push("--") }
+  words.extend([name, "{number}", "FILE"])
+  shlex.join(words.map(word => word[..]))
 }
 
 // The copy is a new file, so it has none of the original's times or attributes. One that's already
