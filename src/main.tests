@@ -172,6 +172,29 @@ test "a name in place of an extension isn't passed on" with scenarios {
   })
 }
 
+// Hands in a file under that name, and checks the name of the copy that a classmate draws.
+fn expect_copy_name(author: Str, file_name: Str, copy_name: Str) {
+  with_class("{author}\nBob\nCy", () => {
+    write_file(file_name, "print(0)\n")
+    _ = ok(shlex.join(["hand-in", author, file_name]))
+    _ = ok("hand-in Bob Bob.py")
+    expect ok("draw Bob").starts_with("You're reviewing copy 1, which is in {copy_name}.\n")
+    expect read_file(copy_name) == "print(0)\n"
+  })
+}
+
+test "words of the author's own aren't passed on as an extension" with scenarios {
+  expect_copy_name("Ann Lee", each("hw.alee", "hw.AnnLeeHW1", ".annsort"), "copy-1")
+}
+
+test "a missing extension doesn't single out its author" with scenarios {
+  expect_copy_name("Min Go", "sort.go", "copy-1.go")
+}
+
+test "a very long extension doesn't keep the reviewer from their copy" with scenarios {
+  expect_copy_name("Ann Lee", "a.{"x".repeat(250)}", "copy-1")
+}
+
 test "a student who has to wait gets an exit code of its own" with scenarios {
   with_two_works(() => {
     _ = ok("draw Ann")
