@@ -5,6 +5,7 @@ import server/scenarios {
   CommandResult, check_all_or_nothing, check_concurrent, main_host, read_file, remove_file,
   run_command, start_command, wait, write_file,
 }
+import ./privacy
 
 fn with_machine(scene: fn()) {
   scenarios.run(main, autostart: false, settings: ["SWAPBOX=box"], scene: scene)
@@ -189,6 +190,15 @@ test "words of the author's own aren't passed on as an extension" with scenarios
 
 test "a missing extension doesn't single out its author" with scenarios {
   expect_copy_name("Min Go", "sort.go", "copy-1.go")
+}
+
+test "every known extension is kept, whatever its author is called" with scenarios {
+  extension = each(privacy.known_extensions)
+  expect_copy_name(
+    "Min {extension.replace(".", " ").trim()}",
+    "sort{extension}",
+    "copy-1{extension}",
+  )
 }
 
 test "a very long extension doesn't keep the reviewer from their copy" with scenarios {

@@ -4,6 +4,25 @@ import unicode
 // All that's kept of a file's name, so that a copy opens in the right editor. It may be empty.
 pub type Extension = Text where it.bytes.all(b => b == '.' or b.is_letter() or b.is_digit())
 
+// All that a copy's name may end in. It's the same for every class, so it has nobody's own words.
+// One that ends in another, as .tar.gz does, comes before it.
+pub const known_extensions: List<Extension> = [
+  // Archives
+  ".tar.gz", ".tar.bz2", ".tar.xz", ".tar.zst", ".tar", ".tgz", ".gz", ".bz2", ".xz", ".zst",
+  ".zip", ".7z", ".rar", ".jar",
+  // Programs
+  ".ada", ".adb", ".asm", ".bas", ".bash", ".bat", ".c", ".cc", ".clj", ".cpp", ".cs", ".cu",
+  ".cxx", ".d", ".dart", ".elm", ".erl", ".ex", ".exs", ".f", ".f90", ".fs", ".gd", ".go", ".h",
+  ".hpp", ".hs", ".ino", ".java", ".jl", ".js", ".jsx", ".kt", ".lean", ".lisp", ".lua", ".m",
+  ".mjs", ".ml", ".nim", ".pas", ".pde", ".php", ".pl", ".ps1", ".py", ".pyw", ".r", ".rb", ".rkt",
+  ".rs", ".s", ".sb3", ".scala", ".scm", ".sh", ".sml", ".sql", ".stet", ".sv", ".swift", ".ts",
+  ".tsx", ".v", ".vb", ".vhd", ".vue", ".zig",
+  // Documents and data
+  ".css", ".csv", ".doc", ".docx", ".htm", ".html", ".ipynb", ".jpeg", ".jpg", ".json", ".md",
+  ".ods", ".odt", ".pdf", ".png", ".pptx", ".qmd", ".rmd", ".rtf", ".svg", ".tex", ".toml", ".txt",
+  ".xlsx", ".xml", ".yaml", ".yml",
+]
+
 // Returns the extension with its dot, unless it's unusual or gives the student away.
 pub fn safe_extension(path: Str, student_name: Str) -> Extension {
   (stem, some(ending)) = path.cut_last('.') else return ""

@@ -55,6 +55,14 @@ pub fn draw(folder: Path, name: Str, box_option: Str?) -> Text {
     }
   }
 
+  // Its name is made of its number and a known extension, so the author had no other say in it.
+  claim before write_copy(file_name, _) {
+    any Round.draw(_, _) returned at {
+      file_name == "copy-{at + 1}"
+        or any known in privacy.known_extensions { file_name == "copy-{at + 1}{known}" }
+    }
+  }
+
   assignment = box.change(folder, none, (edit round) => {
     at = round.draw(round.find(name))
     round.assignment(at)
