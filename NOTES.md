@@ -22,7 +22,8 @@
 - Each student hands in one file of their own, even on a team. A program of several files goes in as an archive. A blank file is refused.
 - A student has to hand in before drawing. They can replace their work until it has been drawn or they have drawn.
 - A draw prefers the works that have been drawn least, and picks among those at random.
-- A copy keeps the work's bytes and its extension, and nothing else. An extension that has the author's name as a word, or spells it as `.AnnLee` does, is left off. A student whose own name is a word in a work or a review is warned, but the file is accepted. Compressed files aren't searched.
+- A copy keeps the work's bytes, and its extension in lower case if that's on the list in src/privacy.stet. Any other extension is left off, since it could name the author.
+- A student whose own name is a word in a work or a review is warned, but the file is accepted. Compressed files aren't searched.
 - A draw never overwrites a different file that has the copy's name. The draw stands, and the student is asked to move the file.
 - A review is UTF-8 text. Handing back again for the same copy replaces it.
 - Dropping a student can't be undone, and leaves them only `feedback`. It cancels the open draws by them and of their work, which is the one exception to rule 3. Whoever held their work draws again and is told that its author dropped out, which may give that author away.

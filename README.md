@@ -62,7 +62,8 @@ Of the commands. These take the disk and the lock on trust, and leave out the co
 - A hand-in, a hand-back or a drop only succeeds once it's saved, for the student who was named. A
   work or a review is saved before the round that names it.
 - A copy is only written after its draw has been saved, and has the checksum of the drawn work.
-  `feedback` opens no review but those of the named student's work.
+  Its name is just its number, and perhaps an extension from a fixed list.
+- `feedback` opens no review but those of the named student's work.
 
 ## What's checked on every call
 The matching search isn't proved. Each of its answers is checked to be valid and as large as
@@ -89,6 +90,6 @@ against its checksum.
   running a command again finishes it. Network file systems haven't been tried.
 - A command that can't get the lock in 30 seconds exits with 3, and changes no file.
 - What a student is shown, refusals included, stays the same when their classmates swap parts. Ties
-  between works are broken evenly, and an extension that spells its author's name is left off.
+  between works are broken evenly, and a known extension is kept whatever its author is called.
 - Writing the copy and printing the feedback, the rest of the teacher's reports, and a class of
   1,000.

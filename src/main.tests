@@ -617,6 +617,13 @@ test "each round has a seed of its own" with scenarios {
   })
 }
 
+test "an unknown extension that's already in the box isn't passed on" with scenarios {
+  with_two_works(() => {
+    write_file("box/round.json", (read_file("box/round.json") else "").replace(".py", ".alee"))
+    expect ok("draw Bob").starts_with("You're reviewing copy 1, which is in copy-1.\n")
+  })
+}
+
 type Damage = own_work | teammate | same_work_twice | third_draw | no_such_student | not_handed_in
 
 test "a saved round that breaks a rule is refused, without saying whose draw it is" with scenarios {

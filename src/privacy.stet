@@ -23,29 +23,12 @@ pub const known_extensions: List<Extension> = [
   ".xlsx", ".xml", ".yaml", ".yml",
 ]
 
-// Returns the extension with its dot, unless it's unusual or gives the student away.
-pub fn safe_extension(path: Str, student_name: Str) -> Extension {
-  (stem, some(ending)) = path.cut_last('.') else return ""
-  extension = if stem.ends_with(".tar") { ".tar.{ending}" } else { ".{ending}" }
-  if ending.is_empty() or mentions(extension, student_name) or spells(ending, student_name) {
-    return ""
-  }
+// Returns the known extension that the name ends with, in any case, or else "".
+pub fn known_extension(file_name: Str) -> Extension {
+  claim result == "" or known_extensions.has(result)
 
-  Extension.of(extension) else ""
-}
-
-// Whether the word is just parts of the name run together, as AnnLee and s1042 can be. A part
-// that's inside a longer word doesn't count, or Ava's would be the only copies without their .java.
-fn spells(word: Str, student_name: Str) -> Bool {
-  parts = runs_of(student_name, c => unicode.is_letter(c) or c.is_digit())
-  var rest = unicode.name_key(word), has_long_part = false
-  for part in parts.sorted_by(part => -part.size) {
-    (before, some(after)) = rest.cut_text(part) else continue
-    rest = "{before}{after}"
-    has_long_part = has_long_part or part.char_count() > 1
-  }
-
-  has_long_part and rest.bytes.all(b => b.is_digit())
+  lowered = file_name.lower_ascii()
+  known_extensions.first_where(known => lowered.ends_with(known)) else ""
 }
 
 // Whether any part of the name appears as a word. Initials are too common in code to count.
@@ -69,26 +52,15 @@ fn runs_of(text: Str, belongs: fn(Char) -> Bool) -> List<Text> {
   })
 }
 
-test "only a plain extension is kept" {
-  expect safe_extension("home/ann/ann_sort.py", "Ann Lee") == ".py"
-  expect safe_extension("ann.tar.gz", "Ann Lee") == ".tar.gz"
-  expect safe_extension(each("Makefile", "sort.", "v1.0/sort", "a.b c", "sort.LEE"), "Ann Lee")
-    == ""
-  expect safe_extension("sort.c", "Ann C. Lee") == ".c"
+test "only a known extension is kept" {
+  expect known_extension("home/ann/ann_sort.py") == ".py"
+  expect known_extension(each("ann.tar.gz", "ANN.TAR.GZ")) == ".tar.gz"
+  expect known_extension(each("Makefile", "sort.", "v1.0/sort", "a.py/b", "a.b c", "happy")) == ""
 }
 
-test "an extension that spells the student's name isn't kept" {
-  expect safe_extension(
-    each("hw.AnnLee", "hw.leeann2", "hw.AnnCLee", "hw.tar.AnnLee"),
-    "Ann C. Lee",
-  ) == ""
-  expect safe_extension("hw.S1042", "s1042") == ""
-  expect safe_extension("hw.20271042", "20271042") == ""
-  expect safe_extension("hw.OBrien", "Pat O'Brien") == ""
-
-  expect safe_extension("Sort.java", "Ava Lee") == ".java"
-  expect safe_extension("hw.7z", "Z 7") == ".7z"
-  expect safe_extension("sort.s", "s1042") == ".s"
+test "an extension that spells a student's name isn't kept" {
+  expect known_extension(each("sort.LEE", "hw.AnnLee", "hw.leeann2", "hw.AnnCLee")) == ""
+  expect known_extension(each("hw.tar.AnnLee", "hw.S1042", "hw.20271042", "hw.OBrien")) == ""
 }
 
 test "a name is noticed as a whole word, in any case" {

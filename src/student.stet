@@ -32,7 +32,7 @@ pub fn hand_in(folder: Path, name: Str, file: Path) -> Text {
   contents = read_submission(file)
   work = Work {
     digest: box.digest_of(contents),
-    extension: privacy.safe_extension(file.display(), name),
+    extension: privacy.known_extension(file.display()),
   }
 
   box.change(folder, contents, (edit round) => round.hand_in(round.find(name), work))
@@ -69,7 +69,9 @@ pub fn draw(folder: Path, name: Str, box_option: Str?) -> Text {
   })
 
   number = assignment.copy_number
-  file_name = "copy-{number}{assignment.work.extension}"
+
+  // A box that an earlier version filled may hold any extension.
+  file_name = "copy-{number}{privacy.known_extension(assignment.work.extension)}"
   write_copy(file_name, box.read_attachment(folder, assignment.work.digest))
   var message = ""
   if assignment.replaces is some(canceled) {
