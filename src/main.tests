@@ -93,6 +93,14 @@ test "work is handed in under a roster name, in any case" with scenarios {
   })
 }
 
+test "a student who signs with an ID, or in Devanagari, is warned too" with scenarios {
+  name = each("s1042", "20271042", "राम")
+  with_class("{name}\nBob\nCy", () => {
+    write_file("signed.py", "# by {name}\n")
+    expect ok("hand-in {name} signed.py").contains("Careful: your name is in the file")
+  })
+}
+
 // Ann and Bob have handed in, so each can only draw the other's work. Cy hasn't.
 fn with_two_works(scene: fn()) {
   with_class("Ann\nBob\nCy", () => {
