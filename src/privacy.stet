@@ -1,5 +1,6 @@
 // Keeps a student's name away from the classmates who get their files.
 import unicode
+import ./roster
 
 // All that's kept of a file's name, so that a copy opens in the right editor. It may be empty.
 pub type Extension = Text where it.bytes.all(b => b == '.' or b.is_letter() or b.is_digit())
@@ -68,4 +69,18 @@ test "a name is noticed as a whole word, in any case" {
   expect mentions("// zoë", "Zoë")
   expect not mentions("channel = sleep(c)", "Ann C. Lee")
   expect not mentions([0xff, 0], "Ann")
+}
+
+test "any name that a roster accepts is noticed when it's signed in full" (line: Text) {
+  entries = roster.parse(line) catch _ { return }
+  for entry in entries {
+    is_initial = unicode.name_key(entry.name).char_count() == 1
+    expect mentions("x = 1\n# by {entry.name}, period 3\n", entry.name) == not is_initial
+  }
+}
+
+test "each part of a name is noticed alone, but not inside a longer word" {
+  part = each("Lee", "Zoë", "Иван", "李明", "राम", "s1042", "20271042")
+  expect mentions("# by {part}", "Ann {part}")
+  expect not mentions("{part}{part}", "Ann {part}")
 }
