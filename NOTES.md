@@ -23,7 +23,7 @@
 - A student has to hand in before drawing. They can replace their work until it has been drawn or they have drawn.
 - A draw prefers the works that have been drawn least, and picks among those at random.
 - A copy keeps the work's bytes, and its extension in lower case if that's on the list in src/privacy.stet. Any other extension is left off, since it could name the author.
-- A student whose own name is a word in a work or a review is warned, but the file is accepted. Compressed files aren't searched.
+- A student whose own name, or a part of it, is a word in a work or a review is warned, but the file is accepted. Initials, and numbers of under four digits, don't count as parts. Compressed files aren't unpacked, so a name in one can be missed, and a short name can turn up by chance.
 - A draw never overwrites a different file that has the copy's name. The draw stands, and the student is asked to move the file.
 - A review is UTF-8 text. Handing back again for the same copy replaces it.
 - Dropping a student can't be undone, and leaves them only `feedback`. It cancels the open draws by them and of their work, which is the one exception to rule 3. Whoever held their work draws again and is told that its author dropped out, which may give that author away.

@@ -32,25 +32,52 @@ pub fn known_extension(file_name: Str) -> Extension {
   known_extensions.first_where(known => lowered.ends_with(known)) else ""
 }
 
-// Whether any part of the name appears as a word. Initials are too common in code to count.
+// Whether the name, or any part of it, appears as a word.
 pub fn mentions(contents: [u8], student_name: Str) -> Bool {
-  parts = words_of(student_name).filter(part => part.char_count() > 1)
+  signatures = signatures_of(student_name)
   for line in contents.split('\n') {
-    if words_of(line.utf8_lossy()).any(word => parts.has(word)) { return true }
+    text = unicode.name_key(line.utf8_lossy())
+    if signatures.any(signature => has_word(text, signature)) { return true }
   }
 
   false
 }
 
-fn words_of(text: Str) -> List<Text> { runs_of(text, c => unicode.is_letter(c)) }
+// What a student might sign with. Initials and short numbers are too common in code to count.
+fn signatures_of(student_name: Str) -> Set<Text> {
+  name = unicode.name_key(student_name)
+  words = unicode.split_where(name, c => kind_of(c) != :letter)
+  ids = unicode
+    .split_where(name, c => kind_of(c) == :other)
+    .filter(id => id.size > 3 or id.parse_digits(10) is none)
+  Set.of(([name[..]] + words + ids).map(part => copy part)).filter(part => part.char_count() > 1)
+}
 
-fn runs_of(text: Str, belongs: fn(Char) -> Bool) -> List<Text> {
-  letters = unicode.name_key(text).char_list()
-  letters.split_where(c => not belongs(c)).map(word => {
-    var spelled = ""
-    for c in word { spelled.push_char(c) }
-    spelled
-  })
+type CharKind = letter | digit | other
+
+// Many scripts write their vowels as marks, so a visible mark is part of its word.
+fn kind_of(c: Char) -> CharKind {
+  is_mark = unicode.category(c) is :nonspacing_mark | :spacing_mark
+  if unicode.is_letter(c) or (is_mark and not unicode.is_default_ignorable(c)) { return :letter }
+  if unicode.is_digit(c) { :digit } else { :other }
+}
+
+fn has_word(text: Str, word: Str) -> Bool {
+  var from = 0
+  while text.bytes[from..].find_bytes(word) is some(offset) {
+    (start, end) = (from + offset, from + offset + word.size)
+    if not runs_on(text[..start], word) and not runs_on(word, text[end..]) { return true }
+    from = start + 1
+  }
+
+  false
+}
+
+// Whether joining the two would put a letter next to a letter, or a digit next to a digit.
+fn runs_on(left: Str, right: Str) -> Bool {
+  last = left.last_bytes(4).chars.last() else return false
+  first = right.chars.first() else return false
+  kind_of(last) == kind_of(first) and kind_of(first) != :other
 }
 
 test "only a known extension is kept" {
@@ -69,6 +96,8 @@ test "a name is noticed as a whole word, in any case" {
   expect mentions("// zoë", "Zoë")
   expect not mentions("channel = sleep(c)", "Ann C. Lee")
   expect not mentions([0xff, 0], "Ann")
+  expect mentions("❤\u{fe0f}Ann", "Ann")
+  expect not mentions("x = 12", "Ann 12")
 }
 
 test "any name that a roster accepts is noticed when it's signed in full" (line: Text) {
@@ -82,5 +111,7 @@ test "any name that a roster accepts is noticed when it's signed in full" (line:
 test "each part of a name is noticed alone, but not inside a longer word" {
   part = each("Lee", "Zoë", "Иван", "李明", "राम", "s1042", "20271042")
   expect mentions("# by {part}", "Ann {part}")
-  expect not mentions("{part}{part}", "Ann {part}")
+
+  chars = part.char_list()
+  expect not mentions(each("{chars[0]}{part}", "{part}{chars[chars.size - 1]}"), "Ann {part}")
 }
