@@ -248,6 +248,16 @@ test "a review has to be text, and for one's own copy" with scenarios {
   })
 }
 
+test "an empty file with a byte-order mark doesn't replace a review" with scenarios {
+  with_two_works(() => {
+    _ = ok("draw Ann")
+    _ = ok("hand-back Ann 1 review.txt")
+    write_file("unsaved.txt", "\u{feff}\r\n")
+    expect_stop("hand-back Ann 1 unsaved.txt", 1, "that file is empty")
+    expect ok("feedback Bob") == "Review 1 of your work:\n    Nice loop.\n"
+  })
+}
+
 test "an altered work isn't given out, and handing it in again mends it" with scenarios {
   with_two_works(() => {
     stored = "files/{box.digest_of("print(1)\n")}"
