@@ -258,6 +258,29 @@ test "an empty file with a byte-order mark doesn't replace a review" with scenar
   })
 }
 
+table Blank  | text: Str {
+  space      | " \t"
+  line_end   | "\r\n"
+  no_break   | "\u{a0}"
+  wide       | "\u{3000}"
+  zero_width | "\u{200b}"
+  order_mark | "\u{feff}"
+}
+
+test "a work or a review is refused as blank exactly when it has nothing to see" (
+  blanks: [Blank; 3],
+) with scenarios {
+  command = each("hand-in Cy file", "hand-back Ann 1 file")
+  padding = blanks.map(blank => blank.text).join("")
+  with_two_works(() => {
+    _ = ok("draw Ann")
+    write_file("file", padding)
+    expect_stop(command, 1, "that file is empty")
+    write_file("file", "{padding}?{padding}")
+    _ = ok(command)
+  })
+}
+
 test "an altered work isn't given out, and handing it in again mends it" with scenarios {
   with_two_works(() => {
     stored = "files/{box.digest_of("print(1)\n")}"
