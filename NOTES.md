@@ -19,7 +19,7 @@
 - A box holds one round, and its roster can't change. Opening it again with the same roster does nothing.
 - A roster that could never be completed is refused: one of under three students, or with a team of over half the class.
 - In a roster, `#` starts a comment. Names match in any case, so two can't differ only by case.
-- Each student hands in one file of their own, even on a team. A program of several files goes in as an archive. A blank file is refused.
+- Each student hands in one file of their own, even on a team. A program of several files goes in as an archive. A work or a review that has only spaces and invisible characters is refused.
 - A student has to hand in before drawing. They can replace their work until it has been drawn or they have drawn.
 - A draw prefers the works that have been drawn least, and picks among those at random.
 - A copy keeps the work's bytes, and its extension in lower case if that's on the list in src/privacy.stet. Any other extension is left off, since it could name the author.

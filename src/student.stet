@@ -1,6 +1,7 @@
 // The students' commands. Each returns the text to print.
 import io
 import shlex
+import unicode
 import ./box
 import ./layout
 import ./privacy
@@ -152,8 +153,14 @@ pub fn feedback(folder: Path, name: Str) -> Text {
 // This comes before the lock is taken, since the file may be a slow pipe.
 fn read_submission(file: Path) -> List<u8> {
   contents = io.read(file)
-  if contents.trim().is_empty() { fail Refusal.empty_file }
+  if is_blank(contents) { fail Refusal.empty_file }
   contents
+}
+
+// Some editors begin even an empty file with a byte-order mark.
+fn is_blank(contents: [u8]) -> Bool {
+  contents.utf8() is some(text)
+    and text.chars.all(c => c.is_space() or unicode.is_default_ignorable(c))
 }
 
 fn name_warning(contents: [u8], name: Str) -> Text {
