@@ -89,6 +89,13 @@ test "every work is drawn once before any is drawn twice, where that's safe" (se
   expect Set.of(round.draws.map(draw => draw.author)).size == 6
 }
 
+test "a student isn't given the same team's program twice, when another's is there" (seed: u64) {
+  var round = round_of([0, 0, 1, 1, 2, 2], seed)
+  for author in 0..6 { round.hand_in(author, work(author / 2)) }
+  for _ in 0..2 { round.review(0) }
+  expect round.assignment(0).work != round.assignment(1).work
+}
+
 // Every way to split `size` students into teams of at most `largest`.
 fn team_sizes(size: Int, largest: Int) -> List<List<Int>> {
   if size == 0 { return [[]] }
