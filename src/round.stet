@@ -10,7 +10,7 @@ import ./refusal { Refusal }
 import ./roster
 import ./rules {
   can_follow, can_reach, completes, is_best_way, is_safe_draw, drawn_by, drawn_from, has_drawn,
-  has_open_draw, is_completable, is_previous_draw, keeps_draws, keeps_students,
+  has_open_draw, is_completable, is_previous_draw, is_repeat, keeps_draws, keeps_students,
 }
 
 part proofs/round
@@ -208,6 +208,18 @@ pub fn Round.draw(edit self, reviewer: Size) -> Size {
   claim if fails Refusal.nothing_left or fails Refusal.all_done {
     every author in 0..@students.size {
       not can_follow(@students, @draws, [Pair { reviewer, author }])
+    }
+  }
+
+  // Teammates may hand in the same file. Nobody is given one again while another is safe for them.
+  claim if succeeds and not has_open_draw(old @draws, reviewer) {
+    every author in 0..@students.size {
+      other = Pair { reviewer, author }
+      if @students[author].work is not none
+          and is_safe_draw(@students, old @draws, other)
+          and not is_repeat(@students, old @draws, other) {
+        not is_repeat(@students, old @draws, Pair { reviewer, author: @draws[result].author })
+      }
     }
   }
 

@@ -14,6 +14,14 @@ pub spec fn has_drawn(draws: [Draw], reviewer: Int, author: Int) -> Bool {
   any draw in draws { draw.reviewer == reviewer and draw.author == author }
 }
 
+// The reviewer has already drawn a file with the same checksum as this author's, from anyone.
+pub spec fn is_repeat(students: [Student], draws: [Draw], pair: Pair) -> Bool {
+  any draw in draws {
+    draw.reviewer == pair.reviewer
+      and students[draw.author].work?.digest == students[pair.author].work?.digest
+  }
+}
+
 pub spec fn has_open_draw(draws: [Draw], reviewer: Int) -> Bool {
   any draw in draws { draw.reviewer == reviewer and draw.progress is :open }
 }
