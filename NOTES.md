@@ -1,6 +1,7 @@
 # Notes
 
 ## Open questions
+- **Is a team's program one work, or one for each member?** We take each student's hand-in as a work of its own. If teammates hand in the same file, a draw avoids giving it to a reviewer twice, but still does when no other work in the box is safe for them. Ruling that out would mean refusing identical files, or having one work for each team, and then a class of two teams couldn't have a round.
 - **Who may act as whom?** Everyone shares one login, so the system can't tell students from each other or from the teacher. We take the name that's typed on trust, and anyone at that login can run the teacher's commands or read the box's files. Anonymity only holds for those who keep to the students' commands. If that isn't enough, the box has to move behind a second login.
 - **How much may a student work out?** The box never names an author or a reviewer, but whether it grants a draw depends on who has handed in and who has drawn what. Someone who knows that only one classmate has finished, or who is told to wait until a certain one does, can tell whose work they got. In a class of three, everyone knows. We accept that, since hiding it would mean holding back draws that rule 4 promises.
 - **When is a round complete?** The spec asks for two reviews by each student. We also ask for two reviews of each work, and never give a work more.
@@ -21,7 +22,7 @@
 - In a roster, `#` starts a comment. Names match in any case, so two can't differ only by case.
 - Each student hands in one file of their own, even on a team. A program of several files goes in as an archive. A work or a review that has only spaces and invisible characters is refused.
 - A student has to hand in before drawing. They can replace their work until it has been drawn or they have drawn.
-- A draw prefers the works that have been drawn least, and picks among those at random.
+- A draw prefers a file that the student hasn't had, then the works that have been drawn least, and picks among those at random.
 - A copy keeps the work's bytes, and its extension in lower case if that's on the list in src/privacy.stet. Any other extension is left off, since it could name the author.
 - A student whose own name, or a part of it, is a word in a work or a review is warned, but the file is accepted. Initials, and numbers of under four digits, don't count as parts. Compressed files aren't unpacked, so a name in one can be missed, and a short name can turn up by chance.
 - A draw never overwrites a different file that has the copy's name. The draw stands, and the student is asked to move the file.

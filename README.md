@@ -42,8 +42,8 @@ NOTES.md has more on that, and the smaller rules.
 
 ## What's proved
 Of the round's record:
-- Nobody draws their own work, a teammate's or the same work twice. Leaving out canceled draws,
-  nobody draws more than two works, and no work is drawn more than twice.
+- Nobody draws their own work or a teammate's, or draws from the same classmate twice. Leaving out
+  canceled draws, nobody draws more than two works, and no work is drawn more than twice.
 - A student who has an open draw gets that one again, and nothing changes. A refused draw, hand-in
   or hand-back changes nothing either.
 - A student's first work is accepted unless they've been dropped, and changes nobody else's.
@@ -72,6 +72,8 @@ possible, and the program stops without saving if one isn't. It's proved that, g
   left short, a draw never lowers the number of reviews that the round can end with.
 - A student who has handed in is only refused a draw if no best way to go on gives them another work
   that's in the box. The refusal says to wait exactly when a work that isn't in yet would do.
+- If classmates hand in identical files, nobody is given that file a second time while a different
+  one in the box is safe for them. It can still happen when none is (see NOTES.md).
 - `open` refuses a roster as unworkable only if its round can't be completed, and opens no such
   round.
 - `status` and `what-if NAME` say that the round is complete, can be completed or can't be, exactly

@@ -246,7 +246,7 @@ pub fn Round.draw(edit self, reviewer: Size) -> Size {
   if @students[reviewer].work is none { fail Refusal.hand_in_first }
   if seats[reviewer].owes == 0 { fail Refusal.all_done }
 
-  author = drawing.first_safe(seats, reviewer, @works_on_offer(seats)) else {
+  author = @choose(seats, reviewer) else {
     has_hope = any author in 0..seats.size {
       drawing.is_available(seats, Pair { reviewer, author })
     }
@@ -262,6 +262,25 @@ pub fn Round.draw(edit self, reviewer: Size) -> Size {
 
 fn Round.open_draw(self, reviewer: Size) -> Size? {
   @draws.find_where(draw => draw.reviewer == reviewer and draw.progress is :open)
+}
+
+// Picks a safe work from those in the box. A file that the reviewer has had is the last resort.
+fn Round.choose(self, seats: [Seat], reviewer: Size) -> Size? {
+  require seats.size == @students.size
+
+  offered = @works_on_offer(seats)
+  fresh = offered.filter(author => not @has_had_file(reviewer, author))
+  repeats = offered.filter(author => @has_had_file(reviewer, author))
+  drawing.first_safe(seats, reviewer, fresh) else drawing.first_safe(seats, reviewer, repeats)
+}
+
+fn Round.has_had_file(self, reviewer: Size, author: Size) -> Bool {
+  require author < @students.size
+
+  @draws.any(draw => {
+    draw.reviewer == reviewer
+      and @students[draw.author].work?.digest == @students[author].work?.digest
+  })
 }
 
 // The authors who have handed in, with the least reviewed first. Ties are shuffled, or a student
