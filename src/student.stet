@@ -85,12 +85,9 @@ pub fn draw(folder: Path, name: Str, box_option: Str?) -> Text {
 
 // It has to reach the box that was drawn from, since another may have a copy with the same number.
 fn hand_back_command(name: Str, number: CopyNumber, box_option: Str?) -> Text {
-  var words: List<Text> = ["swapbox"]
-  if box_option is some(folder) { words.push("--box={folder}") }
-  words.push("hand-back")
-  if name.starts_with("-") { words.push("--") }
-  words.extend([name, "{number}", "FILE"])
-  shlex.join(words.map(word => word[..]))
+  option = if box_option is some(folder) { " --box={shlex.quote(folder)}" } else { "" }
+  end_of_options = if name.starts_with("-") { " --" } else { "" }
+  "swapbox{option} hand-back{end_of_options} {shlex.quote(name)} {number} FILE"
 }
 
 // The copy is a new file, so it has none of the original's times or attributes. One that's already
