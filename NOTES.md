@@ -5,7 +5,9 @@
 - **Who may act as whom?** Everyone shares one login, so the system can't tell students from each other or from the teacher. We take the name that's typed on trust, and anyone at that login can run the teacher's commands or read the box's files. Anonymity only holds for those who keep to the students' commands. If that isn't enough, the box has to move behind a second login.
 - **How much may a student work out?** The box never names an author or a reviewer, but whether it grants a draw depends on who has handed in and who has drawn what. Someone who knows that only one classmate has finished, or who is told to wait until a certain one does, can tell whose work they got. In a class of three, everyone knows. We accept that, since hiding it would mean holding back draws that rule 4 promises.
 - **When is a round complete?** The spec asks for two reviews by each student. We also ask for two reviews of each work, and never give a work more.
-- **What if a dropout makes that impossible?** Draws go on, but only those that don't lower the number of reviews that can still be shared out. Nobody is asked for a third review to fill the gap, so a work may end up with fewer than two, or even none. The teacher is shown the shortfall.
+- **What if a dropout makes that impossible?** Draws go on, but only those that don't lower the number of reviews that can still be shared out. Nobody is asked for a third review to fill the gap, so a work may end up with fewer than two, or even none, and so may the reviews that a student writes. The teacher is shown the shortfall.
+- **Should a signed file be refused?** We accept it and warn, since a name can be an ordinary word. But a classmate can draw the work before its author has taken the name out, and then it can't be replaced. The alternative is to refuse it until the student confirms.
+- **Should replacing need a confirmation?** A hand-in under a classmate's name, or a hand-back with the number of one's earlier copy, replaces what was there, and prints the same message as the first time. The alternative is to say so, or to ask for a flag.
 
 ## Rules that must always hold
 1. Nobody draws their own work, a teammate's, or the same work twice.

@@ -41,7 +41,7 @@ Names are taken on trust, and anyone at the login can run the teacher's commands
 NOTES.md has more on that, and the smaller rules.
 
 ## What's proved
-Of the round's record:
+Of the round's record. A blank file, or a review that isn't text, is refused before it gets that far:
 - Nobody draws their own work or a teammate's, or draws from the same classmate twice. Leaving out
   canceled draws, nobody draws more than two works, and no work is drawn more than twice.
 - A student who has an open draw gets that one again, and nothing changes. A refused draw, hand-in
@@ -55,7 +55,8 @@ Of the round's record:
   a new one can be granted, and which work it is. Those have to depend on the rest of the class (see
   NOTES.md). This proof stops short of the printed text, what's in the files, and timing.
 
-Of the commands. These take the disk and the lock on trust, and leave out the command line:
+Of the commands. These take the disk on trust, and leave out the command line. It's only tested that
+what's saved goes in the right file and is read back the same, and that the lock is held throughout:
 - No command saves a round in which a name or a team has changed, a dropped student is back, a draw
   is removed or reassigned, a drawn work has changed, a canceled draw is revived, or a draw whose
   review is back is canceled or reopened. `open` never replaces a round that's there.
@@ -93,5 +94,7 @@ against its checksum.
 - A command that can't get the lock in 30 seconds exits with 3, and changes no file.
 - What a student is shown, refusals included, stays the same when their classmates swap parts. Ties
   between works are broken evenly, and a known extension is kept whatever its author is called.
+- The warning that a student's name is in their file, the refusal of a blank file, and the command
+  that `draw` suggests.
 - Writing the copy and printing the feedback, the rest of the teacher's reports, and a class of
   1,000.
