@@ -1,11 +1,6 @@
 # Notes
 
 ## Open questions
-- **Is a team's program one work, or one for each member?** We take each student's hand-in as a work of its own. If teammates hand in the same file, a draw avoids giving it to a reviewer twice, but still does when no other work in the box is safe for them. Ruling that out would mean refusing identical files, or having one work for each team, and then a class of two teams couldn't have a round.
-- **Who may act as whom?** Everyone shares one login, so the system can't tell students from each other or from the teacher. We take the name that's typed on trust, and anyone at that login can run the teacher's commands or read the box's files. Anonymity only holds for those who keep to the students' commands. If that isn't enough, the box has to move behind a second login.
-- **How much may a student work out?** The box never names an author or a reviewer, but whether it grants a draw depends on who has handed in and who has drawn what. Someone who knows that only one classmate has finished, or who is told to wait until a certain one does, can tell whose work they got. In a class of three, everyone knows. We accept that, since hiding it would mean holding back draws that rule 4 promises.
-- **When is a round complete?** The spec asks for two reviews by each student. We also ask for two reviews of each work, and never give a work more.
-- **What if a dropout makes that impossible?** Draws go on, but only those that don't lower the number of reviews that can still be shared out. Nobody is asked for a third review to fill the gap, so a work may end up with fewer than two, or even none, and so may the reviews that a student writes. The teacher is shown the shortfall.
 - **Should a signed file be refused?** We accept it and warn, since a name can be an ordinary word. But a classmate can draw the work before its author has taken the name out, and then it can't be replaced. The alternative is to refuse it until the student confirms.
 - **Should replacing need a confirmation?** A hand-in under a classmate's name, or a hand-back with the number of one's earlier copy, replaces what was there, and prints the same message as the first time. The alternative is to say so, or to ask for a flag.
 
@@ -19,17 +14,21 @@
 7. The box never tells me whose work I drew, or who reviewed mine.
 
 ## Other rules
+- A round is complete when each student has written two reviews, and each work has had two.
 - A box holds one round, and its roster can't change. Opening it again with the same roster does nothing.
 - A roster that could never be completed is refused: one of under three students, or with a team of over half the class.
 - In a roster, `#` starts a comment. Names match in any case, so two can't differ only by case.
-- Each student hands in one file of their own, even on a team. A program of several files goes in as an archive. A work or a review that has only spaces and invisible characters is refused.
+- Each student's hand-in is a work of its own, even on a team, and is one file. A program of several files goes in as an archive. A work or a review that has only spaces and invisible characters is refused.
 - A student has to hand in before drawing. They can replace their work until it has been drawn or they have drawn.
-- A draw prefers a file that the student hasn't had, then the works that have been drawn least, and picks among those at random.
+- A draw prefers a file that the student hasn't had, then the works that have been drawn least, and picks among those at random. So if teammates hand in the same file, a reviewer only gets it twice when no other work in the box is safe for them.
 - A copy keeps the work's bytes, and its extension in lower case if that's on the list in src/privacy.stet. Any other extension is left off, since it could name the author.
 - A student whose own name, or a part of it, is a word in a work or a review is warned, but the file is accepted. Initials, and numbers of under four digits, don't count as parts. Compressed files aren't unpacked, so a name in one can be missed, and a short name can turn up by chance.
 - A draw never overwrites a different file that has the copy's name. The draw stands, and the student is asked to move the file.
 - A review is UTF-8 text. Handing back again for the same copy replaces it.
 - Dropping a student can't be undone, and leaves them only `feedback`. It cancels the open draws by them and of their work, which is the one exception to rule 3. Whoever held their work draws again and is told that its author dropped out, which may give that author away.
 - Reviews that were handed back before a dropout still count, for both the reviewer and the author.
+- If a dropout leaves the round short, draws go on, but only those that don't lower the number of reviews that can still be shared out. Nobody is asked for a third review, so a student may write or get fewer than two, or even none. The teacher is shown the shortfall.
+- Names are taken on trust, since everyone shares one login. Anyone at it can act as a classmate, run the teacher's commands or read the box's files, so anonymity only holds for those who keep to their own commands.
+- A student may sometimes work out an author, since whether a draw is granted depends on who has handed in and who has drawn what. Someone who knows that only one classmate has finished, or who is told to wait until a certain one does, can tell. In a class of three, everyone knows.
 - A command waits up to 30 seconds for the box's lock, and then says to try again. Commands that only read don't wait.
 - Files and folders that swapbox makes are private to the login.
