@@ -111,6 +111,30 @@ fn with_two_works(scene: fn()) {
   })
 }
 
+test "a signed work can't be drawn before its author takes the name out" with scenarios {
+  with_class("Ann\nBob\nCy", () => {
+    _ = ok("hand-in Bob Bob.py")
+    write_file("signed.py", "# by Ann\nprint(0)\n")
+    signed = run_command("hand-in Ann signed.py")
+    expect run_command("draw Bob").exit_code == 3
+    expect (signed.exit_code, signed.stdout) == (1, "")
+
+    expect ok("hand-in Ann Ann.py") == "Your work is handed in.\n"
+    _ = ok("draw Bob")
+    expect read_file("copy-1.py") == "print(0)\n"
+  })
+}
+
+test "a signed review can't be read before its writer takes the name out" with scenarios {
+  with_two_works(() => {
+    _ = ok("draw Ann")
+    write_file("signed.txt", "Nice loop.\n-- Ann\n")
+    signed = run_command("hand-back Ann 1 signed.txt")
+    expect ok("feedback Bob") == "No review of your work has come back yet.\n"
+    expect (signed.exit_code, signed.stdout) == (1, "")
+  })
+}
+
 test "a draw gives an anonymous copy, and the same one until it's reviewed" with scenarios {
   with_two_works(() => {
     expect_stop("draw Cy", 1, "hand in your own work before you draw")
