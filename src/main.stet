@@ -5,10 +5,11 @@ import settings
 import system
 import ./anonymity
 import ./box
+import ./privacy
 import ./refusal { Refusal }
 import ./roster
 import ./round { CopyNumber }
-import ./student
+import ./student { Consent }
 import ./teacher
 
 // The box's claims cover every command, since there's no other way to write to it.
@@ -21,10 +22,10 @@ data Options {
 }
 
 type Command =
-  | hand_in(name: Text, file: cli.File)  // student: hand in your work
-  | draw(name: Text)                     // student: copy a classmate's work into the current folder
+  | hand_in(name: Text, file: cli.File, Consent)  // student: hand in your work
+  | draw(name: Text)  // student: copy a classmate's work into the current folder
   // student: return your review of a copy
-  | hand_back(name: Text, number: CopyNumber, file: cli.File)
+  | hand_back(name: Text, number: CopyNumber, file: cli.File, Consent)
   | feedback(name: Text)    // student: read the reviews of your work
   | open(roster: cli.File)  // teacher: start a round. The roster has a line for each team
   | status                  // teacher: see the students, the assignments and the outlook
@@ -40,11 +41,22 @@ table Exit  | code: u8 {
   try_later | 3
 }
 
+// Only a hand-in or a hand-back adds a file, and one that has the sender's name takes --anyway.
+spec fn may_keep(command: Command, contents: [u8]) -> Bool {
+  match command {
+    :hand_in(name, _, consent) | :hand_back(name, _, _, consent) =>
+      consent.anyway or not privacy.mentions(contents, name)
+    else => false
+  }
+}
+
 fn run(folder: Path, options: Options) -> Text {
+  claim before box.save_attachment(_, contents) { may_keep(options.command, contents) }
+
   match options.command {
-    :hand_in(name, file) => student.hand_in(folder, name, file.path())
+    :hand_in(name, file, _) => student.hand_in(folder, name, file.path())
     :draw(name) => student.draw(folder, name, options.box?.text())
-    :hand_back(name, number, file) => student.hand_back(folder, name, number, file.path())
+    :hand_back(name, number, file, _) => student.hand_back(folder, name, number, file.path())
     :feedback(name) => student.feedback(folder, name)
     :open(roster_file) => teacher.open(folder, roster_file.path())
     :status => teacher.status(folder)

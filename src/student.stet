@@ -1,4 +1,5 @@
 // The students' commands. Each returns the text to print.
+import cli
 import io
 import shlex
 import unicode
@@ -7,6 +8,13 @@ import ./layout
 import ./privacy
 import ./refusal { Refusal }
 import ./round { CopyNumber, Round, Work }
+
+// What a student has to ask for, since it's usually a slip.
+pub data Consent {
+  anyway: Bool,  // send the file even though your name is in it
+}
+
+pub Consent is cli.Cli
 
 // The name that was typed has been looked up, and is this student's.
 spec fn is_named(student: Size, name: Str) -> Bool { Round.find(_, name) returned student }
