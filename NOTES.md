@@ -1,7 +1,6 @@
 # Notes
 
 ## Open questions
-- **Should a signed file be refused?** We accept it and warn, since a name can be an ordinary word. But a classmate can draw the work before its author has taken the name out, and then it can't be replaced. The alternative is to refuse it until the student confirms.
 - **Should replacing need a confirmation?** A hand-in under a classmate's name, or a hand-back with the number of one's earlier copy, replaces what was there, and prints the same message as the first time. The alternative is to say so, or to ask for a flag.
 
 ## Rules that must always hold
@@ -12,6 +11,7 @@
 5. Nobody is asked for more than two reviews, and no work gets more than two.
 6. What the box has accepted is never lost or mixed up, even if two of us run it at once or the power fails.
 7. The box never tells me whose work I drew, or who reviewed mine.
+8. Without `--anyway`, the box accepts no file in which it notices my name.
 
 ## Other rules
 - A round is complete when each student has written two reviews, and each work has had two.
@@ -22,7 +22,7 @@
 - A student has to hand in before drawing. They can replace their work until it has been drawn or they have drawn.
 - A draw prefers a file that the student hasn't had, then the works that have been drawn least, and picks among those at random. So if teammates hand in the same file, a reviewer only gets it twice when no other work in the box is safe for them.
 - A copy keeps the work's bytes, and its extension in lower case if that's on the list in src/privacy.stet. Any other extension is left off, since it could name the author.
-- A student whose own name, or a part of it, is a word in a work or a review is warned, but the file is accepted. Initials, and numbers of under four digits, don't count as parts. Compressed files aren't unpacked, so a name in one can be missed, and a short name can turn up by chance.
+- A work or a review takes `--anyway` if its sender's own name, or a part of it, is a word in it, even if the box already has those bytes. Initials, and numbers of under four digits, don't count as parts. Compressed files aren't unpacked, so a name in one can be missed, and a short name can turn up by chance.
 - A draw never overwrites a different file that has the copy's name. The draw stands, and the student is asked to move the file.
 - A review is UTF-8 text. Handing back again for the same copy replaces it.
 - Dropping a student can't be undone, and leaves them only `feedback`. It cancels the open draws by them and of their work, which is the one exception to rule 3. Whoever held their work draws again and is told that its author dropped out, which may give that author away.

@@ -54,9 +54,10 @@ fn run(folder: Path, options: Options) -> Text {
   claim before box.save_attachment(_, contents) { may_keep(options.command, contents) }
 
   match options.command {
-    :hand_in(name, file, _) => student.hand_in(folder, name, file.path())
+    :hand_in(name, file, consent) => student.hand_in(folder, name, file.path(), consent)
     :draw(name) => student.draw(folder, name, options.box?.text())
-    :hand_back(name, number, file, _) => student.hand_back(folder, name, number, file.path())
+    :hand_back(name, number, file, consent) =>
+      student.hand_back(folder, name, number, file.path(), consent)
     :feedback(name) => student.feedback(folder, name)
     :open(roster_file) => teacher.open(folder, roster_file.path())
     :status => teacher.status(folder)

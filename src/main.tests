@@ -75,13 +75,16 @@ fn with_class(roster_text: Str, scene: fn()) {
   })
 }
 
+const signed_message =
+  "your name is in the file. Take it out, or add --anyway if it's just an ordinary word there"
+
 test "work is handed in under a roster name, in any case" with scenarios {
   with_class("Ann\nBob\nCy", () => {
     expect ok("hand-in ann Ann.py") == "Your work is handed in.\n"
     expect read_file("box/files/{box.digest_of("print(0)\n")}") == "print(0)\n"
 
     write_file("signed.py", "# by Ann\n")
-    expect ok("hand-in Ann signed.py").contains("Careful: your name is in the file")
+    expect_stop("hand-in Ann signed.py", 1, signed_message)
 
     write_file("blank.py", " \n")
     expect_stop("hand-in Ann blank.py", 1, "that file is empty")
@@ -93,11 +96,11 @@ test "work is handed in under a roster name, in any case" with scenarios {
   })
 }
 
-test "a student who signs with an ID, or in Devanagari, is warned too" with scenarios {
+test "a student who signs with an ID, or in Devanagari, is stopped too" with scenarios {
   name = each("s1042", "20271042", "राम")
   with_class("{name}\nBob\nCy", () => {
     write_file("signed.py", "# by {name}\n")
-    expect ok("hand-in {name} signed.py").contains("Careful: your name is in the file")
+    expect_stop("hand-in {name} signed.py", 1, signed_message)
   })
 }
 
@@ -132,6 +135,24 @@ test "a signed review can't be read before its writer takes the name out" with s
     signed = run_command("hand-back Ann 1 signed.txt")
     expect ok("feedback Bob") == "No review of your work has come back yet.\n"
     expect (signed.exit_code, signed.stdout) == (1, "")
+  })
+}
+
+test "a name that's an ordinary word is let through by --anyway, each time" with scenarios {
+  (command, answer) = each(
+    ("hand-in Cy file", "Your work is handed in.\n"),
+    ("hand-back Ann 1 file", "Your review of copy 1 is handed back.\n"),
+  )
+
+  with_two_works(() => {
+    _ = ok("draw Ann")
+    write_file("file", "(cx, cy) = ann.center()\n")
+    for _ in 0..2 {
+      files = every_file()
+      expect_stop(command, 1, signed_message)
+      expect every_file() == files
+      expect ok("{command} --anyway") == answer
+    }
   })
 }
 

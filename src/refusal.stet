@@ -14,6 +14,7 @@ pub type Refusal =
   | not_your_copy
   | canceled
   | not_text
+  | signed
 
 pub Refusal is Shown {
   fn text(self) -> Text {
@@ -33,6 +34,8 @@ pub Refusal is Shown {
       :not_your_copy => "you haven't drawn a copy with that number"
       :canceled => "that copy was canceled, since its author dropped out. Draw again"
       :not_text => "a review has to be plain text, in UTF-8"
+      :signed =>
+        "your name is in the file. Take it out, or add --anyway if it's just an ordinary word there"
     }
   }
 }

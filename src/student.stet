@@ -16,6 +16,14 @@ pub data Consent {
 
 pub Consent is cli.Cli
 
+// This comes last in a change, so that nobody is told to add an option that wouldn't help. If it
+// fails, nothing is saved.
+fn Consent.check(self, is_signed: Bool) {
+  claim fails == (is_signed and not @anyway)
+
+  if is_signed and not @anyway { fail Refusal.signed }
+}
+
 // The name that was typed has been looked up, and is this student's.
 spec fn is_named(student: Size, name: Str) -> Bool { Round.find(_, name) returned student }
 
@@ -25,7 +33,7 @@ spec fn is_submitted(attachment: [u8]?, file: Path) -> Bool {
   any io.read(from, _) returned contents { from == file and attachment == contents }
 }
 
-pub fn hand_in(folder: Path, name: Str, file: Path) -> Text {
+pub fn hand_in(folder: Path, name: Str, file: Path, consent: Consent) -> Text {
   // The file's bytes are what's kept, and what's recorded as the named student's work.
   claim if succeeds {
     any Round.hand_in(round, _, _) returned _ { is_saved(round) }
@@ -44,8 +52,13 @@ pub fn hand_in(folder: Path, name: Str, file: Path) -> Text {
     extension: privacy.known_extension(file.display()),
   }
 
-  box.change(folder, contents, (edit round) => round.hand_in(round.find(name), work))
-  "Your work is handed in.\n" + name_warning(contents, name)
+  is_signed = privacy.mentions(contents, name)
+  box.change(folder, contents, (edit round) => {
+    round.hand_in(round.find(name), work)
+    consent.check(is_signed)
+  })
+
+  "Your work is handed in.\n"
 }
 
 // The draw is saved before the copy is written. So nobody sees a work that they weren't assigned,
@@ -108,7 +121,13 @@ fn write_copy(file_name: Str, contents: [u8]) {
   }
 }
 
-pub fn hand_back(folder: Path, name: Str, number: CopyNumber, file: Path) -> Text {
+pub fn hand_back(
+  folder: Path,
+  name: Str,
+  number: CopyNumber,
+  file: Path,
+  consent: Consent,
+) -> Text {
   // The file's bytes are what's kept, and what's recorded as the named student's review of that
   // copy.
   claim if succeeds {
@@ -125,8 +144,13 @@ pub fn hand_back(folder: Path, name: Str, number: CopyNumber, file: Path) -> Tex
   contents = read_submission(file)
   if contents.utf8() is none { fail Refusal.not_text }
   review = box.digest_of(contents)
-  box.change(folder, contents, (edit round) => round.hand_back(round.find(name), number, review))
-  "Your review of copy {number} is handed back.\n" + name_warning(contents, name)
+  is_signed = privacy.mentions(contents, name)
+  box.change(folder, contents, (edit round) => {
+    round.hand_back(round.find(name), number, review)
+    consent.check(is_signed)
+  })
+
+  "Your review of copy {number} is handed back.\n"
 }
 
 pub fn feedback(folder: Path, name: Str) -> Text {
@@ -166,9 +190,4 @@ fn read_submission(file: Path) -> List<u8> {
 fn is_blank(contents: [u8]) -> Bool {
   contents.utf8() is some(text)
     and text.chars.all(c => c.is_space() or unicode.is_default_ignorable(c))
-}
-
-fn name_warning(contents: [u8], name: Str) -> Text {
-  if not privacy.mentions(contents, name) { return "" }
-  "Careful: your name is in the file, which is passed on as it is. Take it out, and run this again.\n"
 }

@@ -7,12 +7,13 @@ export SWAPBOX="$PWD/box"
 { seq -f 's%g' -s , 1 15; seq -f 's%g' 16 30; } > roster
 "$PROGRAM" open roster > /dev/null
 
+# Each file is signed, so that the end can tell who read whose work.
 be_student() {
   mkdir "$1"
   cd "$1"
   echo "work of $1" > work.txt
   sleep "0.$((RANDOM % 9))"
-  "$PROGRAM" hand-in "$1" work.txt > /dev/null
+  "$PROGRAM" hand-in --anyway "$1" work.txt > /dev/null
   for _ in 1 2; do
     timeout --foreground -s KILL "0.00$((RANDOM % 9 + 1))" "$PROGRAM" draw "$1" &> /dev/null || true
     until "$PROGRAM" draw "$1" > drawn 2> refused; do
@@ -22,7 +23,7 @@ be_student() {
 
     number=$(sed -n "s/^You're reviewing copy \([0-9]*\),.*/\1/p" drawn)
     echo "$1 read the $(cat "copy-$number.txt")" > review.txt
-    "$PROGRAM" hand-back "$1" "$number" review.txt > /dev/null
+    "$PROGRAM" hand-back --anyway "$1" "$number" review.txt > /dev/null
   done
 }
 
