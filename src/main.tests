@@ -293,6 +293,28 @@ test "a review has to be text, and for one's own copy" with scenarios {
   })
 }
 
+test "last time's copy number doesn't replace last time's review" with scenarios {
+  with_two_works(() => {
+    _ = ok("draw Ann")
+    _ = ok("hand-back Ann 1 review.txt")
+    _ = ok("hand-in Cy Cy.py")
+    _ = ok("draw Ann")
+    write_file("review.txt", "Nice recursion.\n")
+    slip = run_command("hand-back Ann 1 review.txt")
+    expect ok("feedback Bob") == "Review 1 of your work:\n    Nice loop.\n"
+    expect (slip.exit_code, slip.stdout) == (1, "")
+  })
+}
+
+test "a hand-in under a classmate's name doesn't replace their work" with scenarios {
+  with_two_works(() => {
+    slip = run_command("hand-in Bob Cy.py")
+    _ = ok("draw Ann")
+    expect read_file("copy-1.py") == "print(1)\n"
+    expect (slip.exit_code, slip.stdout) == (1, "")
+  })
+}
+
 test "an empty file with a byte-order mark doesn't replace a review" with scenarios {
   with_two_works(() => {
     _ = ok("draw Ann")
