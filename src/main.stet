@@ -9,6 +9,7 @@ import ./privacy
 import ./refusal { Refusal }
 import ./roster
 import ./round { CopyNumber }
+import ./rules { keeps_files }
 import ./student { Consent }
 import ./teacher
 
@@ -50,8 +51,22 @@ spec fn may_keep(command: Command, contents: [u8]) -> Bool {
   }
 }
 
+spec fn may_replace(command: Command) -> Bool {
+  match command {
+    :hand_in(_, _, consent) | :hand_back(_, _, _, consent) => consent.replace
+    else => false
+  }
+}
+
 fn run(folder: Path, options: Options) -> Text {
   claim before box.save_attachment(_, contents) { may_keep(options.command, contents) }
+
+  // Without --replace, no command saves a round that has lost a work or a review.
+  claim before box.save(_, now) {
+    may_replace(options.command)
+      or box.load failed box.Problem.no_round
+      or (last box.load(_) returned was and keeps_files(was, now))
+  }
 
   match options.command {
     :hand_in(name, file, consent) => student.hand_in(folder, name, file.path(), consent)

@@ -58,6 +58,18 @@ pub spec fn keeps_students(was: Round, now: Round) -> Bool {
   }
 }
 
+// Each work and each review that the round had is still there, with the same checksum.
+pub spec fn keeps_files(was: Round, now: Round) -> Bool {
+  now.students.size == was.students.size
+    and now.draws.size >= was.draws.size
+    and (every at, student in was.students {
+      student.work is none or now.students[at].work?.digest == student.work?.digest
+    })
+    and every at, draw in was.draws {
+      draw.progress is not :returned(_) or now.draws[at].progress == draw.progress
+    }
+}
+
 // Drawing these pairs would break no rule, and would leave everyone who's still in the round with
 // two reviews to their name and two of their work. It counts on work that isn't handed in yet.
 pub spec fn completes(students: [Student], draws: [Draw], rest: [Pair]) -> Bool {

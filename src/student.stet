@@ -11,7 +11,8 @@ import ./round { CopyNumber, Round, Work }
 
 // What a student has to ask for, since it's usually a slip.
 pub data Consent {
-  anyway: Bool,  // send the file even though your name is in it
+  anyway: Bool,   // send the file even though your name is in it
+  replace: Bool,  // put the file in place of a different one that's already there
 }
 
 pub Consent is cli.Cli
