@@ -1,8 +1,5 @@
 # Notes
 
-## Open questions
-- **Should replacing need a confirmation?** A hand-in under a classmate's name, or a hand-back with the number of one's earlier copy, replaces what was there, and prints the same message as the first time. The alternative is to say so, or to ask for a flag.
-
 ## Rules that must always hold
 1. Nobody draws their own work, a teammate's, or the same work twice.
 2. A draw never makes a completable round impossible to complete.
@@ -12,6 +9,8 @@
 6. What the box has accepted is never lost or mixed up, even if two of us run it at once or the power fails.
 7. The box never tells me whose work I drew, or who reviewed mine.
 8. Without `--anyway`, the box accepts no file in which it notices my name.
+9. Without `--replace`, the bytes of a work or a review that the box has accepted are never replaced, even if two of us run it at once.
+10. After an interruption, running the very same command again finishes it.
 
 ## Other rules
 - A round is complete when each student has written two reviews, and each work has had two.
@@ -24,7 +23,9 @@
 - A copy keeps the work's bytes, and its extension in lower case if that's on the list in src/privacy.stet. Any other extension is left off, since it could name the author.
 - A work or a review takes `--anyway` if its sender's own name, or a part of it, is a word in it, even if the box already has those bytes. Initials, and numbers of under four digits, don't count as parts. Compressed files aren't unpacked, so a name in one can be missed, and a short name can turn up by chance.
 - A draw never overwrites a different file that has the copy's name. The draw stands, and the student is asked to move the file.
-- A review is UTF-8 text. Handing back again for the same copy replaces it.
+- A review is UTF-8 text. It can be replaced at any time, unless its writer has been dropped.
+- Only different bytes take `--replace`. The same bytes under another extension just change the extension, and like any replacement that's refused once the student is part of a draw.
+- Every other refusal comes before those that ask for `--anyway` or `--replace`, and neither option overrides one. If both are needed, the message names both.
 - Dropping a student can't be undone, and leaves them only `feedback`. It cancels the open draws by them and of their work, which is the one exception to rule 3. Whoever held their work draws again and is told that its author dropped out, which may give that author away.
 - Reviews that were handed back before a dropout still count, for both the reviewer and the author.
 - If a dropout leaves the round short, draws go on, but only those that don't lower the number of reviews that can still be shared out. Nobody is asked for a third review, so a student may write or get fewer than two, or even none. The teacher is shown the shortfall.

@@ -39,7 +39,7 @@ pub fn hand_in_is_anonymous(edit one: Round, edit other: Round, student: Size, w
   proved require look_alike(one, other, student)
   claim result
 
-  refusal_of(() => one.hand_in(student, work)) == refusal_of(() => other.hand_in(student, work))
+  outcome_of(() => one.hand_in(student, work)) == outcome_of(() => other.hand_in(student, work))
 }
 
 pub fn hand_back_is_anonymous(
@@ -52,8 +52,8 @@ pub fn hand_back_is_anonymous(
   proved require look_alike(one, other, student)
   claim result
 
-  refusal_of(() => one.hand_back(student, number, review))
-    == refusal_of(() => other.hand_back(student, number, review))
+  outcome_of(() => one.hand_back(student, number, review))
+    == outcome_of(() => other.hand_back(student, number, review))
 }
 
 // Whether a new draw is granted has to depend on the rest of the class, or it couldn't keep the
@@ -78,7 +78,8 @@ fn is_up_to_the_matching(answer: Answer, next: Size) -> Bool {
   answer == :drawn(next) or answer is :refused(:not_yet | :nothing_left)
 }
 
-fn refusal_of(change: fn() fails Refusal) -> Refusal? {
-  change() catch refusal { return refusal }
-  none
+type Outcome = accepted(has_replaced: Bool) | refused(Refusal)
+
+fn outcome_of(change: fn() -> Bool fails Refusal) -> Outcome {
+  :accepted(change() catch refusal { return :refused(refusal) })
 }

@@ -78,13 +78,18 @@ fn with_class(roster_text: Str, scene: fn()) {
 const signed_message =
   "your name is in the file. Take it out, or add --anyway if it's just an ordinary word there"
 
+const work_is_there = "a different work is already there. Check the name, or add --replace"
+
+const review_is_there =
+  "a different review is already there. Check the name and the copy number, or add --replace"
+
 test "work is handed in under a roster name, in any case" with scenarios {
   with_class("Ann\nBob\nCy", () => {
     expect ok("hand-in ann Ann.py") == "Your work is handed in.\n"
     expect read_file("box/files/{box.digest_of("print(0)\n")}") == "print(0)\n"
 
     write_file("signed.py", "# by Ann\n")
-    expect_stop("hand-in Ann signed.py", 1, signed_message)
+    expect_stop("hand-in Ann signed.py", 1, "{signed_message}. Also, {work_is_there}")
 
     write_file("blank.py", " \n")
     expect_stop("hand-in Ann blank.py", 1, "that file is empty")
@@ -315,6 +320,90 @@ test "a hand-in under a classmate's name doesn't replace their work" with scenar
   })
 }
 
+test "each slip needs its own option, and a refusal keeps nothing" with scenarios {
+  (command, done, is_there) = each(
+    ("hand-in Cy", "Your work is handed in", work_is_there),
+    ("hand-back Ann 1", "Your review of copy 1 is handed back", review_is_there),
+  )
+
+  text = each("Fine.\n", "by Ann and Cy\n")
+  earlier: Str? = each(none, "Fine.\n", "by Ann and Cy\n")
+  options = each("", "--anyway", "--replace", "--replace --anyway")
+  with_two_works(() => {
+    _ = ok("draw Ann")
+    if earlier is some(accepted) {
+      write_file("file", accepted)
+      _ = ok("{command} file --anyway")
+    }
+
+    write_file("file", text)
+    differs = earlier is not none and earlier != text
+    var objections = List<Text>()
+    if text.starts_with("by") and not options.contains("--anyway") {
+      objections.push(signed_message)
+    }
+
+    if differs and not options.contains("--replace") { objections.push(is_there) }
+
+    if objections.is_empty() {
+      ending = if differs { ", in place of the earlier one" } else { "" }
+      expect ok("{command} file {options}") == "{done}{ending}.\n"
+      expect (read_file("box/round.json") else "").contains(box.digest_of(text))
+    } else {
+      files = every_file()
+      expect_stop("{command} file {options}", 1, objections.join(". Also, "))
+      expect every_file() == files
+    }
+  })
+}
+
+test "the same bytes under another extension need no --replace" with scenarios {
+  with_two_works(() => {
+    write_file("Bob.txt", "print(1)\n")
+    expect ok("hand-in Bob Bob.txt {each("", "--replace")}") == "Your work is handed in.\n"
+    expect ok("draw Ann").contains("copy-1.txt")
+  })
+}
+
+test "any other refusal comes first, and no option overrides it" with scenarios {
+  options = each("", "--anyway", "--replace", "--replace --anyway")
+  with_class("Ann\nBob\nCy\nDee", () => {
+    write_file("signed", "by Ann, Bob, Cy and Zed\n")
+    write_file("binary", concat(["by Ann ", [0xff]]))
+    write_file("blank", "\n")
+    for command in [
+      "hand-in Ann Ann.py",
+      "hand-in Bob Bob.py",
+      "draw Ann",
+      "hand-back Ann 1 Ann.py",
+      "hand-in Cy Cy.py",
+      "draw Ann",
+      "drop Cy",
+    ] {
+      _ = ok(command)
+    }
+
+    files = every_file()
+    for (command, message) in [
+      ("hand-in Zed signed", "Zed isn't on the roster"),
+      ("hand-in Cy signed", "you've been dropped from this round"),
+      ("hand-in Bob signed", "your work has already been drawn, so it can't be replaced"),
+      ("hand-in Ann signed", "you've drawn a classmate's work, so yours can't be replaced"),
+      ("hand-back Bob 1 signed", "you haven't drawn a copy with that number"),
+      (
+        "hand-back Ann 2 signed",
+        "that copy was canceled, since its author dropped out. Draw again",
+      ),
+      ("hand-back Ann 1 binary", "a review has to be plain text, in UTF-8"),
+      ("hand-back Ann 1 blank", "that file is empty"),
+    ] {
+      expect_stop("{command} {options}", 1, message)
+    }
+
+    expect every_file() == files
+  })
+}
+
 test "an empty file with a byte-order mark doesn't replace a review" with scenarios {
   with_two_works(() => {
     _ = ok("draw Ann")
@@ -369,7 +458,7 @@ test "an author reads reviews without names, and the teacher with them" with sce
     expect ok("feedback Ann") == "No review of your work has come back yet.\n"
 
     write_file("review.txt", "Second thoughts.")
-    _ = ok("hand-back Ann 1 review.txt")
+    _ = ok("hand-back --replace Ann 1 review.txt")
     expect ok("reviews") == "Copy 1: Ann's review of Bob's work\n    Second thoughts.\n"
   })
 }
@@ -493,7 +582,7 @@ test "a round that a dropout leaves short goes as far as it can" with scenarios 
 // Commands that all succeed after `with_draws_under_way`, and that can get in each other's way.
 table Racer  | arguments: Str {
   hand_in    | "hand-in Dee Dee.py"
-  replace    | "hand-in Cy Eve.py"
+  replace    | "hand-in --replace Cy Eve.py"
   draw       | "draw Ann"
   other_draw | "draw Cy"
   redraw     | "draw Bob"
@@ -519,6 +608,21 @@ test "after a kill, a power cut or a failing disk, running it again finishes the
   with_draws_under_way(() => {
     _ = ok("hand-in Cy Cy.py")
     check_all_or_nothing(command, reads: ["status", "reviews"])
+  })
+}
+
+test "of two different files that are sent at once, the second is refused" with scenarios {
+  command = each("hand-in Cy", "hand-back Bob 2")
+  with_draws_under_way(() => { check_concurrent("{command} Cy.py", "{command} Dee.py") })
+}
+
+test "an interrupted replacement is finished by the same command" with scenarios {
+  set_time_limit(120s)
+  command = each("hand-in Cy", "hand-back Ann 1")
+  with_draws_under_way(() => {
+    _ = ok("hand-in Cy Cy.py")
+    write_file("signed", "by Ann and Cy\n")
+    check_all_or_nothing("{command} signed --replace --anyway", reads: ["status", "reviews"])
   })
 }
 
@@ -666,7 +770,8 @@ fn run_both_ways(student: Size, shift: Size, arguments: Str) -> CommandResult {
 const anonymous_round: List<(Text, Text)> = [
   ("draw Ann", "hand in your own work"),
   ("hand-in Ann other.py", "is handed in"),
-  ("hand-in Ann Ann.py", "is handed in"),
+  ("hand-in Ann Ann.py", "a different work is already there"),
+  ("hand-in Ann Ann.py --replace", "is handed in, in place of"),
   ("draw Ann", "nothing that you can draw yet"),
   ("hand-in Bob Bob.py", "is handed in"),
   ("draw Ann", "reviewing copy 1,"),
@@ -678,7 +783,9 @@ const anonymous_round: List<(Text, Text)> = [
   ("hand-back Cy 1 Cy.py", "you haven't drawn a copy with that number"),
   ("hand-back Cy 2 Cy.py", "you haven't drawn a copy with that number"),
   ("feedback Bob", "No review"),
-  ("hand-back Ann 1 Ann.py", "is handed back"),
+  ("hand-back Ann 1 other.py", "is handed back"),
+  ("hand-back Ann 1 Ann.py", "a different review is already there"),
+  ("hand-back Ann 1 Ann.py --replace", "is handed back, in place of"),
   ("feedback Bob", "Review 1 of"),
   ("draw Ann", "reviewing copy 2,"),
   ("hand-back Ann 2 other.py", "is handed back"),

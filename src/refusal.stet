@@ -15,6 +15,13 @@ pub type Refusal =
   | canceled
   | not_text
   | signed
+  | already_there(Submission)
+  | signed_and_already_there(Submission)
+
+pub table Submission | to_check: Str {
+  work               | "the name"
+  review             | "the name and the copy number"
+}
 
 pub Refusal is Shown {
   fn text(self) -> Text {
@@ -36,6 +43,9 @@ pub Refusal is Shown {
       :not_text => "a review has to be plain text, in UTF-8"
       :signed =>
         "your name is in the file. Take it out, or add --anyway if it's just an ordinary word there"
+      :already_there(kind) =>
+        "a different {kind.name} is already there. Check {kind.to_check}, or add --replace"
+      :signed_and_already_there(kind) => "{Refusal.signed}. Also, {Refusal.already_there(kind)}"
     }
   }
 }

@@ -115,7 +115,8 @@ pub fn Round.find(self, name: Str) -> Size {
     else fail Refusal.unknown_name(name)
 }
 
-pub fn Round.hand_in(edit self, author: Size, work: Work) {
+// Returns whether the work took the place of one with different bytes.
+pub fn Round.hand_in(edit self, author: Size, work: Work) -> Bool {
   require author < @students.size
 
   // The work becomes that student's, and nothing else changes.
@@ -134,11 +135,17 @@ pub fn Round.hand_in(edit self, author: Size, work: Work) {
       or (was.work != work
         and any draw in old @draws { draw.author == author or draw.reviewer == author }))
 
+  claim if succeeds {
+    result == (was.work is not none and was.work?.digest != work.digest)
+  }
+
   if @students[author].has_dropped { fail Refusal.dropped }
-  if @students[author].work == work { return }
+  if @students[author].work == work { return false }
   if @draws.any(draw => draw.author == author) { fail Refusal.work_was_drawn }
   if @draws.any(draw => draw.reviewer == author) { fail Refusal.has_seen_others }
+  replaces = @students[author].work is some(earlier) and earlier.digest != work.digest
   @students[author].work = work
+  replaces
 }
 
 // Returns the draw that the reviewer is working on, and makes a new one only if there's none.
@@ -330,8 +337,8 @@ pub fn Round.assignment(self, at: Size) -> Assignment {
   Assignment { copy_number: at + 1, work, replaces }
 }
 
-// Records a review, or replaces the one that was handed back for that draw.
-pub fn Round.hand_back(edit self, reviewer: Size, copy_number: CopyNumber, review: Digest) {
+// Records a review. Returns whether it took the place of a different one for that draw.
+pub fn Round.hand_back(edit self, reviewer: Size, copy_number: CopyNumber, review: Digest) -> Bool {
   // It's accepted exactly when the copy is the reviewer's own, and neither it nor they are out.
   claim succeeds
     == (copy_number <= old @draws.size
@@ -349,12 +356,18 @@ pub fn Round.hand_back(edit self, reviewer: Size, copy_number: CopyNumber, revie
   }
 
   claim if fails { identical(self, old self) }
+  claim if succeeds {
+    was = (old @draws)[copy_number - 1].progress
+    result == (was is :returned(_) and was != :returned(review))
+  }
 
   at = copy_number - 1
   if at >= @draws.size or @draws[at].reviewer != reviewer { fail Refusal.not_your_copy }
   if @students[reviewer].has_dropped { fail Refusal.dropped }
   if @draws[at].progress is :canceled { fail Refusal.canceled }
+  replaces = @draws[at].progress is :returned(earlier) and earlier != review
   @draws[at].progress = :returned(review)
+  replaces
 }
 
 // Takes a student out of the round. Reviews that have been handed back still count.

@@ -10,12 +10,12 @@ fn round_of(teams: [Size], seed: u64 = 0) -> Round {
 }
 
 fn Round.hand_in_all(edit self) {
-  for author in 0..@students.size { @hand_in(author, work(0)) }
+  for author in 0..@students.size { _ = @hand_in(author, work(0)) }
 }
 
 fn Round.review(edit self, reviewer: Size) {
   at = @draw(reviewer)
-  @hand_back(reviewer, at + 1, digest(9))
+  _ = @hand_back(reviewer, at + 1, digest(9))
 }
 
 test "asking again gives the same draw, until its review is handed back" {
@@ -27,33 +27,33 @@ test "asking again gives the same draw, until its review is handed back" {
   expect round.draw(0) == 0 and round.draws.size == 2
 
   expect round.hand_back(0, each(2, 3), digest(9)) fails :not_your_copy
-  round.hand_back(0, 1, digest(9))
+  _ = round.hand_back(0, 1, digest(9))
   expect round.draw(0) == 2
-  round.hand_back(0, 3, digest(9))
+  _ = round.hand_back(0, 3, digest(9))
   expect round.draw(0) fails :all_done
 }
 
 test "a student waits when the only work in the box is needed by others" {
   // Students 0 and 1 are a team, so they need both of the other works for themselves.
   var round = round_of([0, 0, 1, 2])
-  round.hand_in(2, work(0))
-  round.hand_in(3, work(0))
+  _ = round.hand_in(2, work(0))
+  _ = round.hand_in(3, work(0))
   expect round.draw(2) fails :not_yet
 
-  round.hand_in(0, work(0))
+  _ = round.hand_in(0, work(0))
   expect round.draw(2) == 0 and round.draws[0].author == 0
 }
 
 test "work can be replaced until it's drawn, or its author has drawn" {
   var round = round_of([0, 1, 2])
-  round.hand_in(0, work(1))
-  round.hand_in(0, work(2))
-  round.hand_in(1, work(3))
+  expect not round.hand_in(0, work(1))
+  expect round.hand_in(0, work(2))
+  _ = round.hand_in(1, work(3))
   _ = round.draw(1)
   expect round.hand_in(0, work(4)) fails :work_was_drawn
   expect round.hand_in(1, work(4)) fails :has_seen_others
 
-  round.hand_in(0, work(2))
+  expect not round.hand_in(0, work(2))
   expect round.students[0].work == work(2)
 }
 
@@ -91,7 +91,7 @@ test "every work is drawn once before any is drawn twice, where that's safe" (se
 
 test "a student isn't given the same team's program twice, when another's is there" (seed: u64) {
   var round = round_of([0, 0, 1, 1, 2, 2], seed)
-  for author in 0..6 { round.hand_in(author, work(author / 2)) }
+  for author in 0..6 { _ = round.hand_in(author, work(author / 2)) }
   for _ in 0..2 { round.review(0) }
   expect round.assignment(0).work != round.assignment(1).work
 }
@@ -228,12 +228,12 @@ fn play(edit round: Round, edit model: Model, action: Action, who: Size) {
     :hand_in => if model.dropped.has(who) {
       expect round.hand_in(who, work(0)) fails :dropped
     } else {
-      round.hand_in(who, work(0))
+      expect not round.hand_in(who, work(0))
       _ = model.handed_in.add(who)
     }
     :ask => _ = checked_draw(edit round, edit model, who)
     :review => if checked_draw(edit round, edit model, who) is some(at) {
-      round.hand_back(who, at + 1, digest(9))
+      expect not round.hand_back(who, at + 1, digest(9))
       model.tickets[at].is_returned = true
     }
     :drop_out => {

@@ -6,7 +6,7 @@ import unicode
 import ./box
 import ./layout
 import ./privacy
-import ./refusal { Refusal }
+import ./refusal { Refusal, Submission }
 import ./round { CopyNumber, Round, Work }
 
 // What a student has to ask for, since it's usually a slip.
@@ -19,10 +19,15 @@ pub Consent is cli.Cli
 
 // This comes last in a change, so that nobody is told to add an option that wouldn't help. If it
 // fails, nothing is saved.
-fn Consent.check(self, is_signed: Bool) {
-  claim fails == (is_signed and not @anyway)
+fn Consent.check(self, kind: Submission, is_signed: Bool, replaces: Bool) {
+  claim succeeds == ((@anyway or not is_signed) and (@replace or not replaces))
 
-  if is_signed and not @anyway { fail Refusal.signed }
+  match (is_signed and not @anyway, replaces and not @replace) {
+    (false, false) => {}
+    (true, false) => fail Refusal.signed
+    (false, true) => fail Refusal.already_there(kind)
+    (true, true) => fail Refusal.signed_and_already_there(kind)
+  }
 }
 
 // The name that was typed has been looked up, and is this student's.
@@ -54,12 +59,13 @@ pub fn hand_in(folder: Path, name: Str, file: Path, consent: Consent) -> Text {
   }
 
   is_signed = privacy.mentions(contents, name)
-  box.change(folder, contents, (edit round) => {
-    round.hand_in(round.find(name), work)
-    consent.check(is_signed)
+  has_replaced = box.change(folder, contents, (edit round) => {
+    replaces = round.hand_in(round.find(name), work)
+    consent.check(:work, is_signed, replaces)
+    replaces
   })
 
-  "Your work is handed in.\n"
+  receipt("Your work is handed in", has_replaced)
 }
 
 // The draw is saved before the copy is written. So nobody sees a work that they weren't assigned,
@@ -146,12 +152,17 @@ pub fn hand_back(
   if contents.utf8() is none { fail Refusal.not_text }
   review = box.digest_of(contents)
   is_signed = privacy.mentions(contents, name)
-  box.change(folder, contents, (edit round) => {
-    round.hand_back(round.find(name), number, review)
-    consent.check(is_signed)
+  has_replaced = box.change(folder, contents, (edit round) => {
+    replaces = round.hand_back(round.find(name), number, review)
+    consent.check(:review, is_signed, replaces)
+    replaces
   })
 
-  "Your review of copy {number} is handed back.\n"
+  receipt("Your review of copy {number} is handed back", has_replaced)
+}
+
+fn receipt(done: Str, has_replaced: Bool) -> Text {
+  if has_replaced { "{done}, in place of the earlier one.\n" } else { "{done}.\n" }
 }
 
 pub fn feedback(folder: Path, name: Str) -> Text {

@@ -13,6 +13,17 @@ printf 'Ann Lee\nBob\nCy\n' > roster
 # Work may come through a pipe.
 printf 'print(0)\n' | "$PROGRAM" hand-in 'ann lee' /dev/stdin > /dev/null
 
+# Of ten different files that are handed in at once under one name, just one is kept.
+"$PROGRAM" --box race open roster > /dev/null
+for n in $(seq 10); do
+  echo "print($n)" > "try-$n.py"
+  "$PROGRAM" --box race hand-in Cy "try-$n.py" >> answers 2>&1 &
+done
+wait
+[ "$(grep -c 'is handed in\.' answers)" = 1 ]
+[ "$(grep -c 'already there' answers)" = 9 ]
+[ "$(ls race/files | wc -l)" = 1 ]
+
 # A copy has the original's bytes, but not its name or its time.
 printf 'print(1)\n\377\000' > bob_sort.py
 touch -d 2020-01-01 bob_sort.py
