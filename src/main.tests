@@ -463,6 +463,38 @@ test "an author reads reviews without names, and the teacher with them" with sce
   })
 }
 
+const damaged_line = "(This review is damaged, and has to be handed back again.)\n"
+
+fn stored_at(text: Str) -> Text { "box/files/{box.digest_of(text)}" }
+
+// Ann's work is reviewed in copies 1 and 3, by Cy and Dee. Copy 2 is her review of Cy's.
+fn with_three_reviews(texts: [Text], scene: fn()) {
+  with_class("Ann, Bob\nCy\nDee", () => {
+    for name in ["Ann", "Cy"] { _ = ok("hand-in {name} {name}.py") }
+    for at, reviewer in ["Cy", "Ann", "Dee"] {
+      _ = ok("hand-in {reviewer} {reviewer}.py")
+      _ = ok("draw {reviewer}")
+      write_file("{reviewer}.txt", texts[at])
+      _ = ok("hand-back {reviewer} {at + 1} {reviewer}.txt")
+    }
+
+    scene()
+  })
+}
+
+test "one lost review doesn't hide the others" with scenarios {
+  with_three_reviews(["Clear names.", "Nice loop.", "Needs tests."], () => {
+    remove_file(stored_at("Clear names."))
+    expect run_command("feedback Ann") == CommandResult {
+      exit_code: 2,
+      stdout: "Review 1 of your work:\n{damaged_line}\nReview 2 of your work:\n    Needs tests.\n",
+      stderr: "swapbox: 1 review is damaged\n",
+    }
+
+    expect run_command("reviews").stdout.contains("    Nice loop.\n")
+  })
+}
+
 test "the teacher sees who has done what" with scenarios {
   with_two_works(() => {
     _ = ok("draw Ann")
