@@ -1,4 +1,5 @@
 // These tests run the real main on a simulated machine.
+import file_details
 import json { Json }
 import shlex
 import server/scenarios {
@@ -492,6 +493,62 @@ test "one lost review doesn't hide the others" with scenarios {
     }
 
     expect run_command("reviews").stdout.contains("    Nice loop.\n")
+  })
+}
+
+type Harm = removed | altered | emptied | no_permission | folder_instead | broken_link
+
+fn harm_review(text: Str, harm: Harm) {
+  path: Path = "box/files/{box.digest_of(text)}"
+  main_host().run_function(() => {
+    if harm is :removed | :folder_instead | :broken_link { io.remove(path) }
+    match harm {
+      :removed => {}
+      :altered => io.save(path, "Perfect.")
+      :emptied => io.save(path, "")
+      :no_permission => file_details.chmod(path, 0)
+      :folder_instead => io.make_folders("{path}/stray")
+      :broken_link => file_details.make_symlink("nowhere", path)
+    }
+  })
+}
+
+// What a command should answer, given each review's heading, and its text if it's intact.
+fn listing_of(reviews: [(Text, Text?)]) -> CommandResult {
+  stdout = reviews
+    .map(((heading, text)) => {
+      if text is some(intact) { "{heading}\n    {intact}\n" } else { "{heading}\n{damaged_line}" }
+    })
+    .join("\n")
+
+  match reviews.count(review => review.1 is none) {
+    0 => CommandResult { exit_code: 0, stdout }
+    1 => CommandResult { exit_code: 2, stdout, stderr: "swapbox: 1 review is damaged\n" }
+    count => CommandResult {
+      exit_code: 2,
+      stdout,
+      stderr: "swapbox: {count} reviews are damaged\n",
+    }
+  }
+}
+
+test "whichever reviews are damaged, and however, the rest are shown" (harms: [Harm?; 3])
+    with scenarios {
+  texts: List<Text> = ["Clear names.", "Nice loop.", "Needs tests."]
+  left: List<Text?> = List.filled_by(3, at => if harms[at] is none { texts[at] } else { none })
+  with_three_reviews(texts, () => {
+    for at, harm in harms {
+      if harm is some(done) { harm_review(texts[at], done) }
+    }
+
+    expect run_command("feedback Ann")
+      == listing_of([("Review 1 of your work:", left[0]), ("Review 2 of your work:", left[2])])
+    expect run_command("feedback Cy") == listing_of([("Review 1 of your work:", left[1])])
+    expect run_command("reviews") == listing_of([
+      ("Copy 1: Cy's review of Ann's work", left[0]),
+      ("Copy 2: Ann's review of Cy's work", left[1]),
+      ("Copy 3: Dee's review of Ann's work", left[2]),
+    ])
   })
 }
 
