@@ -26,6 +26,7 @@
 - A review is UTF-8 text. It can be replaced at any time, unless its writer has been dropped.
 - Only different bytes take `--replace`. The same bytes under another extension just change the extension, and like any replacement that's refused once the student is part of a draw.
 - Every other refusal comes before those that ask for `--anyway` or `--replace`, and neither option overrides one. If both are needed, the message names both.
+- A review whose file is missing, unreadable or altered keeps its heading and its number, but none of its text is shown. It still counts as handed back.
 - Dropping a student can't be undone, and leaves them only `feedback`. It cancels the open draws by them and of their work, which is the one exception to rule 3. Whoever held their work draws again and is told that its author dropped out, which may give that author away.
 - Reviews that were handed back before a dropout still count, for both the reviewer and the author.
 - If a dropout leaves the round short, draws go on, but only those that don't lower the number of reviews that can still be shared out. Nobody is asked for a third review, so a student may write or get fewer than two, or even none. The teacher is shown the shortfall.

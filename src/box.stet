@@ -95,6 +95,13 @@ pub fn read_attachment(folder: Path, digest: Digest) -> List<u8> {
   contents
 }
 
+// Returns none if the file is missing, unreadable or altered.
+pub fn read_if_intact(folder: Path, digest: Digest) -> List<u8>? {
+  claim if result is some(contents) { digest_of(contents) == digest }
+
+  read_attachment(folder, digest) catch _ { return none }
+}
+
 pub fn load(folder: Path) -> Round {
   // A round that can't be read mustn't pass for a missing one, or `open` would replace it.
   claim if fails Problem.no_round { io.read failed io.Error { reason: :missing, .. } }

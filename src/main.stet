@@ -5,6 +5,7 @@ import settings
 import system
 import ./anonymity
 import ./box
+import ./layout { Report }
 import ./privacy
 import ./refusal { Refusal }
 import ./roster
@@ -58,7 +59,7 @@ spec fn may_replace(command: Command) -> Bool {
   }
 }
 
-fn run(folder: Path, options: Options) -> Text {
+fn run(folder: Path, options: Options) -> Report {
   claim before box.save_attachment(_, contents) { may_keep(options.command, contents) }
 
   // Without --replace, no command saves a round that has lost a work or a review.
@@ -68,19 +69,21 @@ fn run(folder: Path, options: Options) -> Text {
       or (last box.load(_) returned was and keeps_files(was, now))
   }
 
-  match options.command {
+  text = match options.command {
     :hand_in(name, file, consent) => student.hand_in(folder, name, file.path(), consent)
     :draw(name) => student.draw(folder, name, options.box?.text())
     :hand_back(name, number, file, consent) =>
       student.hand_back(folder, name, number, file.path(), consent)
-    :feedback(name) => student.feedback(folder, name)
+    :feedback(name) => return student.feedback(folder, name)
     :open(roster_file) => teacher.open(folder, roster_file.path())
     :status => teacher.status(folder)
-    :reviews => teacher.reviews(folder)
+    :reviews => return teacher.reviews(folder)
     :what_if(some(name)) => teacher.what_if(folder, name)
     :what_if(none) => teacher.what_if_anyone(folder)
     :drop(name) => teacher.drop_out(folder, name)
   }
+
+  Report { text }
 }
 
 fn stop(exit: Exit, message: Str) -> u8 {
@@ -96,7 +99,7 @@ fn main() -> u8 {
   system.private_file_modes()
 
   // Printing comes after the lock is released, so a stalled terminal holds nobody else up.
-  output = run(folder, options) catch e {
+  report = run(folder, options) catch e {
     return match e {
       box.Problem(:busy) | Refusal(:not_yet) => stop(:try_later, "{e}")
       box.Problem(:other_round) | roster.Problem(_) | teacher.UnworkableRoster(_) =>
@@ -106,9 +109,10 @@ fn main() -> u8 {
     }
   }
 
-  io.write_stdout(output) catch e {
+  io.write_stdout(report.text) catch e {
     return stop(:trouble, "the command ran, but its output was lost: {e}")
   }
 
-  0
+  if report.damaged == 0 { return 0 }
+  stop(:trouble, "{report.damaged.with_noun("review is", "reviews are")} damaged")
 }

@@ -552,6 +552,14 @@ test "whichever reviews are damaged, and however, the rest are shown" (harms: [H
   })
 }
 
+test "two reviews that share a lost file both count as damaged" with scenarios {
+  with_three_reviews(["Fine.", "Nice loop.", "Fine."], () => {
+    remove_file(stored_at("Fine."))
+    expect run_command("feedback Ann")
+      == listing_of([("Review 1 of your work:", none), ("Review 2 of your work:", none)])
+  })
+}
+
 test "the teacher sees who has done what" with scenarios {
   with_two_works(() => {
     _ = ok("draw Ann")

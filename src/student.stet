@@ -4,7 +4,7 @@ import io
 import shlex
 import unicode
 import ./box
-import ./layout
+import ./layout { Report }
 import ./privacy
 import ./refusal { Refusal, Submission }
 import ./round { CopyNumber, Round, Work }
@@ -165,7 +165,7 @@ fn receipt(done: Str, has_replaced: Bool) -> Text {
   if has_replaced { "{done}, in place of the earlier one.\n" } else { "{done}.\n" }
 }
 
-pub fn feedback(folder: Path, name: Str) -> Text {
+pub fn feedback(folder: Path, name: Str) -> Report {
   // It opens no file of the box's but the round, and the reviews of the named student's work.
   claim never uses files except [box.load, box.read_attachment]
   claim before box.read_attachment(_, review) {
@@ -177,18 +177,13 @@ pub fn feedback(folder: Path, name: Str) -> Text {
   }
 
   round = box.load(folder)
-  var sections = List<Text>()
+  var report = Report {}
   for at, review in round.feedback(round.find(name)) {
-    sections.push(
-      layout.review("Review {at + 1} of your work:", box.read_attachment(folder, review))
-    )
+    report.add_review("Review {at + 1} of your work:", box.read_if_intact(folder, review))
   }
 
-  if sections.is_empty() {
-    "No review of your work has come back yet.\n"
-  } else {
-    sections.join("\n")
-  }
+  if report.text.is_empty() { report.text = "No review of your work has come back yet.\n" }
+  report
 }
 
 // This comes before the lock is taken, since the file may be a slow pipe.

@@ -2,7 +2,7 @@
 import io
 import unicode
 import ./box
-import ./layout
+import ./layout { Report }
 import ./matching { Pair }
 import ./roster
 import ./round { Draw, Round, Student }
@@ -123,16 +123,17 @@ fn describe_outlook(round: Round) -> Text {
   text
 }
 
-pub fn reviews(folder: Path) -> Text {
+pub fn reviews(folder: Path) -> Report {
   round = box.load(folder)
-  var sections = List<Text>()
+  var report = Report {}
   for at, draw in round.draws {
     :returned(review) = draw.progress else continue
     heading = "Copy {at + 1}: {describe_draw(round, draw)}"
-    sections.push(layout.review(heading, box.read_attachment(folder, review)))
+    report.add_review(heading, box.read_if_intact(folder, review))
   }
 
-  if sections.is_empty() { "No review has come back yet.\n" } else { sections.join("\n") }
+  if report.text.is_empty() { report.text = "No review has come back yet.\n" }
+  report
 }
 
 pub fn drop_out(folder: Path, name: Str) -> Text {
