@@ -560,6 +560,29 @@ test "two reviews that share a lost file both count as damaged" with scenarios {
   })
 }
 
+test "handing back the original bytes mends any damage, and other bytes take --replace"
+    with scenarios {
+  harm = each(Harm.all)
+  with_three_reviews(["Clear names.", "Nice loop.", "Needs tests."], () => {
+    whole = ok("reviews")
+    harm_review("Clear names.", harm)
+    expect run_command("reviews").exit_code == 2
+    expect_stop("hand-back Cy 1 Dee.txt", 1, review_is_there)
+    expect ok("hand-back Cy 1 Cy.txt") == "Your review of copy 1 is handed back.\n"
+    expect ok("reviews") == whole
+  })
+}
+
+test "reviews can be handed back again after their whole folder is lost" with scenarios {
+  with_three_reviews(["Clear names.", "Nice loop.", "Needs tests."], () => {
+    whole = ok("reviews")
+    main_host().run_function(() => io.remove_tree("box/files"))
+    expect run_command("reviews").stderr == "swapbox: 3 reviews are damaged\n"
+    for at, name in ["Cy", "Ann", "Dee"] { _ = ok("hand-back {name} {at + 1} {name}.txt") }
+    expect ok("reviews") == whole
+  })
+}
+
 test "the teacher sees who has done what" with scenarios {
   with_two_works(() => {
     _ = ok("draw Ann")
