@@ -3,6 +3,7 @@
 //   lock        an empty file, locked by whoever is changing the round
 //   files/      each work and review, named by its SHA-256, so a name never changes its meaning
 import codec
+import file_details
 import io
 import json
 import sha256
@@ -79,12 +80,23 @@ pub fn change<T: Owned, E>(
 
 pub fn digest_of(contents: [u8]) -> Digest { codec.hex(sha256.sha256(contents)) }
 
+// Saving the same bytes again mends a damaged file, whatever has become of it.
 fn save_attachment(folder: Path, contents: [u8]) {
   claim if succeeds {
-    any io.save(_, saved, durable) returned _ { saved == contents and durable }
+    (any io.save(_, saved, durable) returned _ { saved == contents and durable })
+      or any io.save_private(_, saved) returned _ { saved == contents }
   }
 
-  io.save("{folder}/files/{digest_of(contents)}", contents)
+  // Another work or review may share the file, so that's only ever replaced, in one step.
+  claim before io.remove_tree(removed, _) {
+    last file_details.metadata(removed, false) returned some(found) and found.kind is not :file
+  }
+
+  io.make_folders("{folder}/files")
+  path: Path = "{folder}/files/{digest_of(contents)}"
+  found = file_details.metadata(path, follow: false) else return io.save(path, contents)
+  if found.kind is not :file { io.remove_tree(path) }
+  io.save_private(path, contents)  // A plain save would keep the old file's permissions.
 }
 
 pub fn read_attachment(folder: Path, digest: Digest) -> List<u8> {

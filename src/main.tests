@@ -746,6 +746,15 @@ test "an interrupted replacement is finished by the same command" with scenarios
   })
 }
 
+test "an interrupted mend is finished by the same command" with scenarios {
+  set_time_limit(120s)
+  harm = each(Harm.altered, :folder_instead)
+  with_draws_under_way(() => {
+    harm_review("Nice loop.\n", harm)
+    check_all_or_nothing("hand-back Ann 1 review.txt", reads: ["reviews"])
+  })
+}
+
 test "opening a round is all or nothing" with scenarios {
   with_machine(() => {
     write_file("roster", "Ann\nBob\nCy\n")
