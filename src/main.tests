@@ -997,3 +997,67 @@ test "a saved round that breaks a rule is refused, without saying whose draw it 
     expect every_file() == files
   })
 }
+
+// A box from before there were options. Bob and Dee have reviewed Cy's work, and Bob is on copy 3.
+fn with_older_box(scene: fn()) {
+  with_machine(() => {
+    var students: List<Text> = [`{"name":"Ann","team":0,"has_dropped":false}`]
+    for at, name in ["Bob", "Cy", "Dee", "Eve"] {
+      work = "print({at + 2})\n"
+      write_file(stored_at(work), work)
+      students.push(
+        `{"name":"`
+          + name
+          + `","team":`
+          + "{at + 1}"
+          + `,"work":{"digest":"`
+          + box.digest_of(work)
+          + `","extension":".py"},"has_dropped":false}`
+      )
+    }
+
+    for review in ["Clear names.\n", "Needs tests.\n"] { write_file(stored_at(review), review) }
+    draws: List<Text> = [
+      `{"reviewer":1,"author":2,"progress":{"returned":"` + box.digest_of("Clear names.\n") + `"}}`,
+      `{"reviewer":3,"author":2,"progress":{"returned":"` + box.digest_of("Needs tests.\n") + `"}}`,
+      `{"reviewer":1,"author":3,"progress":"open"}`,
+    ]
+
+    write_file(
+      "box/round.json",
+      `{"students":[` + students.join(",") + `],"draws":[` + draws.join(",") + `],"seed":1}`,
+    )
+    scene()
+  })
+}
+
+test "slips are stopped in an older box, and the options let them through" with scenarios {
+  with_older_box(() => {
+    write_file("signed.py", "# by Ann\nprint(1)\n")
+    write_file("clean.py", "print(1)\n")
+    write_file("new.txt", "The loop is off by one.\n")
+    expect_stop("hand-in Ann signed.py", 1, signed_message)
+    expect ok("hand-in Ann clean.py") == "Your work is handed in.\n"
+    expect_stop("hand-in Eve clean.py", 1, work_is_there)
+    expect ok("hand-in --replace --anyway Ann signed.py")
+      == "Your work is handed in, in place of the earlier one.\n"
+    expect_stop("hand-back Bob 1 new.txt", 1, review_is_there)
+    expect ok("hand-back --replace Bob 1 new.txt")
+      == "Your review of copy 1 is handed back, in place of the earlier one.\n"
+  })
+}
+
+test "an older box shows the reviews that are left" with scenarios {
+  with_older_box(() => {
+    remove_file(stored_at("Clear names.\n"))
+    expect run_command("feedback Cy")
+      == listing_of([("Review 1 of your work:", none), ("Review 2 of your work:", "Needs tests.")])
+
+    write_file(stored_at("Clear names.\n"), "Clear names.\n")
+    write_file(stored_at("Needs tests.\n"), "Perfect.\n")
+    expect run_command("reviews") == listing_of([
+      ("Copy 1: Bob's review of Cy's work", "Clear names."),
+      ("Copy 2: Dee's review of Cy's work", none),
+    ])
+  })
+}

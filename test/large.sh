@@ -18,6 +18,18 @@ head -c 50000000 /dev/zero | tr '\0' x > big.txt
 "$PROGRAM" draw s1 > /dev/null
 cmp big.txt copy-1.txt
 
+# A review of that size can be replaced, and is noticed when it's cut short.
+"$PROGRAM" hand-in s999 work.py > /dev/null
+"$PROGRAM" draw s999 > /dev/null
+"$PROGRAM" hand-back s999 2 work.py > /dev/null
+"$PROGRAM" hand-back --replace s999 2 big.txt | grep -q 'in place of'
+[ "$("$PROGRAM" reviews | wc -c)" -gt 50000000 ]
+truncate -s -1 "box/files/$(sha256sum < big.txt | cut -d ' ' -f 1)"
+code=0
+"$PROGRAM" reviews > shown 2> refused || code=$?
+[ "$code" = 2 ]
+[ "$(tail -n +2 shown)" = '(This review is damaged, and has to be handed back again.)' ]
+
 [ "$("$PROGRAM" what-if | wc -l)" = 1001 ]
 "$PROGRAM" drop s2 | grep -q "can't be completed in full"
 "$PROGRAM" status | grep -q 'Reviews under way: 1\.'
