@@ -1,5 +1,8 @@
 # Notes
 
+## Open questions
+- **May a student who has been dropped mend a damaged review?** Their review still counts, and handing it back again is what mends it, but a dropped student can't hand back. We keep that refusal, so the review stays damaged until someone puts the original file back in the box's files/, under its SHA-256.
+
 ## Rules that must always hold
 1. Nobody draws their own work, a teammate's, or the same work twice.
 2. A draw never makes a completable round impossible to complete.

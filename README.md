@@ -26,6 +26,14 @@ Students use their roster names:
 `draw` gives the same copy until its review is handed back, so it's always safe to run again. If no
 work in the box can safely be given out yet, it says to ask later.
 
+`hand-in` and `hand-back` refuse two likely slips, and keep nothing, unless they're given an option:
+- `--anyway` sends a file that has the student's name in it, for when that's just an ordinary word.
+- `--replace` puts the file in place of a different work or review that's already there. A work can't
+  be replaced once it has been drawn, or its author has drawn.
+
+If a review's file is missing, unreadable or altered, `feedback` and `reviews` mark it as damaged,
+print the others, and exit with 2. Handing back the original file again mends it.
+
 The teacher follows along:
 
     swapbox status                # who has done what, and whether the round can be completed
@@ -41,7 +49,8 @@ Names are taken on trust, and anyone at the login can run the teacher's commands
 NOTES.md has more on that, and the smaller rules.
 
 ## What's proved
-Of the round's record. A blank file, or a review that isn't text, is refused before it gets that far:
+Of the round's record. A blank file, or a review that isn't text, is refused before it gets that far,
+and what it accepts may still be refused for want of `--anyway` or `--replace`:
 - Nobody draws their own work or a teammate's, or draws from the same classmate twice. Leaving out
   canceled draws, nobody draws more than two works, and no work is drawn more than twice.
 - A student who has an open draw gets that one again, and nothing changes. A refused draw, hand-in
@@ -60,6 +69,10 @@ what's saved goes in the right file and is read back the same, and that the lock
 - No command saves a round in which a name or a team has changed, a dropped student is back, a draw
   is removed or reassigned, a drawn work has changed, a canceled draw is revived, or a draw whose
   review is back is canceled or reopened. `open` never replaces a round that's there.
+- Without `--replace`, no command saves a round in which a work or a review is gone, or has another
+  checksum than it had.
+- Without `--anyway`, no command saves a work or a review in which the search for names finds the
+  one that was typed. That search is only tested.
 - A hand-in, a hand-back or a drop only succeeds once it's saved, for the student who was named. A
   work or a review is saved before the round that names it.
 - A copy is only written after its draw has been saved, and has the checksum of the drawn work.
@@ -94,7 +107,10 @@ against its checksum.
 - A command that can't get the lock in 30 seconds exits with 3, and changes no file.
 - What a student is shown, refusals included, stays the same when their classmates swap parts. Ties
   between works are broken evenly, and a known extension is kept whatever its author is called.
-- The warning that a student's name is in their file, the refusal of a blank file, and the command
-  that `draw` suggests.
+- Noticing a student's name in their file, the refusal of a blank file, and the command that `draw`
+  suggests.
+- `--anyway` and `--replace` are only asked for when they're needed and would help, and each lets
+  its own slip through.
+- A damaged review hides no other, is counted, and is mended by handing it back again.
 - Writing the copy and printing the feedback, the rest of the teacher's reports, and a class of
   1,000.
