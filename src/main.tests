@@ -573,6 +573,35 @@ test "handing back the original bytes mends any damage, and other bytes take --r
   })
 }
 
+test "a dropped student can mend a review with its very bytes, and that changes nothing else"
+    with scenarios {
+  harm = each(Harm.all)
+  with_three_reviews(["Clear names.", "Nice loop.", "Needs tests."], () => {
+    _ = ok("drop Cy")
+    (whole, saved) = (ok("reviews"), read_file("box/round.json"))
+    harm_review("Clear names.", harm)
+    for options in ["", "--replace"] {
+      expect_stop("hand-back Cy 1 Dee.txt {options}", 1, "you've been dropped from this round")
+    }
+
+    expect_stop("hand-back Cy 3 Dee.txt", 1, "you haven't drawn a copy with that number")
+    expect ok("hand-back Cy 1 Cy.txt") == "Your review of copy 1 is handed back.\n"
+    expect ok("reviews") == whole and read_file("box/round.json") == saved
+  })
+}
+
+test "a dropped student's signed review still takes --anyway" with scenarios {
+  with_two_works(() => {
+    write_file("signed.txt", "Nice loop.\n-- Ann\n")
+    for command in ["draw Ann", "hand-back --anyway Ann 1 signed.txt", "drop Ann"] {
+      _ = ok(command)
+    }
+
+    expect_stop("hand-back Ann 1 signed.txt", 1, signed_message)
+    _ = ok("hand-back --anyway Ann 1 signed.txt")
+  })
+}
+
 test "reviews can be handed back again after their whole folder is lost" with scenarios {
   with_three_reviews(["Clear names.", "Nice loop.", "Needs tests."], () => {
     whole = ok("reviews")
@@ -656,7 +685,7 @@ test "what-if shows the effects of a dropout, and changes nothing" with scenario
 test "a dropout's reviews stand, and whoever held their work draws again" with scenarios {
   with_draws_under_way(() => {
     _ = ok("drop Ann")
-    for command in ["hand-in Ann Ann.py", "draw Ann", "hand-back Ann 1 review.txt"] {
+    for command in ["hand-in Ann Ann.py", "draw Ann", "hand-back --replace Ann 1 Ann.py"] {
       expect_stop(command, 1, "you've been dropped from this round")
     }
 

@@ -339,12 +339,14 @@ pub fn Round.assignment(self, at: Size) -> Assignment {
 
 // Records a review. Returns whether it took the place of a different one for that draw.
 pub fn Round.hand_back(edit self, reviewer: Size, copy_number: CopyNumber, review: Digest) -> Bool {
-  // It's accepted exactly when the copy is the reviewer's own, and neither it nor they are out.
+  // It's accepted exactly when the copy is the reviewer's own, and isn't out. If they are, it has
+  // to be the very review that the copy already has.
   claim succeeds
     == (copy_number <= old @draws.size
       and (old @draws)[copy_number - 1].reviewer == reviewer
       and (old @draws)[copy_number - 1].progress is not :canceled
-      and not (old @students)[reviewer].has_dropped)
+      and (not (old @students)[reviewer].has_dropped
+        or (old @draws)[copy_number - 1].progress == :returned(review)))
 
   // The review goes on that draw, and nothing else changes.
   claim if succeeds {
@@ -355,7 +357,7 @@ pub fn Round.hand_back(edit self, reviewer: Size, copy_number: CopyNumber, revie
       })
   }
 
-  claim if fails { identical(self, old self) }
+  claim if fails or (old @students)[reviewer].has_dropped { identical(self, old self) }
   claim if succeeds {
     was = (old @draws)[copy_number - 1].progress
     result == (was is :returned(_) and was != :returned(review))
@@ -363,9 +365,10 @@ pub fn Round.hand_back(edit self, reviewer: Size, copy_number: CopyNumber, revie
 
   at = copy_number - 1
   if at >= @draws.size or @draws[at].reviewer != reviewer { fail Refusal.not_your_copy }
+  if @draws[at].progress == :returned(review) { return false }
   if @students[reviewer].has_dropped { fail Refusal.dropped }
   if @draws[at].progress is :canceled { fail Refusal.canceled }
-  replaces = @draws[at].progress is :returned(earlier) and earlier != review
+  replaces = @draws[at].progress is :returned(_)
   @draws[at].progress = :returned(review)
   replaces
 }
