@@ -728,6 +728,51 @@ test "a round that a dropout leaves short goes as far as it can" with scenarios 
   })
 }
 
+test "excusing takes back the open draw, and leaves the student's work in" with scenarios {
+  with_draws_under_way(() => {
+    outlook = "The round can't be completed in full. Reviews under way: 0. Still to draw: 7.\n"
+    expect ok("excuse bob").starts_with(
+      "Bob is excused from reviewing.\nCopy 2 is taken back: Bob's review of Ann's work.\n{outlook}"
+    )
+
+    expect ok("excuse Bob").starts_with("Bob is excused from reviewing.\n{outlook}")
+    expect_stop(
+      "hand-back Bob 2 review.txt",
+      1,
+      "that copy was taken back, since you've been excused from reviewing",
+    )
+
+    expect_stop("draw Bob", 1, "you've been excused from reviewing")
+    expect ok("feedback Bob").contains("Nice loop.")
+    expect ok("status").contains("Bob      2     handed in, excused  0                1\n")
+
+    _ = ok("drop Bob")
+    expect ok("status").contains("Bob      2     dropped out  0")
+    expect ok("status").contains("2     Bob       Ann     taken back\n")
+    files = every_file()
+    expect_stop("excuse Bob", 1, "that student has dropped out, so they can't be excused")
+    expect_stop("excuse Zed", 1, "Zed isn't on the roster")
+    expect every_file() == files
+  })
+}
+
+test "an excused student can still hand in, be drawn, and replace or mend a review" with scenarios {
+  with_draws_under_way(() => {
+    for name in ["Ann", "Cy"] { _ = ok("excuse {name}") }
+    expect ok("status").contains("Cy       3     not in yet, excused")
+    _ = ok("hand-in Cy Cy.py")
+    _ = ok("hand-back Bob 2 review.txt")
+    _ = ok("draw Bob")
+    expect read_file("copy-3.py") == "print(2)\n"
+
+    harm_review("Nice loop.\n", :removed)
+    _ = ok("hand-back Ann 1 review.txt")
+    expect ok("feedback Bob").contains("Nice loop.")
+    _ = ok("hand-back --replace Ann 1 Eve.py")
+    expect ok("feedback Bob").contains("print(4)")
+  })
+}
+
 // Commands that all succeed after `with_draws_under_way`, and that can get in each other's way.
 table Racer  | arguments: Str {
   hand_in    | "hand-in Dee Dee.py"
@@ -737,6 +782,7 @@ table Racer  | arguments: Str {
   redraw     | "draw Bob"
   hand_back  | "hand-back Bob 2 review.txt"
   drop       | "drop Ann"
+  excuse     | "excuse Bob"
   reopen     | "open roster"
   read       | "reviews"
 }
@@ -753,7 +799,8 @@ test "two commands at once act as if one ran after the other" with scenarios {
 test "after a kill, a power cut or a failing disk, running it again finishes the job"
     with scenarios {
   set_time_limit(120s)
-  command = each("hand-in Dee Dee.py", "draw Ann", "hand-back Bob 2 review.txt", "drop Ann")
+  command =
+    each("hand-in Dee Dee.py", "draw Ann", "hand-back Bob 2 review.txt", "drop Ann", "excuse Bob")
   with_draws_under_way(() => {
     _ = ok("hand-in Cy Cy.py")
     check_all_or_nothing(command, reads: ["status", "reviews"])
@@ -813,8 +860,14 @@ fn with_lock_held(scene: fn()) {
 
 test "a change gives up after 30 seconds without the lock, and leaves the box alone"
     with scenarios {
-  command =
-    each("hand-in Dee Dee.py", "draw Ann", "hand-back Bob 2 review.txt", "drop Ann", "open roster")
+  command = each(
+    "hand-in Dee Dee.py",
+    "draw Ann",
+    "hand-back Bob 2 review.txt",
+    "drop Ann",
+    "excuse Bob",
+    "open roster",
+  )
 
   with_draws_under_way(() => {
     _ = ok("hand-in Cy Cy.py")

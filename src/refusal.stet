@@ -7,16 +7,19 @@ pub type Refusal =
   | work_was_drawn
   | has_seen_others
   | hand_in_first
+  | excused
   | all_done
   | not_yet
   | nothing_left
   | copy_is_in_the_way(file_name: Text)
   | not_your_copy
   | canceled
+  | taken_back
   | not_text
   | signed
   | already_there(Submission)
   | signed_and_already_there(Submission)
+  | excusing_dropout
 
 pub table Submission | to_check: Str {
   work               | "the name"
@@ -32,6 +35,7 @@ pub Refusal is Shown {
       :work_was_drawn => "your work has already been drawn, so it can't be replaced"
       :has_seen_others => "you've drawn a classmate's work, so yours can't be replaced"
       :hand_in_first => "hand in your own work before you draw"
+      :excused => "you've been excused from reviewing"
       :all_done => "you've handed back both of your reviews, so there's nothing more to draw"
       :not_yet =>
         "there's nothing that you can draw yet. Ask again when more work has been handed in"
@@ -40,12 +44,14 @@ pub Refusal is Shown {
         "your draw stands, but a different {file_name} is already there. Move it, and draw again"
       :not_your_copy => "you haven't drawn a copy with that number"
       :canceled => "that copy was canceled, since its author dropped out. Draw again"
+      :taken_back => "that copy was taken back, since you've been excused from reviewing"
       :not_text => "a review has to be plain text, in UTF-8"
       :signed =>
         "your name is in the file. Take it out, or add --anyway if it's just an ordinary word there"
       :already_there(kind) =>
         "a different {kind.name} is already there. Check {kind.to_check}, or add --replace"
       :signed_and_already_there(kind) => "{Refusal.signed}. Also, {Refusal.already_there(kind)}"
+      :excusing_dropout => "that student has dropped out, so they can't be excused"
     }
   }
 }

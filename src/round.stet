@@ -9,8 +9,9 @@ import ./privacy
 import ./refusal { Refusal }
 import ./roster
 import ./rules {
-  can_follow, can_reach, completes, is_best_way, is_safe_draw, drawn_by, drawn_from, has_drawn,
-  has_open_draw, is_completable, is_previous_draw, is_repeat, keeps_draws, keeps_students,
+  can_follow, can_reach, completes, is_best_way, is_safe_draw, drawn_by, drawn_from, due_to,
+  has_drawn, has_open_draw, is_completable, is_previous_draw, is_repeat, keeps_draws,
+  keeps_students, owed_by,
 }
 
 part proofs/round
@@ -19,9 +20,17 @@ part proofs/round
 pub type Digest = Text where it.size == 64 and it.bytes.all(b => b is '0'..='9' | 'a'..='f')
 
 pub data Work { digest: Digest, extension: privacy.Extension }
-pub data Student { name: Text, team: Size, work: Work? = none, has_dropped: Bool = false }
 
-pub type Progress = open | returned(review: Digest) | canceled
+pub data Student {
+  name: Text,
+  team: Size,
+  work: Work? = none,
+  has_dropped: Bool = false,
+  is_excused: Bool = false,  // from reviewing. Their work is still due its reviews
+}
+
+// A dropout cancels a draw, and excusing its reviewer takes it back. Either way it stops counting.
+pub type Progress = open | returned(review: Digest) | canceled | taken_back
 pub data Draw { reviewer: Size, author: Size, progress: Progress = :open }
 
 // People know a draw by the number of its copy, which is its position plus 1.
@@ -75,8 +84,8 @@ pub type Round {
     keeps_draws(old self, self) and keeps_students(old self, self)
   }
 
-  // Only a dropout can make a completable round impossible to complete.
-  claim every method except [drop_out] {
+  // Only dropping or excusing a student can make a completable round impossible to complete.
+  claim every method except [drop_out, excuse] {
     if is_completable(old @students, old @draws) { is_completable(@students, @draws) }
   }
 
@@ -85,8 +94,13 @@ pub Round is Json { is_saved = true }
 pub fn Round.new(entries: [roster.Entry], seed: u64) -> Round {
   claim result.draws.is_empty() and result.students.size == entries.size
   claim every at, entry in entries {
-    result.students[at]
-      == Student { name: entry.name, team: entry.team, work: none, has_dropped: false }
+    result.students[at] == Student {
+      name: entry.name,
+      team: entry.team,
+      work: none,
+      has_dropped: false,
+      is_excused: false,
+    }
   }
 
   Round { students: entries.map(entry => Student { name: entry.name, team: entry.team }), seed }
@@ -173,13 +187,15 @@ pub fn Round.draw(edit self, reviewer: Size) -> Size {
     fails Refusal.dropped
   } else if @students[reviewer].work is none {
     fails Refusal.hand_in_first
+  } else if @students[reviewer].is_excused and not has_open_draw(old @draws, reviewer) {
+    fails Refusal.excused
   } else if drawn_by(old @draws, reviewer) == 2 and not has_open_draw(old @draws, reviewer) {
     fails Refusal.all_done
   } else {
     succeeds or fails Refusal.not_yet or fails Refusal.nothing_left
   }
 
-  // A completable round stays completable, as Round claims, and one that a dropout has left short
+  // A completable round stays completable, as Round claims, and one that's already short
   // gets no shorter.
   claim every total: Int {
     if can_reach(old @students, old @draws, total) { can_reach(@students, @draws, total) }
@@ -212,7 +228,7 @@ pub fn Round.draw(edit self, reviewer: Size) -> Size {
     any author in 0..@students.size { is_safe_draw(@students, @draws, Pair { reviewer, author }) }
   }
 
-  claim if fails Refusal.nothing_left or fails Refusal.all_done {
+  claim if fails Refusal.nothing_left or fails Refusal.all_done or fails Refusal.excused {
     every author in 0..@students.size {
       not can_follow(@students, @draws, [Pair { reviewer, author }])
     }
@@ -251,6 +267,7 @@ pub fn Round.draw(edit self, reviewer: Size) -> Size {
   if @students[reviewer].has_dropped { fail Refusal.dropped }
   if @open_draw(reviewer) is some(at) { return at }
   if @students[reviewer].work is none { fail Refusal.hand_in_first }
+  if @students[reviewer].is_excused { fail Refusal.excused }
   if seats[reviewer].owes == 0 { fail Refusal.all_done }
 
   author = @choose(seats, reviewer) else {
@@ -313,8 +330,10 @@ fn Round.works_on_offer(self, seats: [Seat]) -> List<Size> {
 pub data Assignment {
   copy_number: CopyNumber,
   work: Work,
-  replaces: CopyNumber?,  // the reviewer's previous draw, if that was canceled
+  replaces: LostCopy?,  // the reviewer's previous draw, if that stopped counting
 }
+
+pub type LostCopy = canceled(CopyNumber) | taken_back(CopyNumber)
 
 pub fn Round.assignment(self, at: Size) -> Assignment {
   require at < @draws.size
@@ -323,17 +342,30 @@ pub fn Round.assignment(self, at: Size) -> Assignment {
   claim @students[@draws[at].author].work == result.work
   claim result.copy_number == at + 1
 
-  // The reviewer is told of a canceled copy exactly when that was their previous one.
-  claim if result.replaces is some(number) { number <= at }
+  // The reviewer is told of a lost copy, and how it was lost, exactly when that was their previous
+  // one.
+  claim if result.replaces is some(:canceled(number) | :taken_back(number)) { number <= at }
   claim every earlier in 0..at {
-    (result.replaces == earlier + 1)
+    (result.replaces == :canceled(earlier + 1))
       == (is_previous_draw(@draws, earlier, at) and @draws[earlier].progress is :canceled)
+  }
+
+  claim every earlier in 0..at {
+    (result.replaces == :taken_back(earlier + 1))
+      == (is_previous_draw(@draws, earlier, at) and @draws[earlier].progress is :taken_back)
   }
 
   work = @students[@draws[at].author].work else panic("only work that's handed in is drawn")
   previous = @draws[..at].find_last_where(draw => draw.reviewer == @draws[at].reviewer)
-  var replaces: CopyNumber? = none
-  if previous is some(earlier) and @draws[earlier].progress is :canceled { replaces = earlier + 1 }
+  var replaces: LostCopy? = none
+  if previous is some(earlier) {
+    match @draws[earlier].progress {
+      :canceled => replaces = :canceled(earlier + 1)
+      :taken_back => replaces = :taken_back(earlier + 1)
+      :open | :returned(_) => {}
+    }
+  }
+
   Assignment { copy_number: at + 1, work, replaces }
 }
 
@@ -344,7 +376,7 @@ pub fn Round.hand_back(edit self, reviewer: Size, copy_number: CopyNumber, revie
   claim succeeds
     == (copy_number <= old @draws.size
       and (old @draws)[copy_number - 1].reviewer == reviewer
-      and (old @draws)[copy_number - 1].progress is not :canceled
+      and (old @draws)[copy_number - 1].progress is :open | :returned(_)
       and (not (old @students)[reviewer].has_dropped
         or (old @draws)[copy_number - 1].progress == :returned(review)))
 
@@ -368,6 +400,7 @@ pub fn Round.hand_back(edit self, reviewer: Size, copy_number: CopyNumber, revie
   if @draws[at].progress == :returned(review) { return false }
   if @students[reviewer].has_dropped { fail Refusal.dropped }
   if @draws[at].progress is :canceled { fail Refusal.canceled }
+  if @draws[at].progress is :taken_back { fail Refusal.taken_back }
   replaces = @draws[at].progress is :returned(_)
   @draws[at].progress = :returned(review)
   replaces
@@ -405,6 +438,44 @@ pub fn Draw.depends_on(self, student: Size) -> Bool {
   @progress is :open and (@reviewer == student or @author == student)
 }
 
+// Stops counting on a student's reviews. Returns the draw that's taken back, if one was open.
+pub fn Round.excuse(edit self, student: Size) -> Size? {
+  require student < @students.size
+
+  // Anyone who's still in the round can be excused, and nobody else is changed by it.
+  claim fails == (old @students)[student].has_dropped
+  claim if fails { identical(self, old self) }
+  claim if succeeds {
+    @students == (old @students).with_item_at(student, Student {
+      ..(old @students)[student],
+      is_excused: true,
+    })
+  }
+
+  // It takes back their open draw, and leaves every other draw alone.
+  claim @draws.size == old @draws.size
+  claim if succeeds {
+    (if result is some(taken) { taken < @draws.size }) and every at, was in old @draws {
+      if was.progress is :open and was.reviewer == student {
+        @draws[at] == Draw { ..was, progress: :taken_back } and result == at
+      } else {
+        @draws[at] == was and result != at
+      }
+    }
+  }
+
+  // Excusing me changes no draw of my work, and loses no review.
+  claim every at, was in old @draws {
+    if was.author == student or was.progress is :returned(_) { @draws[at] == was }
+  }
+
+  if @students[student].has_dropped { fail Refusal.excusing_dropout }
+  @students[student].is_excused = true
+  at = @open_draw(student) else return none
+  @draws[at].progress = :taken_back
+  at
+}
+
 // The reviews of an author's work, without their reviewers.
 pub fn Round.feedback(self, author: Size) -> List<Digest> {
   // The author gets each review of their work once, and no review of anyone else's.
@@ -425,14 +496,10 @@ pub fn Round.outlook(self, hint: [Pair] = []) -> Outlook {
   // Its plan is a best way to go on, and the shortfalls are what that leaves each student short of.
   claim is_best_way(@students, @draws, result.plan)
   claim result.unwritten.size == @students.size and result.unreceived.size == @students.size
-  claim every at, student in @students {
-    if student.has_dropped {
-      result.unwritten[at] == 0 and result.unreceived[at] == 0
-    } else {
-      drawn_by(@draws, at) + matching.written_by(result.plan, at) + result.unwritten[at] == 2
-        and drawn_from(@draws, at) + matching.received_by(result.plan, at) + result.unreceived[at]
-          == 2
-    }
+  claim every at in 0..@students.size {
+    matching.written_by(result.plan, at) + result.unwritten[at] == owed_by(@students, @draws, at)
+      and matching.received_by(result.plan, at) + result.unreceived[at]
+        == due_to(@students, @draws, at)
   }
 
   seats = @seats()
@@ -447,15 +514,16 @@ fn Round.seats(self) -> List<Seat> {
 
   var seats = @students.map(student => {
     quota = if student.has_dropped { 0 } else { reviews_each }
-    Seat { team: student.team, owes: quota, needs: quota }
+    Seat { team: student.team, owes: if student.is_excused { 0 } else { quota }, needs: quota }
   })
 
   for at, draw in @draws {
     invariant describes(seats, @students, @draws[..at])
 
     seats[draw.reviewer].drawn.push(draw.author)
-    if draw.progress is :canceled { continue }
-    if not @students[draw.reviewer].has_dropped { seats[draw.reviewer].owes -= 1 }
+    if draw.progress is :canceled | :taken_back { continue }
+    reviewer = @students[draw.reviewer]
+    if not reviewer.has_dropped and not reviewer.is_excused { seats[draw.reviewer].owes -= 1 }
     if not @students[draw.author].has_dropped { seats[draw.author].needs -= 1 }
   }
 

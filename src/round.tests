@@ -124,13 +124,14 @@ type Model {
   teams: List<Size>,
   handed_in: Set<Int> = Set(),
   dropped: Set<Int> = Set(),
+  excused: Set<Int> = Set(),
   tickets: List<Ticket> = [],
 }
 
 fn Model.allows(self, by: Int, of: Int) -> Bool {
   by != of
     and @teams[by] != @teams[of]
-    and not (@dropped.has(by) or @dropped.has(of))
+    and not (@dropped.has(by) or @dropped.has(of) or @excused.has(by))
     and not @tickets.any(ticket => ticket.by == by and ticket.of == of)
     and @tickets.count(ticket => ticket.by == by and not ticket.is_void) < 2
     and @tickets.count(ticket => ticket.of == of and not ticket.is_void) < 2
@@ -184,15 +185,21 @@ fn Model.is_safe(edit self, by: Int, of: Int) -> Bool {
   after == before - 1
 }
 
+fn Model.held_by(self, student: Int) -> Size? {
+  @tickets.find_where(t => t.by == student and not t.is_returned and not t.is_void)
+}
+
 // Asks for a draw, and checks the answer against the model.
 fn checked_draw(edit round: Round, edit model: Model, student: Size) -> Size? {
-  held = model.tickets.find_where(t => t.by == student and not t.is_returned and not t.is_void)
+  held = model.held_by(student)
   at = round.draw(student) catch refusal {
     expect held is none
     if model.dropped.has(student) {
       expect refusal == :dropped
     } else if not model.handed_in.has(student) {
       expect refusal == :hand_in_first
+    } else if model.excused.has(student) {
+      expect refusal == :excused
     } else if model.tickets.count(ticket => ticket.by == student and not ticket.is_void) == 2 {
       expect refusal == :all_done
     } else {
@@ -221,7 +228,7 @@ fn checked_draw(edit round: Round, edit model: Model, student: Size) -> Size? {
 
 type Who = Int where 0 <= it <= 4
 type Layout = Int where 0 <= it <= 4
-type Action = hand_in | ask | review | drop_out
+type Action = hand_in | ask | review | excuse | drop_out
 
 fn play(edit round: Round, edit model: Model, action: Action, who: Size) {
   match action {
@@ -235,6 +242,17 @@ fn play(edit round: Round, edit model: Model, action: Action, who: Size) {
     :review => if checked_draw(edit round, edit model, who) is some(at) {
       expect not round.hand_back(who, at + 1, digest(9))
       model.tickets[at].is_returned = true
+    }
+    :excuse => if model.dropped.has(who) {
+      expect round.excuse(who) fails :excusing_dropout
+    } else {
+      held = model.held_by(who)
+      expect round.excuse(who) == held
+      _ = model.excused.add(who)
+      if held is some(at) {
+        model.tickets[at].is_void = true
+        expect round.hand_back(who, at + 1, digest(9)) fails :taken_back
+      }
     }
     :drop_out => {
       round.drop_out(who)
@@ -251,7 +269,7 @@ fn play(edit round: Round, edit model: Model, action: Action, who: Size) {
     by: draw.reviewer,
     of: draw.author,
     is_returned: draw.progress is :returned(_),
-    is_void: draw.progress is :canceled,
+    is_void: draw.progress is :canceled | :taken_back,
   })
 }
 
@@ -299,6 +317,7 @@ type Dropouts = Int where 0 <= it <= 4
 test "a larger class with dropouts matches the model" (
   size: ClassSize,
   dropouts: Dropouts,
+  excuses: Dropouts,
   seed: u64,
 ) {
   set_time_limit(120s)
@@ -314,6 +333,7 @@ test "a larger class with dropouts matches the model" (
   }
 
   for _ in 0..dropouts { steps.push((:drop_out, rng.below(size))) }
+  for _ in 0..excuses { steps.push((:excuse, rng.below(size))) }
   rng.shuffle(edit steps)
 
   var round = round_of(teams, seed), model = Model { teams }

@@ -3,11 +3,21 @@ import ./matching { Pair, received_by, written_by }
 import ./round { Draw, Round, Student }
 
 pub spec fn drawn_by(draws: [Draw], student: Int) -> Int {
-  draws.count(draw => draw.reviewer == student and draw.progress is not :canceled)
+  draws.count(draw => draw.reviewer == student and draw.progress is :open | :returned(_))
 }
 
 pub spec fn drawn_from(draws: [Draw], student: Int) -> Int {
-  draws.count(draw => draw.author == student and draw.progress is not :canceled)
+  draws.count(draw => draw.author == student and draw.progress is :open | :returned(_))
+}
+
+// How many more works the round counts on this student to draw.
+pub spec fn owed_by(students: [Student], draws: [Draw], at: Int) -> Int {
+  if students[at].has_dropped or students[at].is_excused { 0 } else { 2 - drawn_by(draws, at) }
+}
+
+// How many more draws their work is due.
+pub spec fn due_to(students: [Student], draws: [Draw], at: Int) -> Int {
+  if students[at].has_dropped { 0 } else { 2 - drawn_from(draws, at) }
 }
 
 pub spec fn has_drawn(draws: [Draw], reviewer: Int, author: Int) -> Bool {
@@ -34,7 +44,7 @@ pub spec fn is_previous_draw(draws: [Draw], earlier: Int, later: Int) -> Bool {
 }
 
 // A draw is never removed, given to someone else or pointed at another file. One whose review is
-// back stays that way, and so does one that's canceled.
+// back stays that way, and so does one that's canceled or taken back.
 pub spec fn keeps_draws(was: Round, now: Round) -> Bool {
   now.draws.size >= was.draws.size
     and now.students.size == was.students.size
@@ -44,16 +54,18 @@ pub spec fn keeps_draws(was: Round, now: Round) -> Bool {
         and now.students[draw.author].work == was.students[draw.author].work
         and (draw.progress is not :returned(_) or now.draws[at].progress is :returned(_))
         and (draw.progress is not :canceled or now.draws[at].progress is :canceled)
+        and (draw.progress is not :taken_back or now.draws[at].progress is :taken_back)
     }
 }
 
-// Names and teams never change, work that's handed in is never taken out, and a student who has
-// dropped out stays as they were.
+// Names and teams never change, work that's handed in is never taken out, an excuse is for good,
+// and a student who has dropped out stays as they were.
 pub spec fn keeps_students(was: Round, now: Round) -> Bool {
   now.students.size == was.students.size and every at, student in was.students {
     now.students[at].name == student.name
       and now.students[at].team == student.team
       and (student.work is none or now.students[at].work is not none)
+      and (not student.is_excused or now.students[at].is_excused)
       and (not student.has_dropped or now.students[at] == student)
   }
 }
@@ -71,7 +83,8 @@ pub spec fn keeps_files(was: Round, now: Round) -> Bool {
 }
 
 // Drawing these pairs would break no rule, and would leave everyone who's still in the round with
-// two reviews to their name and two of their work. It counts on work that isn't handed in yet.
+// two reviews of their work and, unless they're excused, two to their name. It counts on work that
+// isn't handed in yet.
 pub spec fn completes(students: [Student], draws: [Draw], rest: [Pair]) -> Bool {
   (every pair in rest {
     pair.reviewer < students.size
@@ -81,12 +94,8 @@ pub spec fn completes(students: [Student], draws: [Draw], rest: [Pair]) -> Bool 
   })
     and rest.all_distinct(pair => pair)
     and every at in 0..students.size {
-      if students[at].has_dropped {
-        written_by(rest, at) == 0 and received_by(rest, at) == 0
-      } else {
-        drawn_by(draws, at) + written_by(rest, at) == 2
-          and drawn_from(draws, at) + received_by(rest, at) == 2
-      }
+      written_by(rest, at) == owed_by(students, draws, at)
+        and received_by(rest, at) == due_to(students, draws, at)
     }
 }
 
@@ -104,12 +113,8 @@ pub spec fn can_follow(students: [Student], draws: [Draw], rest: [Pair]) -> Bool
   })
     and rest.all_distinct(pair => pair)
     and every at in 0..students.size {
-      if students[at].has_dropped {
-        written_by(rest, at) == 0 and received_by(rest, at) == 0
-      } else {
-        drawn_by(draws, at) + written_by(rest, at) <= 2
-          and drawn_from(draws, at) + received_by(rest, at) <= 2
-      }
+      written_by(rest, at) <= owed_by(students, draws, at)
+        and received_by(rest, at) <= due_to(students, draws, at)
     }
 }
 
@@ -132,7 +137,8 @@ pub spec fn can_reach(students: [Student], draws: [Draw], total: Int) -> Bool {
   }
 }
 
-// Everyone who's still in the round has handed back two reviews, and has been given two.
+// Everyone who's still in the round has been given two reviews and, unless they're excused, has
+// handed back two.
 pub spec fn is_complete(students: [Student], draws: [Draw]) -> Bool {
   completes(students, draws, []) and every draw in draws { draw.progress is not :open }
 }

@@ -102,9 +102,10 @@ pub fn draw(folder: Path, name: Str, box_option: Str?) -> Text {
   // A box that an earlier version filled may hold any extension.
   file_name = "copy-{number}{privacy.known_extension(assignment.work.extension)}"
   write_copy(file_name, box.read_attachment(folder, assignment.work.digest))
-  var message = ""
-  if assignment.replaces is some(canceled) {
-    message += "Copy {canceled} was canceled, since its author dropped out.\n"
+  var message = match assignment.replaces {
+    some(:canceled(lost)) => "Copy {lost} was canceled, since its author dropped out.\n"
+    some(:taken_back(lost)) => "Copy {lost} was taken back.\n"
+    none => ""
   }
 
   message += "You're reviewing copy {number}, which is in {file_name}.\n"

@@ -63,7 +63,8 @@ fn student_table(round: Round) -> Text {
 
 fn describe_work(student: Student) -> Text {
   if student.has_dropped { return "dropped out" }
-  if student.work is none { "not in yet" } else { "handed in" }
+  work = if student.work is none { "not in yet" } else { "handed in" }
+  if student.is_excused { "{work}, excused" } else { work }
 }
 
 fn draw_table(round: Round) -> Text {
@@ -77,6 +78,7 @@ fn draw_table(round: Round) -> Text {
         :open => "under way"
         :returned(_) => "handed back"
         :canceled => "canceled"
+        :taken_back => "taken back"
       },
     ])
   }
@@ -134,6 +136,24 @@ pub fn reviews(folder: Path) -> Report {
 
   if report.text.is_empty() { report.text = "No review has come back yet.\n" }
   report
+}
+
+pub fn excuse(folder: Path, name: Str) -> Text {
+  claim if succeeds {
+    any Round.excuse(round, _) returned _ { box.save(_, round) returned _ }
+  }
+
+  claim before Round.excuse(_, student) { Round.find(_, name) returned student }
+
+  box.change(folder, none, (edit round) => {
+    student = round.find(name)
+    var text = "{round.students[student].name} is excused from reviewing.\n"
+    if round.excuse(student) is some(at) {
+      text += "Copy {at + 1} is taken back: {describe_draw(round, round.draws[at])}.\n"
+    }
+
+    text + describe_outlook(round)
+  })
 }
 
 pub fn drop_out(folder: Path, name: Str) -> Text {

@@ -4,8 +4,8 @@ part of round
 spec fn describes(seats: [Seat], students: [Student], draws: [Draw]) -> Bool {
   seats.size == students.size and every at in 0..seats.size {
     seats[at].team == students[at].team
-      and seats[at].owes == (if students[at].has_dropped { 0 } else { 2 - drawn_by(draws, at) })
-      and seats[at].needs == (if students[at].has_dropped { 0 } else { 2 - drawn_from(draws, at) })
+      and seats[at].owes == owed_by(students, draws, at)
+      and seats[at].needs == due_to(students, draws, at)
       and every author: Size { seats[at].drawn.has(author) == has_drawn(draws, at, author) }
   }
 }
