@@ -22,6 +22,11 @@ pub fn is_available(seats: [Seat], pair: Pair) -> Bool {
     and seats[pair.author].needs > 0
 }
 
+// Whether the rules allow the reviewer any work at all, even one that isn't in yet.
+pub fn has_work_left(seats: [Seat], reviewer: Size) -> Bool {
+  any author in 0..seats.size { is_available(seats, Pair { reviewer, author }) }
+}
+
 // Returns the first of `authors` whose work the reviewer can safely draw.
 pub fn first_safe(seats: [Seat], reviewer: Size, authors: [Size]) -> Size? {
   claim if result is some(author) {

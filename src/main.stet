@@ -25,7 +25,7 @@ data Options {
 
 type Command =
   | hand_in(name: Text, file: cli.File, Consent)  // student: hand in your work
-  | draw(name: Text)  // student: copy a classmate's work into the current folder
+  | draw(name: Text, Draw)  // student: copy a classmate's work into the current folder
   // student: return your review of a copy
   | hand_back(name: Text, number: CopyNumber, file: cli.File, Consent)
   | feedback(name: Text)    // student: read the reviews of your work
@@ -36,7 +36,12 @@ type Command =
   | excuse(name: Text)      // teacher: stop counting on a student's reviews, but keep their work in
   | drop(name: Text)        // teacher: take a student out of the round, for good
 
+data Draw {
+  extra: Bool,  // ask for a make-up, if you have nothing else to draw
+}
+
 Options is cli.Cli { box as "--box FOLDER", command as "COMMAND" }
+Draw is cli.Cli
 
 table Exit  | code: u8 {
   refused   | 1
@@ -72,7 +77,7 @@ fn run(folder: Path, options: Options) -> Report {
 
   text = match options.command {
     :hand_in(name, file, consent) => student.hand_in(folder, name, file.path(), consent)
-    :draw(name) => student.draw(folder, name, options.box?.text())
+    :draw(name, draw) => student.draw(folder, name, draw.extra, options.box?.text())
     :hand_back(name, number, file, consent) =>
       student.hand_back(folder, name, number, file.path(), consent)
     :feedback(name) => return student.feedback(folder, name)

@@ -1050,7 +1050,7 @@ test "an unknown extension that's already in the box isn't passed on" with scena
   })
 }
 
-type Damage = own_work | teammate | same_work_twice | third_draw | no_such_student | not_handed_in
+type Damage = own_work | teammate | same_work_twice | fourth_draw | no_such_student | not_handed_in
 
 test "a saved round that breaks a rule is refused, without saying whose draw it is" with scenarios {
   damage = each(Damage.all)
@@ -1062,7 +1062,9 @@ test "a saved round that breaks a rule is refused, without saying whose draw it 
       :own_work => saved.draws[0].author = 0
       :teammate => saved.students[1].team = saved.students[0].team
       :same_work_twice => saved.draws.push(reviewed)
-      :third_draw => for author in [2, 3] { saved.draws.push(round.Draw { ..reviewed, author }) }
+      :fourth_draw => for author in [2, 3, 4] {
+        saved.draws.push(round.Draw { ..reviewed, author })
+      }
       :no_such_student => saved.draws[0].author = 5
       :not_handed_in => saved.students[1].work = none
     }
@@ -1077,6 +1079,80 @@ test "a saved round that breaks a rule is refused, without saying whose draw it 
     }
 
     expect every_file() == files
+  })
+}
+
+// Writes a box as it was saved before there were excuses. Each student is on a team of their own,
+// and all but Fay have handed in. A draw has its reviewer, its author and its progress, as JSON.
+fn with_box_before_excuses(names: [Text], dropped: Str, draws: [(Int, Int, Text)], scene: fn()) {
+  with_machine(() => {
+    var students = List<Text>()
+    for at, name in names {
+      contents = "print({at})\n"
+      write_file(stored_at(contents), contents)
+      work = if name == "Fay" {
+        ""
+      } else {
+        `"work":{"digest":"` + box.digest_of(contents) + `","extension":".py"},`
+      }
+
+      students.push(
+        `{"name":"`
+          + name
+          + `","team":`
+          + "{at},{work}"
+          + `"has_dropped":`
+          + "{name == dropped}"
+          + `}`
+      )
+    }
+
+    saved_draws = draws.map(((reviewer, author, progress)) => {
+      `{"reviewer":` + "{reviewer}" + `,"author":` + "{author}" + `,"progress":` + progress + `}`
+    })
+
+    write_file(stored_at("Fine.\n"), "Fine.\n")
+    write_file("review.txt", "Name the loop variable.\n")
+    write_file(
+      "box/round.json",
+      `{"students":[` + students.join(",") + `],"draws":[` + saved_draws.join(",") + `],"seed":1}`,
+    )
+    scene()
+  })
+}
+
+fn returned_json(review: Str) -> Text { `{"returned":"` + box.digest_of(review) + `"}` }
+
+fn fine_reviews(pairs: [(Int, Int)]) -> List<(Int, Int, Text)> {
+  pairs.map(((reviewer, author)) => (reviewer, author, returned_json("Fine.\n")))
+}
+
+// Fay has dropped out. Dee and Eve have reviewed each other, and every other work has two reviews.
+fn with_two_left_over(scene: fn()) {
+  draws = fine_reviews([(0, 1), (0, 2), (1, 0), (1, 2), (2, 0), (2, 1), (3, 4), (4, 3)])
+  with_box_before_excuses(["Ann", "Bob", "Cy", "Dee", "Eve", "Fay"], "Fay", draws, scene)
+}
+
+test "a student with no work left makes up a review, which counts as one of their two"
+    with scenarios {
+  with_two_left_over(() => {
+    expect run_command("draw Dee").exit_code == 1
+    answer = "You're reviewing copy 9, which is in copy-9.py.\n"
+      + "When you've written your review: swapbox --box=box hand-back Dee 9 FILE\n"
+    for option in ["--extra", "--extra", ""] { expect ok("--box box draw {option} Dee") == answer }
+
+    // The third review of that work leaves Dee and Eve as short as they were.
+    _ = ok("hand-back Dee 9 review.txt")
+    expect ok("status").ends_with("""
+      It ends like this:
+        Dee gets 1 review too few
+        Eve writes 1 review too few
+        Eve gets 1 review too few
+
+      """)
+
+    _ = ok("draw --extra Eve")
+    expect read_file("copy-10.py") != read_file("copy-9.py")
   })
 }
 

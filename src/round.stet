@@ -14,7 +14,7 @@ import ./rules {
   keeps_students, owed_by,
 }
 
-part proofs/round
+part make_ups, proofs/round
 
 // Names a file that the box keeps, by its contents.
 pub type Digest = Text where it.size == 64 and it.bytes.all(b => b is '0'..='9' | 'a'..='f')
@@ -61,9 +61,9 @@ pub type Round {
     }
   }
 
-  // Nobody is asked for more than two reviews, and no work gets more than two.
+  // Nobody writes more than three reviews, and no work gets more than three.
   // allow(slow-guard): a round is one class, with about two draws for each student
-  claim every at in 0..@students.size { drawn_by(@draws, at) <= 2 and drawn_from(@draws, at) <= 2 }
+  claim every at in 0..@students.size { drawn_by(@draws, at) <= 3 and drawn_from(@draws, at) <= 3 }
 
   // Only a student's latest draw can be open, and only while both students are in the round.
   // allow(slow-guard): a round is one class, with about two draws for each student
@@ -182,6 +182,11 @@ pub fn Round.draw(edit self, reviewer: Size) -> Size {
     @draws == old @draws + [@draws[result]] and result == old @draws.size
   }
 
+  // It never gives a student or a work a third review.
+  claim if succeeds and not has_open_draw(old @draws, reviewer) {
+    drawn_by(@draws, reviewer) <= 2 and drawn_from(@draws, @draws[result].author) <= 2
+  }
+
   // Some refusals follow from the student's own standing. The others are up to the matching.
   claim if @students[reviewer].has_dropped {
     fails Refusal.dropped
@@ -189,7 +194,7 @@ pub fn Round.draw(edit self, reviewer: Size) -> Size {
     fails Refusal.hand_in_first
   } else if @students[reviewer].is_excused and not has_open_draw(old @draws, reviewer) {
     fails Refusal.excused
-  } else if drawn_by(old @draws, reviewer) == 2 and not has_open_draw(old @draws, reviewer) {
+  } else if drawn_by(old @draws, reviewer) >= 2 and not has_open_draw(old @draws, reviewer) {
     fails Refusal.all_done
   } else {
     succeeds or fails Refusal.not_yet or fails Refusal.nothing_left
@@ -271,11 +276,7 @@ pub fn Round.draw(edit self, reviewer: Size) -> Size {
   if seats[reviewer].owes == 0 { fail Refusal.all_done }
 
   author = @choose(seats, reviewer) else {
-    has_hope = any author in 0..seats.size {
-      drawing.is_available(seats, Pair { reviewer, author })
-    }
-
-    fail if has_hope { Refusal.not_yet } else { Refusal.nothing_left }
+    fail if drawing.has_work_left(seats, reviewer) { Refusal.not_yet } else { Refusal.nothing_left }
   }
 
   proof harmless_draw_keeps_completable(@students, @draws, seats, Draw { reviewer, author })
@@ -433,6 +434,8 @@ pub fn Round.drop_out(edit self, student: Size) {
   @students[student].has_dropped = true
 }
 
+fn Draw.counts(self) -> Bool { @progress is :open | :returned(_) }
+
 // Whether the draw would be canceled if this student dropped out.
 pub fn Draw.depends_on(self, student: Size) -> Bool {
   @progress is :open and (@reviewer == student or @author == student)
@@ -521,10 +524,11 @@ fn Round.seats(self) -> List<Seat> {
     invariant describes(seats, @students, @draws[..at])
 
     seats[draw.reviewer].drawn.push(draw.author)
-    if draw.progress is :canceled | :taken_back { continue }
-    reviewer = @students[draw.reviewer]
-    if not reviewer.has_dropped and not reviewer.is_excused { seats[draw.reviewer].owes -= 1 }
-    if not @students[draw.author].has_dropped { seats[draw.author].needs -= 1 }
+    if not draw.counts() { continue }
+
+    // A make-up may be beyond a quota, and a student who's out has none.
+    if seats[draw.reviewer].owes > 0 { seats[draw.reviewer].owes -= 1 }
+    if seats[draw.author].needs > 0 { seats[draw.author].needs -= 1 }
   }
 
   seats

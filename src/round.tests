@@ -128,13 +128,19 @@ type Model {
   tickets: List<Ticket> = [],
 }
 
-fn Model.allows(self, by: Int, of: Int) -> Bool {
+fn Model.written(self, by: Int) -> Int { @tickets.count(t => t.by == by and not t.is_void) }
+fn Model.received(self, of: Int) -> Int { @tickets.count(t => t.of == of and not t.is_void) }
+
+fn Model.may_pair(self, by: Int, of: Int) -> Bool {
   by != of
     and @teams[by] != @teams[of]
-    and not (@dropped.has(by) or @dropped.has(of) or @excused.has(by))
+    and not (@dropped.has(by) or @dropped.has(of))
     and not @tickets.any(ticket => ticket.by == by and ticket.of == of)
-    and @tickets.count(ticket => ticket.by == by and not ticket.is_void) < 2
-    and @tickets.count(ticket => ticket.of == of and not ticket.is_void) < 2
+}
+
+// Whether the pair may be drawn without --extra.
+fn Model.allows(self, by: Int, of: Int) -> Bool {
+  @may_pair(by, of) and not @excused.has(by) and @written(by) < 2 and @received(of) < 2
 }
 
 // The most draws that can still be made. Only a small class can be searched in full.
@@ -148,8 +154,8 @@ fn Model.most_by_flow(self) -> Int {
   var edges = List<(Int, Int)>(), capacities = List<u32>()
   for who in 0..size {
     edges.extend([(source, who), (size + who, sink)])
-    capacities.push(u32(2 - @tickets.count(ticket => ticket.by == who and not ticket.is_void)))
-    capacities.push(u32(2 - @tickets.count(ticket => ticket.of == who and not ticket.is_void)))
+    capacities.push(u32(max(2 - @written(who), 0)))
+    capacities.push(u32(max(2 - @received(who), 0)))
     for of in 0..size {
       if not @allows(who, of) { continue }
       edges.push((who, size + of))
@@ -189,46 +195,78 @@ fn Model.held_by(self, student: Int) -> Size? {
   @tickets.find_where(t => t.by == student and not t.is_returned and not t.is_void)
 }
 
+// The totals of reviews too few written, and too few received.
+fn Model.shortfall(edit self) -> (Int, Int) {
+  most = @most()
+  var unwritten = -most, unreceived = -most
+  for who in 0..@teams.size {
+    if @dropped.has(who) { continue }
+    if not @excused.has(who) { unwritten += max(2 - @written(who), 0) }
+    unreceived += max(2 - @received(who), 0)
+  }
+
+  (unwritten, unreceived)
+}
+
+// What a student who holds no copy may be given. If it's nothing, that comes with the refusal.
+data Verdict { authors: List<Int> = [], otherwise: Refusal, is_make_up: Bool = false }
+
+fn Model.plain_verdict(edit self, student: Int) -> Verdict {
+  if @dropped.has(student) { return Verdict { otherwise: :dropped } }
+  if not @handed_in.has(student) { return Verdict { otherwise: :hand_in_first } }
+  if @excused.has(student) { return Verdict { otherwise: :excused } }
+  if @written(student) >= 2 { return Verdict { otherwise: :all_done } }
+  var safe = List<Int>()
+  for author in 0..@teams.size {
+    if @is_safe(student, author) { safe.push(author) }
+  }
+
+  Verdict {
+    authors: safe.filter(author => @handed_in.has(author)),
+    otherwise: if safe.is_empty() { :nothing_left } else { :not_yet },
+  }
+}
+
+fn Model.extra_verdict(edit self, student: Int) -> Verdict {
+  plain = @plain_verdict(student)
+  if plain.otherwise is not :nothing_left { return plain }
+  var authors = List<Int>()
+  for author in 0..@teams.size {
+    if @may_pair(student, author) and @received(author) == 2 { authors.push(author) }
+  }
+
+  Verdict { authors, otherwise: :no_make_up, is_make_up: true }
+}
+
 // Asks for a draw, and checks the answer against the model.
-fn checked_draw(edit round: Round, edit model: Model, student: Size) -> Size? {
-  held = model.held_by(student)
-  at = round.draw(student) catch refusal {
-    expect held is none
-    if model.dropped.has(student) {
-      expect refusal == :dropped
-    } else if not model.handed_in.has(student) {
-      expect refusal == :hand_in_first
-    } else if model.excused.has(student) {
-      expect refusal == :excused
-    } else if model.tickets.count(ticket => ticket.by == student and not ticket.is_void) == 2 {
-      expect refusal == :all_done
-    } else {
-      var safe = List<Int>()
-      for author in 0..model.teams.size {
-        if model.is_safe(student, author) { safe.push(author) }
-      }
+fn checked_draw(edit round: Round, edit model: Model, student: Size, extra: Bool) -> Size? {
+  if model.held_by(student) is some(held) {
+    expect round.ask(student, extra) == held
+    return held
+  }
 
-      expect not safe.any(author => model.handed_in.has(author))
-      expect refusal == if safe.is_empty() { :nothing_left } else { :not_yet }
-    }
-
+  verdict = if extra { model.extra_verdict(student) } else { model.plain_verdict(student) }
+  at = round.ask(student, extra) catch refusal {
+    expect verdict.authors.is_empty() and refusal == verdict.otherwise
     return none
   }
 
-  expect at == (held else model.tickets.size)
-  if held is none {
-    author = round.draws[at].author
-    expect model.handed_in.has(student) and model.handed_in.has(author)
-    expect model.is_safe(student, author)
-    model.tickets.push(Ticket { by: student, of: author })
-  }
+  expect at == model.tickets.size
+  author = round.draws[at].author
+  expect verdict.authors.has(author)
+  expect verdict.authors.all(other => model.received(other) >= model.received(author))
 
+  before = model.shortfall()
+  model.tickets.push(Ticket { by: student, of: author })
+  after = model.shortfall()
+  expect after.0 <= before.0 and after.1 <= before.1
+  expect after.0 + after.1 == before.0 + before.1 - Int(verdict.is_make_up)
   at
 }
 
 type Who = Int where 0 <= it <= 4
 type Layout = Int where 0 <= it <= 4
-type Action = hand_in | ask | review | excuse | drop_out
+type Action = hand_in | ask | ask_extra | review | review_extra | excuse | drop_out
 
 fn play(edit round: Round, edit model: Model, action: Action, who: Size) {
   match action {
@@ -238,8 +276,9 @@ fn play(edit round: Round, edit model: Model, action: Action, who: Size) {
       expect not round.hand_in(who, work(0))
       _ = model.handed_in.add(who)
     }
-    :ask => _ = checked_draw(edit round, edit model, who)
-    :review => if checked_draw(edit round, edit model, who) is some(at) {
+    :ask | :ask_extra => _ = checked_draw(edit round, edit model, who, action is :ask_extra)
+    :review | :review_extra => if checked_draw(edit round, edit model, who, action is :review_extra)
+        is some(at) {
       expect not round.hand_back(who, at + 1, digest(9))
       model.tickets[at].is_returned = true
     }
@@ -273,13 +312,17 @@ fn play(edit round: Round, edit model: Model, action: Action, who: Size) {
   })
 }
 
-// Everyone who's left finishes, and the round has to end with as many draws as it could.
+// Everyone who's left finishes, and the round has to end with as many draws as it could. Then they
+// draw what make-ups they can.
 fn play_out(edit round: Round, edit model: Model) {
   size = model.teams.size
   expected_draws = model.tickets.size + model.most()
   for who in 0..size { play(edit round, edit model, :hand_in, who) }
   for turn in 0..2 * size { play(edit round, edit model, :review, turn % size) }
   expect round.draws.size == expected_draws
+  for turn in 0..2 * size { play(edit round, edit model, :review_extra, turn % size) }
+  outlook = round.outlook()
+  expect (outlook.unwritten.sum(), outlook.unreceived.sum()) == model.shortfall()
   expect not round.draws.any(draw => draw.progress is :open)
   expect json.decode_saved<Round>(json.encode(round)) == round
 }
@@ -329,7 +372,9 @@ test "a larger class with dropouts matches the model" (
 
   var steps = List<(Action, Size)>()
   for who in 0..size {
-    for action in [Action.hand_in, :hand_in, :ask, :review, :review] { steps.push((action, who)) }
+    for action in [Action.hand_in, :hand_in, :ask, :review, :review, :ask_extra, :review_extra] {
+      steps.push((action, who))
+    }
   }
 
   for _ in 0..dropouts { steps.push((:drop_out, rng.below(size))) }

@@ -12,12 +12,16 @@ pub spec fn drawn_from(draws: [Draw], student: Int) -> Int {
 
 // How many more works the round counts on this student to draw.
 pub spec fn owed_by(students: [Student], draws: [Draw], at: Int) -> Int {
-  if students[at].has_dropped or students[at].is_excused { 0 } else { 2 - drawn_by(draws, at) }
+  if students[at].has_dropped or students[at].is_excused {
+    0
+  } else {
+    max(2 - drawn_by(draws, at), 0)
+  }
 }
 
-// How many more draws their work is due.
+// How many more draws their work is due. A third doesn't count against anyone else's.
 pub spec fn due_to(students: [Student], draws: [Draw], at: Int) -> Int {
-  if students[at].has_dropped { 0 } else { 2 - drawn_from(draws, at) }
+  if students[at].has_dropped { 0 } else { max(2 - drawn_from(draws, at), 0) }
 }
 
 pub spec fn has_drawn(draws: [Draw], reviewer: Int, author: Int) -> Bool {

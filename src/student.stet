@@ -71,13 +71,13 @@ pub fn hand_in(folder: Path, name: Str, file: Path, consent: Consent) -> Text {
 // The draw is saved before the copy is written. So nobody sees a work that they weren't assigned,
 // and whatever interrupts this, the next run finishes the same draw.
 // `box_option` is what the student typed after --box, if anything.
-pub fn draw(folder: Path, name: Str, box_option: Str?) -> Text {
+pub fn draw(folder: Path, name: Str, extra: Bool, box_option: Str?) -> Text {
   claim before write_copy(_, _) { box.change returned _ }
   claim if succeeds { write_copy returned _ }
 
   // The copy has the checksum of the work that the named student drew.
   claim before write_copy(_, contents) {
-    any Round.draw(round, reviewer) returned at {
+    any Round.ask(round, reviewer, _) returned at {
       is_named(reviewer, name)
         and is_saved(round)
         and round.students[round.draws[at].author].work?.digest == box.digest_of(contents)
@@ -86,14 +86,14 @@ pub fn draw(folder: Path, name: Str, box_option: Str?) -> Text {
 
   // Its name is made of its number and a known extension, so the author had no other say in it.
   claim before write_copy(file_name, _) {
-    any Round.draw(_, _) returned at {
+    any Round.ask(_, _, _) returned at {
       file_name == "copy-{at + 1}"
         or any known in privacy.known_extensions { file_name == "copy-{at + 1}{known}" }
     }
   }
 
   assignment = box.change(folder, none, (edit round) => {
-    at = round.draw(round.find(name))
+    at = round.ask(round.find(name), extra)
     round.assignment(at)
   })
 
