@@ -91,6 +91,34 @@ fn after_draw(seats: [Seat], pair: Pair) -> List<Seat> {
   after
 }
 
+// For each work, whether a volunteer could take one of the draws that it needs, and leave as many
+// to share out among the rest.
+pub fn spare_works(seats: [Seat]) -> List<Bool> {
+  best = best_plan(seats)
+  List.filled_by(seats.size, author => is_spare(seats, best, author))
+}
+
+fn is_spare(seats: [Seat], best: [Pair], author: Size) -> Bool {
+  require author < seats.size
+
+  if seats[author].needs == 0 { return false }
+  var after = copy seats
+  after[author].needs -= 1
+  best_plan(after, hint: best).size == best.size
+}
+
+test "a work is spare unless a classmate needs it" {
+  // Student 0 can only draw 1, and student 1 can draw either 2 or 3.
+  seats = [
+    Seat { team: 0, owes: 1, needs: 0, drawn: [2, 3] },
+    Seat { team: 1, owes: 1, needs: 1 },
+    Seat { team: 2, owes: 0, needs: 1 },
+    Seat { team: 3, owes: 0, needs: 1 },
+  ]
+
+  expect spare_works(seats) == [false, false, true, true]
+}
+
 test "the last student isn't left with her own work" {
   // Student 0 has drawn 1. If 1 drew 0, then 2 would be left with 2.
   seats = [

@@ -1127,6 +1127,8 @@ fn fine_reviews(pairs: [(Int, Int)]) -> List<(Int, Int, Text)> {
   pairs.map(((reviewer, author)) => (reviewer, author, returned_json("Fine.\n")))
 }
 
+const no_make_up = "there's no make-up that you can draw now"
+
 // Fay has dropped out. Dee and Eve have reviewed each other, and every other work has two reviews.
 fn with_two_left_over(scene: fn()) {
   draws = fine_reviews([(0, 1), (0, 2), (1, 0), (1, 2), (2, 0), (2, 1), (3, 4), (4, 3)])
@@ -1153,6 +1155,118 @@ test "a student with no work left makes up a review, which counts as one of thei
 
     _ = ok("draw --extra Eve")
     expect read_file("copy-10.py") != read_file("copy-9.py")
+  })
+}
+
+// Bob has stalled on copy 3, of Cy's work, and everyone else has finished.
+fn with_stalled_reviewer(scene: fn()) {
+  var draws = fine_reviews([(0, 1), (0, 2), (2, 3), (2, 4), (3, 4), (3, 0), (4, 0), (4, 1)])
+  draws.insert(2, (1, 2, `"open"`))
+  with_box_before_excuses(["Ann", "Bob", "Cy", "Dee", "Eve"], "", draws, scene)
+}
+
+test "volunteers complete a round whose stalled reviewer is excused" with scenarios {
+  with_stalled_reviewer(() => {
+    expect_stop("draw --extra Ann", 1, no_make_up)
+    expect ok("excuse Bob") == """
+      Bob is excused from reviewing.
+      Copy 3 is taken back: Bob's review of Cy's work.
+      The round can't be completed in full. Reviews under way: 0. Still to draw: 0.
+      It ends like this:
+        Cy gets 1 review too few
+        Dee gets 1 review too few
+
+      """
+
+    expect ok("--box box draw --extra Ann")
+      == "You're reviewing copy 10, which is in copy-10.py.\n"
+        + "When you've written your review: swapbox --box=box hand-back Ann 10 FILE\n"
+    expect ok("status") == """
+      Student  Team  Work                Reviews written  Reviews received
+      Ann      1     handed in           2                2
+      Bob      2     handed in, excused  0                2
+      Cy       3     handed in           2                1
+      Dee      4     handed in           2                1
+      Eve      5     handed in           2                2
+
+      Copy  Reviewer  Author  Review
+      1     Ann       Bob     handed back
+      2     Ann       Cy      handed back
+      3     Bob       Cy      taken back
+      4     Cy        Dee     handed back
+      5     Cy        Eve     handed back
+      6     Dee       Eve     handed back
+      7     Dee       Ann     handed back
+      8     Eve       Ann     handed back
+      9     Eve       Bob     handed back
+      10    Ann       Dee     under way
+
+      The round can't be completed in full. Reviews under way: 1. Still to draw: 0.
+      It ends like this:
+        Cy gets 1 review too few
+
+      """
+
+    // Only Cy's work is short now, and Bob never gets that again.
+    expect_stop("draw --extra Bob", 1, no_make_up)
+    expect ok("what-if Cy").ends_with("can be completed. Reviews under way: 1. Still to draw: 0.\n")
+    _ = ok("draw --extra Eve")
+    for copy_of in ["Ann 10", "Eve 11"] { _ = ok("hand-back {copy_of} review.txt") }
+    expect ok("status").ends_with("\nThe round is complete.\n")
+  })
+}
+
+test "an excused volunteer hears of the copy that was taken back, and can lose another"
+    with scenarios {
+  with_stalled_reviewer(() => {
+    _ = ok("excuse Bob")
+    answer = ok("draw --extra Bob")
+    expect answer.starts_with("Copy 3 was taken back.\nYou're reviewing copy 10,")
+    expect ok("draw Bob") == answer
+    expect ok("excuse Bob").contains("\nCopy 10 is taken back: Bob's review of Dee's work.\n")
+    expect_stop("draw --extra Bob", 1, no_make_up)
+  })
+}
+
+test "a volunteer waits for a work that isn't in yet" with scenarios {
+  with_two_works(() => {
+    for command in ["draw Ann", "hand-back Ann 1 review.txt", "excuse Ann", "excuse Cy"] {
+      _ = ok(command)
+    }
+
+    expect_stop("draw --extra Cy", 1, "hand in your own work before you draw")
+    expect run_command("draw --extra Ann").exit_code == 3
+    expect_stop("draw Ann", 1, "you've been excused from reviewing")
+    _ = ok("hand-in Cy Cy.py")
+    expect ok("draw --extra Ann").starts_with("You're reviewing copy 2,")
+  })
+}
+
+test "a volunteer doesn't take the work that a classmate needs, and a dropout mends a review"
+    with scenarios {
+  draws = fine_reviews([(0, 1), (0, 2), (1, 0), (2, 3), (2, 4), (3, 4), (3, 2)])
+    + [(4, 1, returned_json("Name the loop variable.\n")), (4, 0, `"canceled"`)]
+  with_box_before_excuses(["Ann", "Bob", "Cy", "Dee", "Eve"], "Eve", draws, () => {
+    // Dee's work is the only one that's left for Bob.
+    expect_stop("draw --extra Ann", 1, no_make_up)
+    expect ok("hand-back Eve 8 review.txt") == "Your review of copy 8 is handed back.\n"
+    expect ok("feedback Bob").contains("Name the loop variable.")
+  })
+}
+
+test "make-ups that are drawn at once act as if they took turns" with scenarios {
+  other = each("draw --extra Ann", "draw --extra Bob", "excuse Ann", "drop Dee")
+  with_stalled_reviewer(() => {
+    _ = ok("excuse Bob")
+    check_concurrent("draw --extra Ann", other, reads: ["status"])
+  })
+}
+
+test "an interrupted make-up is finished by the same command" with scenarios {
+  set_time_limit(120s)
+  with_stalled_reviewer(() => {
+    _ = ok("excuse Bob")
+    check_all_or_nothing("draw --extra Eve", reads: ["status"])
   })
 }
 

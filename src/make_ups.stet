@@ -4,15 +4,16 @@ part of round
 // Make-ups included, nobody writes more reviews than this, and no work gets more.
 const most_reviews = 3
 
-// A student who has no work left to draw makes up a review that they owe.
-pub type MakeUp = missing
+pub type MakeUp =
+  | missing    // a student who has no work left to draw gives a work its third review
+  | volunteer  // one who has finished, or is excused, takes a work that would be left short
 
 // Answers the command `draw`. With `extra`, a student who has nothing to draw may get a make-up.
 pub fn Round.ask(edit self, reviewer: Size, extra: Bool) -> Size {
   require reviewer < @students.size
 
   @draw(reviewer) catch refusal {
-    if extra and refusal is :nothing_left { return @draw_make_up(reviewer) }
+    if extra and refusal is :all_done | :excused | :nothing_left { return @draw_make_up(reviewer) }
     fail refusal
   }
 }
@@ -22,14 +23,11 @@ fn Round.draw_make_up(edit self, reviewer: Size) -> Size {
 
   seats = @seats()
   kind = @make_up_by(seats, reviewer) else fail Refusal.no_make_up
-  openings = @openings()
-  offered = @works_on_offer(seats).filter(author => {
-    openings[author] == kind and matching.may_review(seats, reviewer, author)
-  })
-
+  authors = make_up_authors(seats, @openings(seats), reviewer, kind)
+  offered = @works_on_offer(seats).filter(author => authors.has(author))
   author = offered.first_where(other => not @has_had_file(reviewer, other))
     else offered.first()
-    else fail Refusal.no_make_up
+    else fail if authors.is_empty() { Refusal.no_make_up } else { Refusal.not_yet }
 
   @draws.push(Draw { reviewer, author })
   @draws.size - 1
@@ -41,21 +39,31 @@ fn Round.make_up_by(self, seats: [Seat], reviewer: Size) -> MakeUp? {
 
   student = @students[reviewer]
   if student.has_dropped or student.work is none or @open_draw(reviewer) is not none { return none }
-  if seats[reviewer].owes > 0 and not drawing.has_work_left(seats, reviewer) {
-    :missing
-  } else {
-    none
+  if @draws.count(draw => draw.reviewer == reviewer and draw.counts()) >= most_reviews {
+    return none
   }
+
+  if seats[reviewer].owes == 0 { return :volunteer }
+  if drawing.has_work_left(seats, reviewer) { none } else { :missing }
 }
 
 // The kind of make-up that each student's work could take, whether or not it's in yet.
-fn Round.openings(self) -> List<MakeUp?> {
-  List.filled_by(@students.size, author => {
+fn Round.openings(self, seats: [Seat]) -> List<MakeUp?> {
+  require seats.size == @students.size
+
+  is_spare = drawing.spare_works(seats)
+  List.filled_by(seats.size, author => {
     received = @draws.count(draw => draw.author == author and draw.counts())
-    if not @students[author].has_dropped and reviews_each <= received < most_reviews {
-      :missing
-    } else {
-      none
-    }
+    if is_spare[author] { return :volunteer }
+    if received == reviews_each and not @students[author].has_dropped { :missing } else { none }
   })
+}
+
+fn make_up_authors(seats: [Seat], openings: [MakeUp?], reviewer: Size, kind: MakeUp) -> List<Size> {
+  var authors = List<Size>()
+  for author, opening in openings {
+    if opening == kind and matching.may_review(seats, reviewer, author) { authors.push(author) }
+  }
+
+  authors
 }

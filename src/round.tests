@@ -96,6 +96,21 @@ test "a student isn't given the same team's program twice, when another's is the
   expect round.assignment(0).work != round.assignment(1).work
 }
 
+test "a make-up is of a file that the student hasn't had, where there is one" (seed: u64) {
+  var round = round_of([0, 1, 1, 2, 2, 3], seed)
+  for author in 0..6 {
+    _ = round.hand_in(author, work(round.students[author].team))
+    _ = round.excuse(author)
+  }
+
+  for _ in 0..3 {
+    _ = round.hand_back(0, round.ask(0, extra: true) + 1, digest(9))
+  }
+
+  expect Set.of(round.draws.map(draw => round.students[draw.author].work)).size == 3
+  expect round.ask(0, extra: true) fails :no_make_up
+}
+
 // Every way to split `size` students into teams of at most `largest`.
 fn team_sizes(size: Int, largest: Int) -> List<List<Int>> {
   if size == 0 { return [[]] }
@@ -229,13 +244,32 @@ fn Model.plain_verdict(edit self, student: Int) -> Verdict {
 
 fn Model.extra_verdict(edit self, student: Int) -> Verdict {
   plain = @plain_verdict(student)
-  if plain.otherwise is not :nothing_left { return plain }
+  if plain.otherwise is not :nothing_left | :all_done | :excused { return plain }
   var authors = List<Int>()
   for author in 0..@teams.size {
-    if @may_pair(student, author) and @received(author) == 2 { authors.push(author) }
+    if not @may_pair(student, author) or @written(student) == 3 { continue }
+    fits = if plain.otherwise is :nothing_left {
+      @received(author) == 2
+    } else {
+      @received(author) < 2 and @volunteer_helps(student, author)
+    }
+
+    if fits { authors.push(author) }
   }
 
-  Verdict { authors, otherwise: :no_make_up, is_make_up: true }
+  Verdict {
+    authors: authors.filter(author => @handed_in.has(author)),
+    otherwise: if authors.is_empty() { :no_make_up } else { :not_yet },
+    is_make_up: true,
+  }
+}
+
+fn Model.volunteer_helps(edit self, by: Int, of: Int) -> Bool {
+  before = @shortfall()
+  @tickets.push(Ticket { by, of })
+  after = @shortfall()
+  _ = @tickets.pop()
+  after.1 < before.1 and after.0 <= before.0
 }
 
 // Asks for a draw, and checks the answer against the model.
@@ -320,7 +354,7 @@ fn play_out(edit round: Round, edit model: Model) {
   for who in 0..size { play(edit round, edit model, :hand_in, who) }
   for turn in 0..2 * size { play(edit round, edit model, :review, turn % size) }
   expect round.draws.size == expected_draws
-  for turn in 0..2 * size { play(edit round, edit model, :review_extra, turn % size) }
+  for turn in 0..3 * size { play(edit round, edit model, :review_extra, turn % size) }
   outlook = round.outlook()
   expect (outlook.unwritten.sum(), outlook.unreceived.sum()) == model.shortfall()
   expect not round.draws.any(draw => draw.progress is :open)
