@@ -33,6 +33,7 @@ type Command =
   | status                  // teacher: see the students, the assignments and the outlook
   | reviews                 // teacher: read every review
   | what_if(name: Text?)    // teacher: see what a dropout would do, for one student or for each
+  | make_ups                // teacher: see who could draw a make-up now
   | excuse(name: Text)      // teacher: stop counting on a student's reviews, but keep their work in
   | drop(name: Text)        // teacher: take a student out of the round, for good
 
@@ -86,6 +87,7 @@ fn run(folder: Path, options: Options) -> Report {
     :reviews => return teacher.reviews(folder)
     :what_if(some(name)) => teacher.what_if(folder, name)
     :what_if(none) => teacher.what_if_anyone(folder)
+    :make_ups => teacher.make_ups(folder)
     :excuse(name) => teacher.excuse(folder, name)
     :drop(name) => teacher.drop_out(folder, name)
   }

@@ -901,7 +901,7 @@ test "a change goes ahead if the lock is released in time" with scenarios {
 }
 
 test "a command that only reads doesn't wait for the lock, and writes nothing" with scenarios {
-  command = each("feedback Bob", "status", "reviews", "what-if", "what-if Ann")
+  command = each("feedback Bob", "status", "reviews", "what-if", "what-if Ann", "make-ups")
   with_draws_under_way(() => {
     (output, files) = (ok(command), every_file())
     with_lock_held(() => {
@@ -1014,12 +1014,32 @@ const anonymous_round: List<(Text, Text)> = [
   ("draw Cy", "no work is left"),
 ]
 
+// The same for the answers that follow from an excuse or a make-up.
+const anonymous_make_ups: List<(Text, Text)> = [
+  ("hand-in Ann Ann.py", "is handed in"),
+  ("hand-in Bob Bob.py", "is handed in"),
+  ("draw Ann --extra", "reviewing copy 1,"),
+  ("excuse Ann", "Copy 1 is taken back"),
+  ("hand-back Ann 1 other.py", "that copy was taken back"),
+  ("draw Ann", "you've been excused"),
+  ("draw Ann --extra", "nothing that you can draw yet"),
+  ("hand-in Cy Cy.py", "is handed in"),
+  ("draw Ann", "with --extra"),
+  ("draw Ann --extra", "Copy 1 was taken back"),
+  ("draw Ann", "reviewing copy 2,"),
+  ("hand-back Ann 2 other.py", "is handed back"),
+  ("feedback Cy", "Review 1 of"),
+  ("drop Dee", "has dropped out"),
+  ("draw Ann --extra", "no make-up"),
+]
+
 test "what a student sees doesn't depend on who wrote or reviewed a work" with scenarios {
+  script = each(anonymous_round, anonymous_make_ups)
   (names, shift) = (["Ann", "Bob", "Cy", "Dee"], each(1, 2))
   with_class(names.join("\n"), () => {
     write_file("other.py", "pass\n")
-    for (command, answer) in anonymous_round {
-      if command.starts_with("drop") {
+    for (command, answer) in script {
+      if command.starts_with("drop") or command.starts_with("excuse") {
         expect ok(command).contains(answer)
         continue
       }
@@ -1127,6 +1147,7 @@ fn fine_reviews(pairs: [(Int, Int)]) -> List<(Int, Int, Text)> {
   pairs.map(((reviewer, author)) => (reviewer, author, returned_json("Fine.\n")))
 }
 
+const try_extra = "You can still ask for a make-up, with --extra"
 const no_make_up = "there's no make-up that you can draw now"
 
 // Fay has dropped out. Dee and Eve have reviewed each other, and every other work has two reviews.
@@ -1138,7 +1159,12 @@ fn with_two_left_over(scene: fn()) {
 test "a student with no work left makes up a review, which counts as one of their two"
     with scenarios {
   with_two_left_over(() => {
-    expect run_command("draw Dee").exit_code == 1
+    expect_stop(
+      "draw Dee",
+      1,
+      "after a dropout, no work is left that you may review. Tell your teacher. {try_extra}",
+    )
+
     answer = "You're reviewing copy 9, which is in copy-9.py.\n"
       + "When you've written your review: swapbox --box=box hand-back Dee 9 FILE\n"
     for option in ["--extra", "--extra", ""] { expect ok("--box box draw {option} Dee") == answer }
@@ -1251,6 +1277,43 @@ test "a volunteer doesn't take the work that a classmate needs, and a dropout me
     expect_stop("draw --extra Ann", 1, no_make_up)
     expect ok("hand-back Eve 8 review.txt") == "Your review of copy 8 is handed back.\n"
     expect ok("feedback Bob").contains("Name the loop variable.")
+  })
+}
+
+test "the teacher sees who can draw a make-up, and a refusal tells just those students"
+    with scenarios {
+  all_done = "you've handed back both of your reviews, so there's nothing more to draw"
+  with_stalled_reviewer(() => {
+    expect ok("make-ups") == "Nobody can draw a make-up now.\n"
+    expect_stop("draw Ann", 1, all_done)
+
+    _ = ok("excuse Bob")
+    expect ok("make-ups") == """
+      Ann can volunteer a review.
+      Bob can volunteer a review.
+      Dee can volunteer a review.
+      Eve can volunteer a review.
+
+      """
+
+    files = every_file()
+    expect_stop("draw Ann", 1, "{all_done}. {try_extra}")
+    expect_stop("draw Bob", 1, "you've been excused from reviewing. {try_extra}")
+    expect_stop("draw Cy", 1, all_done)
+    expect every_file() == files
+  })
+}
+
+test "both kinds of make-up are listed, in roster order" with scenarios {
+  with_two_left_over(() => {
+    _ = ok("draw --extra Bob")
+    expect ok("make-ups") == """
+      Ann can volunteer a review.
+      Cy can volunteer a review.
+      Dee can make up a missing review.
+      Eve can make up a missing review.
+
+      """
   })
 }
 

@@ -13,9 +13,21 @@ pub fn Round.ask(edit self, reviewer: Size, extra: Bool) -> Size {
   require reviewer < @students.size
 
   @draw(reviewer) catch refusal {
-    if extra and refusal is :all_done | :excused | :nothing_left { return @draw_make_up(reviewer) }
-    fail refusal
+    if refusal is not :all_done | :excused | :nothing_left { fail refusal }
+    if extra { return @draw_make_up(reviewer) }
+    fail if @make_ups()[reviewer] is none { refusal } else { Refusal.needs_extra(refusal) }
   }
+}
+
+// For each student, the new make-up that they'd be granted if they asked next.
+pub fn Round.make_ups(self) -> List<MakeUp?> {
+  seats = @seats()
+  openings = @openings(seats)
+  List.filled_by(seats.size, reviewer => {
+    kind = try @make_up_by(seats, reviewer)
+    authors = make_up_authors(seats, openings, reviewer, kind)
+    if authors.any(author => @students[author].work is not none) { kind } else { none }
+  })
 }
 
 fn Round.draw_make_up(edit self, reviewer: Size) -> Size {

@@ -11,6 +11,7 @@ pub type Refusal =
   | all_done
   | not_yet
   | nothing_left
+  | needs_extra(otherwise: Refusal)
   | no_make_up
   | copy_is_in_the_way(file_name: Text)
   | not_your_copy
@@ -41,6 +42,7 @@ pub Refusal is Shown {
       :not_yet =>
         "there's nothing that you can draw yet. Ask again when more work has been handed in"
       :nothing_left => "after a dropout, no work is left that you may review. Tell your teacher"
+      :needs_extra(otherwise) => "{otherwise}. You can still ask for a make-up, with --extra"
       :no_make_up => "there's no make-up that you can draw now"
       :copy_is_in_the_way(file_name) =>
         "your draw stands, but a different {file_name} is already there. Move it, and draw again"

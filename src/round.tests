@@ -275,13 +275,25 @@ fn Model.volunteer_helps(edit self, by: Int, of: Int) -> Bool {
 // Asks for a draw, and checks the answer against the model.
 fn checked_draw(edit round: Round, edit model: Model, student: Size, extra: Bool) -> Size? {
   if model.held_by(student) is some(held) {
+    expect round.make_ups()[student] is none
     expect round.ask(student, extra) == held
     return held
   }
 
-  verdict = if extra { model.extra_verdict(student) } else { model.plain_verdict(student) }
+  with_extra = model.extra_verdict(student)
+  can_make_up = with_extra.is_make_up and not with_extra.authors.is_empty()
+  kind: MakeUp = if model.excused.has(student) or model.written(student) >= 2 {
+    :volunteer
+  } else {
+    :missing
+  }
+
+  expect round.make_ups()[student] == if can_make_up { some(kind) } else { none }
+
+  verdict = if extra { with_extra } else { model.plain_verdict(student) }
   at = round.ask(student, extra) catch refusal {
-    expect verdict.authors.is_empty() and refusal == verdict.otherwise
+    expect verdict.authors.is_empty()
+    expect refusal == if can_make_up { :needs_extra(verdict.otherwise) } else { verdict.otherwise }
     return none
   }
 

@@ -138,6 +138,22 @@ pub fn reviews(folder: Path) -> Report {
   report
 }
 
+pub fn make_ups(folder: Path) -> Text {
+  claim never uses files except [files.read]
+
+  round = box.load(folder)
+  var text = ""
+  for at, make_up in round.make_ups() {
+    match make_up {
+      some(:missing) => text += "{round.students[at].name} can make up a missing review.\n"
+      some(:volunteer) => text += "{round.students[at].name} can volunteer a review.\n"
+      none => {}
+    }
+  }
+
+  if text.is_empty() { "Nobody can draw a make-up now.\n" } else { text }
+}
+
 pub fn excuse(folder: Path, name: Str) -> Text {
   claim if succeeds {
     any Round.excuse(round, _) returned _ { box.save(_, round) returned _ }
