@@ -95,6 +95,9 @@ fn after_draw(seats: [Seat], pair: Pair) -> List<Seat> {
 // to share out among the rest.
 pub fn spare_works(seats: [Seat]) -> List<Bool> {
   best = best_plan(seats)
+
+  // Most rounds leave no work short, which saves a search for each work.
+  if best.size == seats.sum(seat => seat.needs) { return List.filled(seats.size, false) }
   List.filled_by(seats.size, author => is_spare(seats, best, author))
 }
 

@@ -33,3 +33,12 @@ code=0
 [ "$("$PROGRAM" what-if | wc -l)" = 1001 ]
 "$PROGRAM" drop s2 | grep -q "can't be completed in full"
 "$PROGRAM" status | grep -q 'Reviews under way: 1\.'
+
+# With students excused from each half, both halves have works that a volunteer could take.
+"$PROGRAM" excuse s998 > /dev/null
+"$PROGRAM" excuse s1000 > /dev/null
+"$PROGRAM" excuse s1 | grep -q '^Copy 1 is taken back'
+"$PROGRAM" make-ups > listed
+printf 's%s can volunteer a review.\n' 1 1000 | cmp - listed
+"$PROGRAM" draw s1 2>&1 | grep -q -e --extra
+"$PROGRAM" draw --extra s1 | grep -qx 'Copy 1 was taken back\.'
