@@ -68,10 +68,33 @@ pub fn draw_is_anonymous(edit one: Round, edit other: Round, student: Size) -> B
   first == second or (is_up_to_the_matching(first, next) and is_up_to_the_matching(second, next))
 }
 
+// The same goes for whether a make-up is granted, and so for whether `--extra` is suggested.
+pub fn make_up_is_anonymous(edit one: Round, edit other: Round, student: Size, extra: Bool) -> Bool
+    fails nothing {
+  proved require look_alike(one, other, student)
+  claim result
+
+  prove drawn_by(one.draws, student) == drawn_by(other.draws, student)
+  next = one.draws.size
+  first = without_hint(ask_with(edit one, student, extra))
+  second = without_hint(ask_with(edit other, student, extra))
+  first == second
+    or ((is_up_to_the_matching(first, next) or first is :refused(:no_make_up))
+      and (is_up_to_the_matching(second, next) or second is :refused(:no_make_up)))
+}
+
 type Answer = drawn(Size) | refused(Refusal)
 
 fn ask(edit round: Round, student: Size) -> Answer {
   :drawn(round.draw(student) catch refusal { return :refused(refusal) })
+}
+
+fn ask_with(edit round: Round, student: Size, extra: Bool) -> Answer {
+  :drawn(round.ask(student, extra) catch refusal { return :refused(refusal) })
+}
+
+fn without_hint(take answer: Answer) -> Answer {
+  if answer is :refused(:needs_extra(otherwise)) { :refused(otherwise) } else { answer }
 }
 
 fn is_up_to_the_matching(answer: Answer, next: Size) -> Bool {

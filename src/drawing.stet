@@ -16,6 +16,12 @@ pub spec fn is_harmless(seats: [Seat], pair: Pair) -> Bool {
   any rest: List<Pair> { loses_nothing(seats, pair, rest) }
 }
 
+pub spec fn can_spare(seats: [Seat], author: Int) -> Bool {
+  any plan: List<Pair> {
+    is_best_plan(seats, plan) and received_by(plan, author) < seats[author].needs
+  }
+}
+
 pub fn is_available(seats: [Seat], pair: Pair) -> Bool {
   may_review(seats, pair.reviewer, pair.author)
     and seats[pair.reviewer].owes > 0
@@ -94,19 +100,40 @@ fn after_draw(seats: [Seat], pair: Pair) -> List<Seat> {
 // For each work, whether a volunteer could take one of the draws that it needs, and leave as many
 // to share out among the rest.
 pub fn spare_works(seats: [Seat]) -> List<Bool> {
+  claim result.size == seats.size
+  claim every author in 0..seats.size { result[author] == can_spare(seats, author) }
+
   best = best_plan(seats)
 
   // Most rounds leave no work short, which saves a search for each work.
-  if best.size == seats.sum(seat => seat.needs) { return List.filled(seats.size, false) }
+  if best.size == seats.sum(seat => seat.needs) {
+    prove every plan: List<Pair> {
+      if is_best_plan(seats, plan) {
+        every author in 0..seats.size { received_by(plan, author) == seats[author].needs }
+      }
+    } by {
+      needs_are_met(seats, plan, seats.size)
+    }
+
+    return List.filled(seats.size, false)
+  }
+
   List.filled_by(seats.size, author => is_spare(seats, best, author))
 }
 
 fn is_spare(seats: [Seat], best: [Pair], author: Size) -> Bool {
   require author < seats.size
+  proved require is_best_plan(seats, best)
+  claim result == can_spare(seats, author)
 
   if seats[author].needs == 0 { return false }
   var after = copy seats
   after[author].needs -= 1
+  prove every plan: List<Pair> {
+    is_plan(after, plan)
+      == (is_plan(seats, plan) and received_by(plan, author) < seats[author].needs)
+  }
+
   best_plan(after, hint: best).size == best.size
 }
 

@@ -10,7 +10,7 @@ import ./privacy
 import ./refusal { Refusal }
 import ./roster
 import ./round { CopyNumber }
-import ./rules { keeps_files }
+import ./rules { adds_no_third, keeps_files }
 import ./student { Consent }
 import ./teacher
 
@@ -74,6 +74,13 @@ fn run(folder: Path, options: Options) -> Report {
     may_replace(options.command)
       or box.load failed box.Problem.no_round
       or (last box.load(_) returned was and keeps_files(was, now))
+  }
+
+  // Without --extra, no command saves a round in which a student or a work has gained a third draw.
+  claim before box.save(_, now) {
+    options.command is :draw(_, Draw { extra: true })
+      or box.load failed box.Problem.no_round
+      or (last box.load(_) returned was and adds_no_third(was, now))
   }
 
   text = match options.command {

@@ -11,6 +11,56 @@ pub type MakeUp =
 // Answers the command `draw`. With `extra`, a student who has nothing to draw may get a make-up.
 pub fn Round.ask(edit self, reviewer: Size, extra: Bool) -> Size {
   require reviewer < @students.size
+  spec is_new = not has_open_draw(old @draws, reviewer)
+
+  // Asking again gives the same draw, with or without `extra`, and uses up nothing. Nor does a
+  // refusal.
+  claim if succeeds {
+    result < @draws.size
+      and @draws[result].reviewer == reviewer
+      and @draws[result].progress is :open
+  }
+
+  claim if not is_new { succeeds and identical(self, old self) }
+  claim if fails { identical(self, old self) }
+
+  // Otherwise it adds that one draw. It's a safe one within the quotas, or else a make-up that was
+  // asked for.
+  claim @students == old @students
+  claim if succeeds and is_new {
+    pair = Pair { reviewer, author: @draws[result].author }
+    @draws == old @draws + [@draws[result]]
+      and result == old @draws.size
+      and if extra and may_make_up(@students, old @draws, reviewer) {
+        is_make_up(@students, old @draws, pair) and fills_one_gap(@students, old @draws, @draws)
+      } else {
+        is_safe_draw(@students, old @draws, pair) and not @students[reviewer].is_excused
+      }
+  }
+
+  claim if not extra { adds_no_third(old self, self) }
+
+  // A student who has handed in is only refused if no work in the box is safe for them.
+  claim if fails and @students[reviewer].work is not none {
+    every author in 0..@students.size {
+      if is_safe_draw(@students, @draws, Pair { reviewer, author }) {
+        @students[author].work is none
+      }
+    }
+  }
+
+  // A make-up is granted whenever one is in the box, and a refusal mentions `extra` exactly then.
+  spec has_make_up = has_make_up_in_box(old @students, old @draws, reviewer)
+  claim if extra and has_make_up { succeeds }
+  claim (fails Refusal.needs_extra(_)) == (has_make_up and not extra)
+
+  // Someone who asks for a make-up is told to wait exactly when only a work that isn't in yet would
+  // do.
+  claim if extra and fails and may_make_up(@students, @draws, reviewer) {
+    (fails Refusal.not_yet) == any author in 0..@students.size {
+      is_make_up(@students, @draws, Pair { reviewer, author })
+    }
+  }
 
   @draw(reviewer) catch refusal {
     if refusal is not :all_done | :excused | :nothing_left { fail refusal }
@@ -21,61 +71,130 @@ pub fn Round.ask(edit self, reviewer: Size, extra: Bool) -> Size {
 
 // For each student, the new make-up that they'd be granted if they asked next.
 pub fn Round.make_ups(self) -> List<MakeUp?> {
+  claim result.size == @students.size
+  claim every reviewer in 0..@students.size {
+    (result[reviewer] is not none) == has_make_up_in_box(@students, @draws, reviewer)
+      and (if result[reviewer] is some(kind) {
+        (kind is :missing) == (owed_by(@students, @draws, reviewer) > 0)
+      })
+  }
+
   seats = @seats()
   openings = @openings(seats)
   List.filled_by(seats.size, reviewer => {
-    kind = try @make_up_by(seats, reviewer)
-    authors = make_up_authors(seats, openings, reviewer, kind)
-    if authors.any(author => @students[author].work is not none) { kind } else { none }
+    authors = @make_up_authors(seats, openings, reviewer)
+    if authors.any(author => @students[author].work is not none) {
+      make_up_for(seats[reviewer])
+    } else {
+      none
+    }
   })
 }
 
 fn Round.draw_make_up(edit self, reviewer: Size) -> Size {
   require reviewer < @students.size
+  claim succeeds == has_make_up_in_box(old @students, old @draws, reviewer)
+  claim if fails { identical(self, old self) }
+  claim @students == old @students
+  claim if succeeds {
+    result == old @draws.size
+      and @draws.size == result + 1
+      and @draws == old @draws + [Draw { reviewer, author: @draws[result].author }]
+      and is_make_up(@students, old @draws, Pair { reviewer, author: @draws[result].author })
+      and fills_one_gap(@students, old @draws, @draws)
+  }
+
+  claim if fails {
+    if any author in 0..@students.size {
+      is_make_up(@students, @draws, Pair { reviewer, author })
+    } {
+      fails Refusal.not_yet
+    } else {
+      fails Refusal.no_make_up
+    }
+  }
+
+  // Nobody is given a file again while another would do.
+  claim if succeeds {
+    every author in 0..@students.size {
+      other = Pair { reviewer, author }
+      if @students[author].work is not none
+          and is_make_up(@students, old @draws, other)
+          and not is_repeat(@students, old @draws, other) {
+        not is_repeat(@students, old @draws, Pair { reviewer, author: @draws[result].author })
+      }
+    }
+  }
 
   seats = @seats()
-  kind = @make_up_by(seats, reviewer) else fail Refusal.no_make_up
-  authors = make_up_authors(seats, @openings(seats), reviewer, kind)
+  authors = @make_up_authors(seats, @openings(seats), reviewer)
   offered = @works_on_offer(seats).filter(author => authors.has(author))
   author = offered.first_where(other => not @has_had_file(reviewer, other))
     else offered.first()
     else fail if authors.is_empty() { Refusal.no_make_up } else { Refusal.not_yet }
 
+  proof make_up_fills_one_gap(@students, @draws, Draw { reviewer, author })
+  proof only_short_rounds_have_make_ups(@students, @draws, seats, Pair { reviewer, author })
   @draws.push(Draw { reviewer, author })
   @draws.size - 1
 }
 
-// The kind of make-up that the student could take on, if there's a work for it.
-fn Round.make_up_by(self, seats: [Seat], reviewer: Size) -> MakeUp? {
-  require seats.size == @students.size, reviewer < @students.size
-
-  student = @students[reviewer]
-  if student.has_dropped or student.work is none or @open_draw(reviewer) is not none { return none }
-  if @draws.count(draw => draw.reviewer == reviewer and draw.counts()) >= most_reviews {
-    return none
+// The authors whose work would do for the reviewer's make-up, whether or not it's in yet.
+fn Round.make_up_authors(self, seats: [Seat], openings: [MakeUp?], reviewer: Size) -> List<Size> {
+  require reviewer < @students.size
+  proved require describes(seats, @students, @draws), are_openings(openings, @students, @draws)
+  claim every author in result { is_make_up(@students, @draws, Pair { reviewer, author }) }
+  claim every author in 0..@students.size {
+    if is_make_up(@students, @draws, Pair { reviewer, author }) { result.has(author) }
   }
 
-  if seats[reviewer].owes == 0 { return :volunteer }
-  if drawing.has_work_left(seats, reviewer) { none } else { :missing }
+  var authors = List<Size>()
+  if not @is_free_to_make_up(seats, reviewer) { return authors }
+  for author, opening in openings {
+    if opening == make_up_for(seats[reviewer]) and matching.may_review(seats, reviewer, author) {
+      authors.push(author)
+    }
+  }
+
+  authors
 }
 
-// The kind of make-up that each student's work could take, whether or not it's in yet.
+fn make_up_for(seat: Seat) -> MakeUp {
+  if seat.owes > 0 { :missing } else { :volunteer }
+}
+
+fn Round.is_free_to_make_up(self, seats: [Seat], reviewer: Size) -> Bool {
+  require reviewer < @students.size
+  proved require describes(seats, @students, @draws)
+  claim result == may_make_up(@students, @draws, reviewer)
+
+  prove every author in 0..@students.size {
+    can_follow(@students, @draws, [Pair { reviewer, author }])
+      == drawing.is_available(seats, Pair { reviewer, author })
+  }
+
+  not @students[reviewer].has_dropped
+    and @students[reviewer].work is not none
+    and @open_draw(reviewer) is none
+    and @draws.count(draw => draw.reviewer == reviewer and draw.counts()) < most_reviews
+    and not drawing.has_work_left(seats, reviewer)
+}
+
+// The kind of make-up that each student's work could take.
 fn Round.openings(self, seats: [Seat]) -> List<MakeUp?> {
-  require seats.size == @students.size
+  proved require describes(seats, @students, @draws)
+  claim are_openings(result, @students, @draws)
 
   is_spare = drawing.spare_works(seats)
+  prove every author in 0..seats.size {
+    drawing.can_spare(seats, author) == is_left_short(@students, @draws, author)
+  } by {
+    spare_means_left_short(@students, @draws, seats, author)
+  }
+
   List.filled_by(seats.size, author => {
     received = @draws.count(draw => draw.author == author and draw.counts())
     if is_spare[author] { return :volunteer }
     if received == reviews_each and not @students[author].has_dropped { :missing } else { none }
   })
-}
-
-fn make_up_authors(seats: [Seat], openings: [MakeUp?], reviewer: Size, kind: MakeUp) -> List<Size> {
-  var authors = List<Size>()
-  for author, opening in openings {
-    if opening == kind and matching.may_review(seats, reviewer, author) { authors.push(author) }
-  }
-
-  authors
 }

@@ -9,12 +9,13 @@ import ./privacy
 import ./refusal { Refusal }
 import ./roster
 import ./rules {
-  can_follow, can_reach, completes, is_best_way, is_safe_draw, drawn_by, drawn_from, due_to,
-  has_drawn, has_open_draw, is_completable, is_previous_draw, is_repeat, keeps_draws,
-  keeps_students, owed_by,
+  adds_no_third, can_follow, can_reach, completes, drawn_by, drawn_from, due_to, fills_one_gap,
+  has_drawn, has_make_up_in_box, has_open_draw, is_best_way, is_completable, is_left_short,
+  is_make_up, is_previous_draw, is_repeat, is_safe_draw, keeps_draws, keeps_students, may_make_up,
+  owed_by, too_few_received, too_few_written,
 }
 
-part make_ups, proofs/round
+part make_ups, proofs/make_ups, proofs/round
 
 // Names a file that the box keeps, by its contents.
 pub type Digest = Text where it.size == 64 and it.bytes.all(b => b is '0'..='9' | 'a'..='f')
@@ -182,9 +183,15 @@ pub fn Round.draw(edit self, reviewer: Size) -> Size {
     @draws == old @draws + [@draws[result]] and result == old @draws.size
   }
 
-  // It never gives a student or a work a third review.
+  // That draw is a safe one, so it never gives a student or a work a third review.
+  claim adds_no_third(old self, self)
   claim if succeeds and not has_open_draw(old @draws, reviewer) {
-    drawn_by(@draws, reviewer) <= 2 and drawn_from(@draws, @draws[result].author) <= 2
+    is_safe_draw(@students, old @draws, Pair { reviewer, author: @draws[result].author })
+  }
+
+  // It has no work for a student who may ask for a make-up, now or later.
+  claim if may_make_up(@students, old @draws, reviewer) {
+    fails Refusal.all_done or fails Refusal.excused or fails Refusal.nothing_left
   }
 
   // Some refusals follow from the student's own standing. The others are up to the matching.
@@ -267,6 +274,11 @@ pub fn Round.draw(edit self, reviewer: Size) -> Size {
     }
   } by {
     completing_draw_is_harmless(@students, @draws, seats, Pair { reviewer, author }, rest)
+  }
+
+  prove every author in 0..@students.size {
+    can_follow(@students, @draws, [Pair { reviewer, author }])
+      == drawing.is_available(seats, Pair { reviewer, author })
   }
 
   if @students[reviewer].has_dropped { fail Refusal.dropped }
@@ -505,8 +517,16 @@ pub fn Round.outlook(self, hint: [Pair] = []) -> Outlook {
         == due_to(@students, @draws, at)
   }
 
+  // Their totals are the two sides of the shortfall that a make-up has to lower.
+  claim result.unwritten.sum() == too_few_written(@students, @draws, result.plan)
+  claim result.unreceived.sum() == too_few_received(@students, @draws, result.plan)
+
   seats = @seats()
   best = Outlook.of(seats, hint)
+  proof shortfalls_add_up(@students, @draws, best, @students.size)
+  prove written_below(best.plan, @students.size) == best.plan.size
+    and received_below(best.plan, @students.size) == best.plan.size
+
   proof best_plan_decides(@students, @draws, seats, best.plan)
   best
 }

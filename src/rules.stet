@@ -146,3 +146,74 @@ pub spec fn can_reach(students: [Student], draws: [Draw], total: Int) -> Bool {
 pub spec fn is_complete(students: [Student], draws: [Draw]) -> Bool {
   completes(students, draws, []) and every draw in draws { draw.progress is not :open }
 }
+
+// No student and no work has gained a draw beyond their second.
+pub spec fn adds_no_third(was: Round, now: Round) -> Bool {
+  every at in 0..was.students.size {
+    drawn_by(now.draws, at) <= max(drawn_by(was.draws, at), 2)
+      and drawn_from(now.draws, at) <= max(drawn_from(was.draws, at), 2)
+  }
+}
+
+// Some best way to go on leaves this work short, so it has a draw that no classmate needs.
+pub spec fn is_left_short(students: [Student], draws: [Draw], author: Int) -> Bool {
+  any rest: List<Pair> {
+    is_best_way(students, draws, rest)
+      and received_by(rest, author) < due_to(students, draws, author)
+  }
+}
+
+// The student has handed in, holds no copy and has room for a review, but no plain draw is left for
+// them.
+pub spec fn may_make_up(students: [Student], draws: [Draw], reviewer: Size) -> Bool {
+  reviewer < students.size
+    and not students[reviewer].has_dropped
+    and students[reviewer].work is not none
+    and not has_open_draw(draws, reviewer)
+    and drawn_by(draws, reviewer) < 3
+    and every author in 0..students.size {
+      not can_follow(students, draws, [Pair { reviewer, author }])
+    }
+}
+
+// The pair would do as a make-up, once the work is in.
+pub spec fn is_make_up(students: [Student], draws: [Draw], pair: Pair) -> Bool {
+  may_make_up(students, draws, pair.reviewer)
+    and pair.author < students.size
+    and not students[pair.author].has_dropped
+    and students[pair.reviewer].team != students[pair.author].team
+    and not has_drawn(draws, pair.reviewer, pair.author)
+    and if owed_by(students, draws, pair.reviewer) > 0 {
+      drawn_from(draws, pair.author) == 2
+    } else {
+      is_left_short(students, draws, pair.author)
+    }
+}
+
+pub spec fn has_make_up_in_box(students: [Student], draws: [Draw], reviewer: Size) -> Bool {
+  any author in 0..students.size {
+    students[author].work is not none and is_make_up(students, draws, Pair { reviewer, author })
+  }
+}
+
+// The two sides of the round's shortfall, if it goes on in this way.
+pub spec fn too_few_written(students: [Student], draws: [Draw], rest: [Pair]) -> Int {
+  range_list(0, students.size).sum(at => owed_by(students, draws, at)) - rest.size
+}
+
+pub spec fn too_few_received(students: [Student], draws: [Draw], rest: [Pair]) -> Int {
+  range_list(0, students.size).sum(at => due_to(students, draws, at)) - rest.size
+}
+
+// At best, the round now ends one review less short than it did, and neither side is any shorter.
+pub spec fn fills_one_gap(students: [Student], was: [Draw], now: [Draw]) -> Bool {
+  every before: List<Pair> {
+    every after: List<Pair> {
+      if is_best_way(students, was, before) and is_best_way(students, now, after) {
+        written = too_few_written(students, was, before) - too_few_written(students, now, after)
+        received = too_few_received(students, was, before) - too_few_received(students, now, after)
+        written >= 0 and received >= 0 and written + received == 1
+      }
+    }
+  }
+}

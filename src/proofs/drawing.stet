@@ -54,3 +54,18 @@ proof fn swap_is_harmless(seats: [Seat], best: [Pair], at: Int, pair: Pair) {
 
   prove is_plan(seats, best.without(at) + [pair])
 }
+
+// No work gets more than it needs, so the totals are only equal if each work's are.
+proof fn needs_are_met(seats: [Seat], plan: [Pair], count: Int) {
+  require is_plan(seats, plan), 0 <= count <= seats.size
+  claim plan.count(pair => pair.author < count) <= seats[..count].sum(seat => seat.needs)
+  claim if plan.count(pair => pair.author < count) == seats[..count].sum(seat => seat.needs) {
+    every author in 0..count { received_by(plan, author) == seats[author].needs }
+  }
+
+  if count > 0 {
+    needs_are_met(seats, plan, count - 1)
+    prove plan.count(pair => pair.author < count)
+      == plan.count(pair => pair.author < count - 1) + received_by(plan, count - 1)
+  }
+}

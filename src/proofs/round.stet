@@ -156,3 +156,23 @@ proof fn best_plan_decides(students: [Student], draws: [Draw], seats: [Seat], be
     full_plans_are_the_largest(seats, full, best)
   }
 }
+
+proof fn shortfalls_add_up(students: [Student], draws: [Draw], outlook: Outlook, count: Int) {
+  require 0 <= count <= students.size
+  require outlook.unwritten.size == students.size, outlook.unreceived.size == students.size
+  require every at in 0..students.size {
+    outlook.unwritten[at] == owed_by(students, draws, at) - matching.written_by(outlook.plan, at)
+      and outlook.unreceived[at]
+        == due_to(students, draws, at) - matching.received_by(outlook.plan, at)
+  }
+
+  claim outlook.unwritten[..count].sum() + written_below(outlook.plan, count)
+    == range_list(0, count).sum(at => owed_by(students, draws, at))
+  claim outlook.unreceived[..count].sum() + received_below(outlook.plan, count)
+    == range_list(0, count).sum(at => due_to(students, draws, at))
+
+  if count > 0 {
+    shortfalls_add_up(students, draws, outlook, count - 1)
+    counts_of_one_more(outlook.plan, count - 1)
+  }
+}
