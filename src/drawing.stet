@@ -129,6 +129,8 @@ fn is_spare(seats: [Seat], best: [Pair], author: Size) -> Bool {
   if seats[author].needs == 0 { return false }
   var after = copy seats
   after[author].needs -= 1
+
+  // The plans that are left are those that would leave this work short.
   prove every plan: List<Pair> {
     is_plan(after, plan)
       == (is_plan(seats, plan) and received_by(plan, author) < seats[author].needs)

@@ -63,9 +63,5 @@ proof fn needs_are_met(seats: [Seat], plan: [Pair], count: Int) {
     every author in 0..count { received_by(plan, author) == seats[author].needs }
   }
 
-  if count > 0 {
-    needs_are_met(seats, plan, count - 1)
-    prove plan.count(pair => pair.author < count)
-      == plan.count(pair => pair.author < count - 1) + received_by(plan, count - 1)
-  }
+  if count > 0 { needs_are_met(seats, plan, count - 1) }
 }

@@ -14,8 +14,6 @@ proof fn spare_means_left_short(students: [Student], draws: [Draw], seats: [Seat
 
   prove every rest: List<Pair> {
     matching.is_plan(seats, rest) == can_follow(students, draws, rest)
-  } by {
-    plans_can_follow(students, draws, seats, rest)
   }
 }
 
@@ -24,12 +22,7 @@ proof fn is_left_out(students: [Student], draws: [Draw], reviewer: Size, rest: [
   require may_make_up(students, draws, reviewer), can_follow(students, draws, rest)
   claim matching.written_by(rest, reviewer) == 0
 
-  prove every author in 0..students.size { not rest.has(Pair { reviewer, author }) } by {
-    prove not can_follow(students, draws, [Pair { reviewer, author }])
-    prove if rest.has(Pair { reviewer, author }) {
-      matching.received_by(rest, author) > 0 and matching.written_by(rest, reviewer) > 0
-    }
-  }
+  prove every author in 0..students.size { not rest.has(Pair { reviewer, author }) }
 
   prove every pair in rest { pair.reviewer != reviewer } by {
     prove not rest.has(Pair { reviewer, author: pair.author })
@@ -59,7 +52,6 @@ proof fn only_short_rounds_have_make_ups(
         }
       }
     } by {
-      prove can_follow(students, draws, full)
       full_plans_are_the_largest(seats, full, best)
     }
   }
@@ -104,7 +96,6 @@ proof fn make_up_fills_one_gap(students: [Student], draws: [Draw], draw: Draw) {
     best_way_is_as_long(students, draws, draw, before, after)
   }
 
-  quotas_after_make_up(students, draws, draw)
   everyone = range_list(0, students.size)
   sum_differs_at(
     everyone,

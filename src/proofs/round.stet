@@ -123,11 +123,6 @@ proof fn safe_means_harmless(students: [Student], draws: [Draw], seats: [Seat], 
   }
 }
 
-proof fn the_rest_can_still_follow(students: [Student], draws: [Draw], draw: Draw, rest: [Pair]) {
-  require draw.progress is :open, can_follow(students, draws, rest + [pair_of(draw)])
-  claim can_follow(students, draws + [draw], rest)
-}
-
 proof fn safe_draw_loses_nothing(students: [Student], draws: [Draw], draw: Draw) {
   require draw.progress is :open, is_safe_draw(students, draws, pair_of(draw))
   claim every total: Int {
@@ -138,8 +133,6 @@ proof fn safe_draw_loses_nothing(students: [Student], draws: [Draw], draw: Draw)
     if is_best_way(students, draws, rest + [pair_of(draw)]) {
       can_follow(students, draws + [draw], rest)
     }
-  } by {
-    the_rest_can_still_follow(students, draws, draw, rest)
   }
 }
 
