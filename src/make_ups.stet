@@ -62,6 +62,18 @@ pub fn Round.ask(edit self, reviewer: Size, extra: Bool) -> Size {
     }
   }
 
+  // Anyone else who's due a draw is told to wait exactly when a work that isn't in yet would be
+  // safe.
+  claim if fails Refusal.not_yet and not (extra and may_make_up(@students, @draws, reviewer)) {
+    any author in 0..@students.size { is_safe_draw(@students, @draws, Pair { reviewer, author }) }
+  }
+
+  claim if fails and not (fails Refusal.not_yet) and @students[reviewer].work is not none {
+    every author in 0..@students.size {
+      not can_follow(@students, @draws, [Pair { reviewer, author }])
+    }
+  }
+
   @draw(reviewer) catch refusal {
     if refusal is not :all_done | :excused | :nothing_left { fail refusal }
     if extra { return @draw_make_up(reviewer) }
