@@ -32,7 +32,8 @@ work in the box can safely be given out yet, it says to ask later.
   be replaced once it has been drawn, or its author has drawn.
 
 If a review's file is missing, unreadable or altered, `feedback` and `reviews` mark it as damaged,
-print the others, and exit with 2. Handing back the original file again mends it.
+print the others, and exit with 2. Handing back the original file again mends it, even for a
+student who has been dropped.
 
 The teacher follows along:
 
@@ -41,6 +42,18 @@ The teacher follows along:
     swapbox what-if               # what each student's dropping out would cost
     swapbox what-if Dee           # the same for one student, in detail
     swapbox drop Dee
+    swapbox excuse Bob            # stop counting on Bob's reviews, but keep his work in
+    swapbox make-ups              # who could draw a make-up now
+
+Dropping or excusing a student is for good, and can leave the round short. `excuse` also takes back
+the student's open draw. A student who has nothing left to draw can then ask for a make-up, with
+`draw --extra NAME`, and plain `draw` says so when there's one for them:
+- One who still owes a review gets a work that has two draws already.
+- One who has finished, or is excused, is a volunteer. They get a work that would be left short, and
+  never one that a classmate needs.
+
+Nobody writes more than three reviews, and no work gets more than three. The outlook only counts the
+make-ups that have been drawn.
 
 The exit code is 0 if it's done, 1 if it's refused, 2 for a wrong command line or trouble with a
 file, and 3 for "try again later".
@@ -52,29 +65,38 @@ NOTES.md has more on that, and the smaller rules.
 Of the round's record. A blank file, or a review that isn't text, is refused before it gets that far,
 and what it accepts may still be refused for want of `--anyway` or `--replace`:
 - Nobody draws their own work or a teammate's, or draws from the same classmate twice. Leaving out
-  canceled draws, nobody draws more than two works, and no work is drawn more than twice.
-- A student who has an open draw gets that one again, and nothing changes. A refused draw, hand-in
-  or hand-back changes nothing either.
+  draws that were canceled or taken back, nobody draws more than three works, and no work is drawn
+  more than three times.
+- A student who has an open draw gets that one again, with or without `--extra`, and nothing changes.
+  A refused draw, hand-in, hand-back or excuse changes nothing either.
+- Without `--extra`, an excused student is given no new draw.
 - A student's first work is accepted unless they've been dropped, and changes nobody else's.
-- A review is accepted exactly when it's for the reviewer's own copy, the copy isn't canceled and
-  they haven't been dropped. It goes on that draw alone, and into its author's feedback alone.
+- A review is accepted exactly when it's for the reviewer's own copy, the copy isn't canceled or
+  taken back, and either they haven't been dropped or it has the checksum that the copy's review
+  already has. It goes on that draw alone, and into its author's feedback alone. A dropped student's
+  changes nothing in the record.
 - A drop cancels the open draws by that student and of their work, and no others.
+- Anyone who hasn't been dropped can be excused. That takes back their open draw, changes no draw of
+  their work, and loses no review.
 - Handing in, handing back, feedback and the copy of a draw are the same for a student whoever wrote
   the works that they drew, and whoever drew theirs. So is the answer to `draw`, except for whether
-  a new one can be granted, and which work it is. Those have to depend on the rest of the class (see
-  NOTES.md). This proof stops short of the printed text, what's in the files, and timing.
+  a new one or a make-up can be granted, and which work it is. Those have to depend on the rest of
+  the class (see NOTES.md). This proof stops short of the printed text, what's in the files, and
+  timing.
 
 Of the commands. These take the disk on trust, and leave out the command line. It's only tested that
 what's saved goes in the right file and is read back the same, and that the lock is held throughout:
-- No command saves a round in which a name or a team has changed, a dropped student is back, a draw
-  is removed or reassigned, a drawn work has changed, a canceled draw is revived, or a draw whose
-  review is back is canceled or reopened. `open` never replaces a round that's there.
+- No command saves a round in which a name or a team has changed, a dropped student is back, an
+  excuse is undone, a draw is removed or reassigned, a drawn work has changed, a canceled or
+  taken-back draw is revived, or a draw whose review is back is canceled, taken back or reopened.
+  `open` never replaces a round that's there.
+- Without `--extra`, no command saves a round in which a student or a work has gained a third draw.
 - Without `--replace`, no command saves a round in which a work or a review is gone, or has another
   checksum than it had.
 - Without `--anyway`, no command saves a work or a review in which the search for names finds the
   one that was typed. That search is only tested.
-- A hand-in, a hand-back or a drop only succeeds once it's saved, for the student who was named. A
-  work or a review is saved before the round that names it.
+- A hand-in, a hand-back, an excuse or a drop only succeeds once it's saved, for the student who was
+  named. A work or a review is saved before the round that names it.
 - A copy is only written after its draw has been saved, and has the checksum of the drawn work.
   Its name is just its number, and perhaps an extension from a fixed list.
 - `feedback` opens no review but those of the named student's work.
@@ -82,10 +104,18 @@ what's saved goes in the right file and is read back the same, and that the lock
 ## What's checked on every call
 The matching search isn't proved. Each of its answers is checked to be valid and as large as
 possible, and the program stops without saving if one isn't. It's proved that, given that check:
-- Nothing but a drop makes a completable round impossible to complete. In a round that a drop has
-  left short, a draw never lowers the number of reviews that the round can end with.
+- Nothing but a drop or an excuse makes a completable round impossible to complete. In a round that's
+  short, a plain draw never lowers the number of reviews that the round can end with.
+- Every make-up lowers the outlook's total shortfall by exactly one, and raises neither side of it.
+- A student who has handed in, is still in the round, holds no copy, has under three reviews and has
+  no plain draw left is granted a make-up exactly when a work in the box would do. If they still owe
+  a review, that's a work with two draws. Otherwise it's one that some best way to go on leaves
+  short. They're told to wait exactly when only a work that isn't in yet would do.
+- Plain `draw` is refused in favor of `--extra` exactly when a make-up would be granted, and the list
+  that's worked out for `make-ups` has just those students. The printed words are only tested.
 - A student who has handed in is only refused a draw if no best way to go on gives them another work
-  that's in the box. The refusal says to wait exactly when a work that isn't in yet would do.
+  that's in the box. A plain draw's refusal says to wait exactly when a work that isn't in yet would
+  do.
 - If classmates hand in identical files, nobody is given that file a second time while a different
   one in the box is safe for them. It can still happen when none is (see NOTES.md).
 - `open` refuses a roster as unworkable only if its round can't be completed, and opens no such
@@ -97,9 +127,9 @@ The saved round is checked against the first rule above whenever it's read, and 
 against its checksum.
 
 ## What's only tested
-- The search passes its check, and agrees with a maximum flow. Whole rounds with dropouts are
-  compared with a model, which tries every way to go on in classes of five, and uses a flow in those
-  up to 20.
+- The search passes its check, and agrees with a maximum flow. Whole rounds with dropouts, excuses
+  and make-ups are compared with a model, which tries every way to go on in classes of five, and uses
+  a flow in those up to 20. That also checks that the least drawn work comes first.
 - Reading the roster, and which spellings of a name match. A roster is workable if it has three
   students and no team of over half, which is tried for every split of up to 14.
 - Commands that run at once act as if they took turns. After a kill, a power cut or a failing disk,
@@ -112,5 +142,6 @@ against its checksum.
 - `--anyway` and `--replace` are only asked for when they're needed and would help, and each lets
   its own slip through.
 - A damaged review hides no other, is counted, and is mended by handing it back again.
+- Boxes that were saved before there were excuses open and carry on.
 - Writing the copy and printing the feedback, the rest of the teacher's reports, and a class of
   1,000.
