@@ -67,8 +67,8 @@ and what it accepts may still be refused for want of `--anyway` or `--replace`:
 - Nobody draws their own work or a teammate's, or draws from the same classmate twice. Leaving out
   draws that were canceled or taken back, nobody draws more than three works, and no work is drawn
   more than three times.
-- A student who has an open draw gets that one again, with or without `--extra`, and nothing changes.
-  A refused draw, hand-in, hand-back or excuse changes nothing either.
+- A student who has an open draw gets that one again, with or without `--extra`, and nothing
+  changes. A refused draw, hand-in, hand-back or excuse changes nothing either.
 - Without `--extra`, an excused student is given no new draw.
 - A student's first work is accepted unless they've been dropped, and changes nobody else's.
 - A review is accepted exactly when it's for the reviewer's own copy, the copy isn't canceled or
@@ -104,15 +104,15 @@ what's saved goes in the right file and is read back the same, and that the lock
 ## What's checked on every call
 The matching search isn't proved. Each of its answers is checked to be valid and as large as
 possible, and the program stops without saving if one isn't. It's proved that, given that check:
-- Nothing but a drop or an excuse makes a completable round impossible to complete. In a round that's
-  short, a plain draw never lowers the number of reviews that the round can end with.
+- Nothing but a drop or an excuse makes a completable round impossible to complete. In a round
+  that's short, a plain draw never lowers the number of reviews that the round can end with.
 - Every make-up lowers the outlook's total shortfall by exactly one, and raises neither side of it.
 - A student who has handed in, is still in the round, holds no copy, has under three reviews and has
   no plain draw left is granted a make-up exactly when a work in the box would do. If they still owe
   a review, that's a work with two draws. Otherwise it's one that some best way to go on leaves
   short. They're told to wait exactly when only a work that isn't in yet would do.
-- Plain `draw` is refused in favor of `--extra` exactly when a make-up would be granted, and the list
-  that's worked out for `make-ups` has just those students. The printed words are only tested.
+- Plain `draw` is refused in favor of `--extra` exactly when a make-up would be granted, and the
+  list that's worked out for `make-ups` has just those students. The printed words are only tested.
 - A student who has handed in is only refused a draw if no best way to go on gives them another work
   that's in the box. A plain draw's refusal says to wait exactly when a work that isn't in yet would
   do.
@@ -128,8 +128,8 @@ against its checksum.
 
 ## What's only tested
 - The search passes its check, and agrees with a maximum flow. Whole rounds with dropouts, excuses
-  and make-ups are compared with a model, which tries every way to go on in classes of five, and uses
-  a flow in those up to 20. That also checks that the least drawn work comes first.
+  and make-ups are compared with a model, which tries every way to go on in classes of five, and
+  uses a flow in those up to 20. That also checks that the least drawn work comes first.
 - Reading the roster, and which spellings of a name match. A roster is workable if it has three
   students and no team of over half, which is tried for every split of up to 14.
 - Commands that run at once act as if they took turns. After a kill, a power cut or a failing disk,

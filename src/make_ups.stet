@@ -94,13 +94,16 @@ pub fn Round.make_ups(self) -> List<MakeUp?> {
   seats = @seats()
   openings = @openings(seats)
   List.filled_by(seats.size, reviewer => {
-    authors = @make_up_authors(seats, openings, reviewer)
-    if authors.any(author => @students[author].work is not none) {
-      make_up_for(seats[reviewer])
-    } else {
-      none
-    }
+    if @has_make_up(seats, openings, reviewer) { make_up_for(seats[reviewer]) } else { none }
   })
+}
+
+fn Round.has_make_up(self, seats: [Seat], openings: [MakeUp?], reviewer: Size) -> Bool {
+  require reviewer < @students.size
+  proved require describes(seats, @students, @draws), are_openings(openings, @students, @draws)
+  claim result == has_make_up_in_box(@students, @draws, reviewer)
+
+  @make_up_authors(seats, openings, reviewer).any(author => @students[author].work is not none)
 }
 
 fn Round.draw_make_up(edit self, reviewer: Size) -> Size {
