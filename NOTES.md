@@ -1,11 +1,12 @@
 # Notes
 
 ## Open questions
-None.
+- Should the teacher be able to `assign` a pairing that makes a completable round impossible to complete? The ticket's refusals don't include it, but rule 2 forbids it, so it's refused.
+- Should `assign` also refuse a pairing that makes a short round shorter, as `draw` does? Neither the ticket nor a rule that must always hold forbids it, so it's granted. That can cost classmates a review, which only `status` shows.
 
 ## Rules that must always hold
 1. Nobody draws their own work, a teammate's, or the same work twice.
-2. A draw never makes a completable round impossible to complete.
+2. A draw never makes a completable round impossible to complete, even if the teacher assigns it.
 3. If I ask again after an interruption, I get the same assignment, and it doesn't use up another.
 4. I'm only turned away from a draw that I'm due if there's no work that I could safely be given.
 5. Without `--extra`, no draw gives a student or a work a third review. Nothing gives a fourth.
@@ -16,6 +17,8 @@ None.
 10. After an interruption, running the very same command again finishes it.
 11. Every make-up lowers the round's total shortfall by exactly one, and raises neither side of it.
 12. Excusing me changes no draw of my work, and loses no review.
+13. Assigning adds that one draw and changes no other. A refusal changes nothing.
+14. What `draw` shows me for an assigned copy is just what it would show if I'd drawn that work myself.
 
 ## Other rules
 - A round is complete when no draw is open, and everyone still in it has received at least two reviews and, unless excused, written at least two. Canceled and taken-back draws aren't counted, here or in rule 5.
@@ -25,7 +28,9 @@ None.
 - In a roster, `#` starts a comment. Names match in any case, so two can't differ only by case.
 - Each student's hand-in is a work of its own, even on a team, and is one file. A program of several files goes in as an archive. A work or a review that has only spaces and invisible characters is refused.
 - A student has to hand in before drawing, even to volunteer. They can replace their work until it has been drawn or they have drawn, even if that draw was canceled or taken back.
-- A draw, make-up or not, prefers a file that the student hasn't had, then the works that have been drawn least, and picks among those at random. So if teammates hand in the same file, a reviewer only gets it twice when no other work in the box is safe for them.
+- `draw`, with or without `--extra`, prefers a file that the student hasn't had, then the works that have been drawn least, and picks among those at random. So if teammates hand in the same file, a reviewer only gets it twice when no other work in the box is safe for them, or the teacher assigns it.
+- An assigned draw is an ordinary one even before it's collected. Neither student can replace their work from then on, and if it's canceled or taken back, the reviewer's next draw says so of a copy that they may never have seen.
+- If the reviewer's open draw is of that work, `assign` prints its line whoever chose it, even if it's a make-up or the reviewer is excused. Once its review is back, the same command is refused.
 - A copy keeps the work's bytes, and its extension in lower case if that's on the list in src/privacy.stet. Any other extension is left off, since it could name the author.
 - A work or a review takes `--anyway` if its sender's own name, or a part of it, is a word in it, even if the box already has those bytes. Initials, and numbers of under four digits, don't count as parts. Compressed files aren't unpacked, so a name in one can be missed, and a short name can turn up by chance.
 - A draw never overwrites a different file that has the copy's name. The draw stands, and the student is asked to move the file.
@@ -37,7 +42,7 @@ None.
 - Reviews that were handed back before a dropout still count, for both the reviewer and the author.
 - Excusing a student can't be undone. The round stops counting on their reviews, but their work is still due two, and they can still hand in, read feedback, and replace or mend reviews that are back. A dropped student can't be excused.
 - Each `excuse` takes back the student's open draw, even one that they volunteered for. Its review is refused, and they never get that work again. The next draw that they're granted says that it was taken back, and `status` goes on saying so even if they're later dropped.
-- If dropping or excusing a student leaves the round short, draws go on, but only those that don't lower the number of reviews that can still be shared out. Unless make-ups fill the gap, a student may write or get fewer than two, or even none. The teacher is shown the shortfall.
+- If dropping or excusing a student leaves the round short, draws go on, but `draw` only grants those that don't lower the number of reviews that can still be shared out. `assign` may lower it. Unless make-ups fill the gap, a student may write or get fewer than two, or even none. The teacher is shown the shortfall.
 - Only `draw --extra` starts a make-up, and only where a plain `draw` is refused because the student has finished, is excused or has no work left to draw. That refusal mentions `--extra` exactly when it would be granted.
 - A make-up for a student who still owes a review is of a work that has two draws, and counts as one of their own two.
 - A student who has finished or is excused is a volunteer. They get a work that has under two draws, and only if that lowers the total of reviews too few received without raising the total too few written. If only a work that isn't in yet would do, they're told to wait. A dropped student's work is never given out.
