@@ -15,7 +15,7 @@ import ./rules {
   owed_by, too_few_received, too_few_written,
 }
 
-part make_ups, proofs/make_ups, proofs/round
+part assigning, make_ups, proofs/make_ups, proofs/round
 
 // Names a file that the box keeps, by its contents.
 pub type Digest = Text where it.size == 64 and it.bytes.all(b => b is '0'..='9' | 'a'..='f')

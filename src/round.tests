@@ -111,6 +111,34 @@ test "a make-up is of a file that the student hasn't had, where there is one" (s
   expect round.ask(0, extra: true) fails :no_make_up
 }
 
+test "the teacher's choice comes before the least drawn work, and a file that's new" {
+  var round = round_of([0, 1, 1, 2, 3, 4])
+  for author in 0..6 { _ = round.hand_in(author, work(round.students[author].team)) }
+  expect round.assign(3, 2) == 0
+  _ = round.hand_back(0, round.assign(0, 1) + 1, digest(9))
+
+  // Nobody has drawn 4 or 5, and 0 has just had the file that 2 handed in.
+  expect round.assign(0, 2) == 2
+  expect round.draws[2] == Draw { reviewer: 0, author: 2 }
+}
+
+test "the teacher can't assign a work that others need to complete the round" {
+  // Students 0 and 1 are a team, so they need both of the other works for themselves.
+  var round = round_of([0, 0, 1, 2])
+  round.hand_in_all()
+  expect round.assign(2, 3) fails :spoils_round
+  expect round.assign(2, 1) == 0
+}
+
+test "in a round that's already short, the teacher's choice stands even if it costs a review" {
+  var round = round_of([0, 0, 0, 1, 2, 3])
+  round.hand_in_all()
+  round.drop_out(5)
+  expect round.outlook().unreceived.sum() == 2
+  expect round.assign(3, 4) == 0
+  expect round.outlook().unreceived.sum() == 3
+}
+
 // Every way to split `size` students into teams of at most `largest`.
 fn team_sizes(size: Int, largest: Int) -> List<List<Int>> {
   if size == 0 { return [[]] }
@@ -310,9 +338,50 @@ fn checked_draw(edit round: Round, edit model: Model, student: Size, extra: Bool
   at
 }
 
+// Every reason to refuse the teacher a new draw for this pair.
+fn Model.objections(edit self, by: Int, of: Int) -> List<Objection> {
+  var found = List<Objection>()
+  for who in [by, of] {
+    if @dropped.has(who) { found.push(:dropped("s{who}")) }
+    if not @handed_in.has(who) { found.push(:not_handed_in("s{who}")) }
+  }
+
+  if @excused.has(by) { found.push(:excused("s{by}")) }
+  if @held_by(by) is some(held) { found.push(:holds_another("s{by}", held + 1)) }
+  if by == of { found.push(:own_work) }
+  if by != of and @teams[by] == @teams[of] { found.push(:teammates("s{by}", "s{of}")) }
+  if @tickets.any(t => t.by == by and t.of == of) { found.push(:drawn_before("s{by}", "s{of}")) }
+  if @written(by) >= 2 { found.push(:reviewer_has_two("s{by}")) }
+  if @received(of) >= 2 { found.push(:work_has_two("s{of}")) }
+  if found.is_empty() and @shortfall() == (0, 0) {
+    @tickets.push(Ticket { by, of })
+    if @shortfall() != (0, 0) { found.push(:spoils_round) }
+    _ = @tickets.pop()
+  }
+
+  found
+}
+
+// Assigns a work, and checks the answer against the model.
+fn checked_assign(edit round: Round, edit model: Model, by: Size, of: Size) {
+  if model.held_by(by) is some(held) and model.tickets[held].of == of {
+    expect round.assign(by, of) == held
+    return
+  }
+
+  objections = model.objections(by, of)
+  at = round.assign(by, of) catch objection {
+    expect objections.has(objection)
+    return
+  }
+
+  expect objections.is_empty() and at == model.tickets.size
+  model.tickets.push(Ticket { by, of })
+}
+
 type Who = Int where 0 <= it <= 4
 type Layout = Int where 0 <= it <= 4
-type Action = hand_in | ask | ask_extra | review | review_extra | excuse | drop_out
+type Action = hand_in | ask | ask_extra | review | review_extra | excuse | drop_out | assign(Size)
 
 fn play(edit round: Round, edit model: Model, action: Action, who: Size) {
   match action {
@@ -328,6 +397,7 @@ fn play(edit round: Round, edit model: Model, action: Action, who: Size) {
       expect not round.hand_back(who, at + 1, digest(9))
       model.tickets[at].is_returned = true
     }
+    :assign(author) => checked_assign(edit round, edit model, who, author % model.teams.size)
     :excuse => if model.dropped.has(who) {
       expect round.excuse(who) fails :excusing_dropout
     } else {
@@ -421,6 +491,8 @@ test "a larger class with dropouts matches the model" (
     for action in [Action.hand_in, :hand_in, :ask, :review, :review, :ask_extra, :review_extra] {
       steps.push((action, who))
     }
+
+    steps.push((:assign(rng.below(size)), who))
   }
 
   for _ in 0..dropouts { steps.push((:drop_out, rng.below(size))) }

@@ -1,0 +1,73 @@
+// Draws whose work the teacher chooses.
+part of round
+
+// Why a pairing is refused. Only the teacher is told, so unlike a Refusal it may name anyone.
+pub type Objection =
+  | dropped(name: Text)
+  | not_handed_in(name: Text)
+  | excused(name: Text)
+  | holds_another(name: Text, copy_number: CopyNumber)
+  | own_work
+  | teammates(reviewer: Text, author: Text)
+  | drawn_before(reviewer: Text, author: Text)
+  | reviewer_has_two(name: Text)
+  | work_has_two(name: Text)
+  | spoils_round
+
+pub Objection is Shown {
+  fn text(self) -> Text {
+    match self {
+      :dropped(name) => "{name} has been dropped from this round"
+      :not_handed_in(name) => "{name} hasn't handed in yet"
+      :excused(name) => "{name} is excused from reviewing"
+      :holds_another(name, copy_number) => "{name} is still reviewing copy {copy_number}"
+      :own_work => "nobody reviews their own work"
+      :teammates(reviewer, author) => "{reviewer} and {author} are teammates"
+      :drawn_before(reviewer, author) => "{reviewer} has drawn {author}'s work before"
+      :reviewer_has_two(name) => "{name} has drawn two works already"
+      :work_has_two(name) => "{name}'s work has been drawn twice already"
+      :spoils_round =>
+        "that pairing would make the round impossible to complete. Choose another reviewer or work"
+    }
+  }
+}
+
+// Returns the reviewer's open draw of that author's work, and starts it if there's none.
+pub fn Round.assign(edit self, reviewer: Size, author: Size) -> Size {
+  require reviewer < @students.size, author < @students.size
+
+  if @open_draw(reviewer) is some(at) and @draws[at].author == author { return at }
+  seats = @seats()
+  @check_pairing(seats, reviewer, author)
+
+  // The teacher's choice may leave a short round shorter, but never spoils a completable one.
+  if drawing.first_safe(seats, reviewer, [author]) is none and @outlook().is_completable() {
+    fail Objection.spoils_round
+  }
+
+  @draws.push(Draw { reviewer, author })
+  @draws.size - 1
+}
+
+// Fails if something about these two students rules out a new draw.
+fn Round.check_pairing(self, seats: [Seat], reviewer: Size, author: Size) {
+  require reviewer < @students.size, author < @students.size
+
+  @check_takes_part(reviewer)
+  @check_takes_part(author)
+  (name, author_name) = (@students[reviewer].name, @students[author].name)
+  if @students[reviewer].is_excused { fail Objection.excused(name) }
+  if @open_draw(reviewer) is some(at) { fail Objection.holds_another(name, at + 1) }
+  if reviewer == author { fail Objection.own_work }
+  if seats[reviewer].team == seats[author].team { fail Objection.teammates(name, author_name) }
+  if seats[reviewer].drawn.has(author) { fail Objection.drawn_before(name, author_name) }
+  if seats[reviewer].owes == 0 { fail Objection.reviewer_has_two(name) }
+  if seats[author].needs == 0 { fail Objection.work_has_two(author_name) }
+}
+
+fn Round.check_takes_part(self, student: Size) {
+  require student < @students.size
+
+  if @students[student].has_dropped { fail Objection.dropped(@students[student].name) }
+  if @students[student].work is none { fail Objection.not_handed_in(@students[student].name) }
+}
