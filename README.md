@@ -35,6 +35,22 @@ If a review's file is missing, unreadable or altered, `feedback` and `reviews` m
 print the others, and exit with 2. Handing back the original file again mends it, even for a
 student who has been dropped.
 
+The teacher can choose the work that a student reviews next:
+
+    swapbox assign Cy Ann         # Copy 2 is assigned: Cy's review of Ann's work.
+
+That starts an ordinary draw, and writes no copy. Tell the student to collect it with `draw`, which
+shows neither the author nor that it was assigned. Running `assign` again while that draw is open
+just prints the line again. Otherwise it's refused, and says why, if:
+- either student isn't on the roster, has been dropped, or hasn't handed in;
+- the reviewer is excused, or has another draw open;
+- the work is the reviewer's own, a teammate's, or one that they've drawn before;
+- the reviewer or the work has two draws already, leaving out those canceled or taken back;
+- the round can be completed, and that pairing would make it impossible.
+
+In a round that's already short, a pairing is granted even if it leaves the round shorter. There's no
+command to undo one.
+
 The teacher follows along:
 
     swapbox status                # who has done what, and whether the round can be completed

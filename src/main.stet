@@ -36,6 +36,8 @@ type Command =
   | make_ups                // teacher: see who could draw a make-up now
   | excuse(name: Text)      // teacher: stop counting on a student's reviews, but keep their work in
   | drop(name: Text)        // teacher: take a student out of the round, for good
+  // teacher: choose the work that a student reviews next
+  | assign(reviewer: Text, author: Text)
 
 data Draw {
   extra: Bool,  // ask for a make-up, if you have nothing else to draw
@@ -97,6 +99,7 @@ fn run(folder: Path, options: Options) -> Report {
     :make_ups => teacher.make_ups(folder)
     :excuse(name) => teacher.excuse(folder, name)
     :drop(name) => teacher.drop_out(folder, name)
+    :assign(reviewer, author) => teacher.assign(folder, reviewer, author)
   }
 
   Report { text }
@@ -120,7 +123,7 @@ fn main() -> u8 {
       box.Problem(:busy) | Refusal(:not_yet) => stop(:try_later, "{e}")
       box.Problem(:other_round) | roster.Problem(_) | teacher.UnworkableRoster(_) =>
         stop(:refused, "{e}")
-      Refusal(_) => stop(:refused, "{e}")
+      Refusal(_) | round.Objection(_) => stop(:refused, "{e}")
       box.Problem(_) | io.Error(_) => stop(:trouble, "{e}")
     }
   }

@@ -1333,6 +1333,140 @@ test "an interrupted make-up is finished by the same command" with scenarios {
   })
 }
 
+// Ann and Bob are a team, Bob has reviewed Cy's work, and only Fay hasn't handed in.
+fn with_one_review_back(scene: fn()) {
+  with_class("Ann, Bob\nCy\nDee\nEve\nFay", () => {
+    write_file("review.txt", "Short and clear.\n")
+    for name in ["Bob", "Cy"] { _ = ok("hand-in {name} {name}.py") }
+    for command in ["draw Bob", "hand-back Bob 1 review.txt"] { _ = ok(command) }
+    remove_file("copy-1.py")
+    for name in ["Ann", "Dee", "Eve"] { _ = ok("hand-in {name} {name}.py") }
+    scene()
+  })
+}
+
+test "the teacher assigns a work, and the student collects it" with scenarios {
+  with_one_review_back(() => {
+    line = "Copy 2 is assigned: Ann's review of Cy's work.\n"
+    expect observe("assign ann CY") == (CommandResult { exit_code: 0, stdout: line }, [])
+
+    files = every_file()
+    expect ok("assign Ann Cy") == line
+    expect_stop("assign Ann Dee", 1, "Ann is still reviewing copy 2")
+    expect_stop("assign Dee Cy", 1, "Cy's work has been drawn twice already")
+    expect_stop("assign Bob Ann", 1, "Bob and Ann are teammates")
+    expect_stop("assign Dee Fay", 1, "Fay hasn't handed in yet")
+    expect every_file() == files
+    expect ok("status") == """
+      Student  Team  Work        Reviews written  Reviews received
+      Ann      1     handed in   0                0
+      Bob      1     handed in   1                0
+      Cy       2     handed in   0                1
+      Dee      3     handed in   0                0
+      Eve      4     handed in   0                0
+      Fay      5     not in yet  0                0
+
+      Copy  Reviewer  Author  Review
+      1     Bob       Cy      handed back
+      2     Ann       Cy      under way
+
+      The round can be completed. Reviews under way: 1. Still to draw: 10.
+
+      """
+
+    expect ok("--box box draw Ann {each("", "--extra")}")
+      == "You're reviewing copy 2, which is in copy-2.py.\n"
+        + "When you've written your review: swapbox --box=box hand-back Ann 2 FILE\n"
+    expect read_file("copy-2.py") == "print(2)\n"
+  })
+}
+
+test "the teacher is told why a pairing is refused, and nothing changes" with scenarios {
+  (setup, pairing, message): (List<Text>, Str, Str) = each(
+    ([], "Zed Cy", "Zed isn't on the roster"),
+    ([], "Cy Zed", "Zed isn't on the roster"),
+    (["drop Dee"], "dee Cy", "Dee has been dropped from this round"),
+    (["drop Dee"], "Cy dee", "Dee has been dropped from this round"),
+    ([], "Fay Dee", "Fay hasn't handed in yet"),
+    (["excuse Dee"], "Dee Cy", "Dee is excused from reviewing"),
+    ([], "Cy cy", "nobody reviews their own work"),
+    ([], "Bob Cy", "Bob has drawn Cy's work before"),
+    (
+      ["assign Bob Dee", "hand-back Bob 2 review.txt"],
+      "Bob Eve",
+      "Bob has drawn two works already",
+    ),
+  )
+
+  with_one_review_back(() => {
+    for command in setup { _ = ok(command) }
+    files = every_file()
+    expect_stop("assign {pairing}", 1, message)
+    expect every_file() == files
+  })
+}
+
+test "a pairing that would leave a classmate without a work is refused" with scenarios {
+  with_class("Ann, Bob\nCy\nDee", () => {
+    for name in ["Cy", "Dee"] { _ = ok("hand-in {name} {name}.py") }
+    files = every_file()
+    expect_stop(
+      "assign Cy Dee",
+      1,
+      "that pairing would make the round impossible to complete. Choose another reviewer or work",
+    )
+    expect every_file() == files
+  })
+}
+
+test "an assigned draw is canceled or taken back like any other, and then stops counting"
+    with scenarios {
+  with_one_review_back(() => {
+    _ = ok("assign Ann Cy")
+    expect ok("excuse Ann").contains("\nCopy 2 is taken back: Ann's review of Cy's work.\n")
+    expect ok("assign Bob Dee") == "Copy 3 is assigned: Bob's review of Dee's work.\n"
+    expect ok("drop Dee").contains("\nCopy 3 is canceled: Bob's review of Dee's work.\n")
+    expect ok("assign Eve Cy") == "Copy 4 is assigned: Eve's review of Cy's work.\n"
+    expect ok("assign Bob Eve") == "Copy 5 is assigned: Bob's review of Eve's work.\n"
+  })
+}
+
+test "assigning never starts a make-up, but prints the line of one that's open" with scenarios {
+  with_stalled_reviewer(() => {
+    _ = ok("excuse Bob")
+    expect_stop("assign Ann Dee", 1, "Ann has drawn two works already")
+    expect_stop("assign Bob Dee", 1, "Bob is excused from reviewing")
+    _ = ok("draw --extra Bob")
+    files = every_file()
+    expect ok("assign Bob Dee") == "Copy 10 is assigned: Bob's review of Dee's work.\n"
+    expect every_file() == files
+  })
+}
+
+test "a student can't tell an assigned copy from one that they drew" with scenarios {
+  (option, has_lost_one) = (each("", "--extra"), each(false, true))
+  with_one_review_back(() => {
+    if has_lost_one {
+      for command in ["assign Ann Dee", "drop Dee"] { _ = ok(command) }
+    }
+
+    before = saved_round()
+    drawn = observe("draw Ann {option}")
+    expect drawn.0.exit_code == 0 and drawn.0.stdout.contains("was canceled") == has_lost_one
+    files = every_file()
+    author = saved_round().draws[before.draws.size].author
+
+    write_file("box/round.json", json.encode(before))
+    _ = ok("assign Ann {before.students[author].name}")
+    expect every_file() == files
+    expect observe("draw Ann {option}") == drawn
+  })
+}
+
+test "the help has assign" with scenarios {
+  with_machine(() => { expect ok("--help").contains("\n  assign REVIEWER AUTHOR ") })
+}
+
 // A box from before there were options. Bob and Dee have reviewed Cy's work, and Bob is on copy 3.
 fn with_older_box(scene: fn()) {
   with_machine(() => {

@@ -154,6 +154,14 @@ pub fn make_ups(folder: Path) -> Text {
   if text.is_empty() { "Nobody can draw a make-up now.\n" } else { text }
 }
 
+// The reviewer collects the copy with `draw`, as if that had been interrupted.
+pub fn assign(folder: Path, reviewer: Str, author: Str) -> Text {
+  box.change(folder, none, (edit round) => {
+    at = round.assign(round.find(reviewer), round.find(author))
+    "Copy {at + 1} is assigned: {describe_draw(round, round.draws[at])}.\n"
+  })
+}
+
 pub fn excuse(folder: Path, name: Str) -> Text {
   claim if succeeds {
     any Round.excuse(round, _) returned _ { box.save(_, round) returned _ }
