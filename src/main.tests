@@ -866,6 +866,7 @@ test "a change gives up after 30 seconds without the lock, and leaves the box al
     "hand-back Bob 2 review.txt",
     "drop Ann",
     "excuse Bob",
+    "assign Ann Cy",
     "open roster",
   )
 
@@ -1461,6 +1462,27 @@ test "a student can't tell an assigned copy from one that they drew" with scenar
     expect every_file() == files
     expect observe("draw Ann {option}") == drawn
   })
+}
+
+test "an assignment and another command at once act as if they took turns" with scenarios {
+  other = each(
+    "assign Ann Cy",
+    "assign Ann Dee",
+    "assign Dee Cy",
+    "assign Dee Eve",
+    "draw Ann",
+    "draw Dee",
+    "hand-in --replace Ann Fay.py",
+    "excuse Ann",
+    "drop Cy",
+  )
+
+  with_one_review_back(() => check_concurrent("assign Ann Cy", other, reads: ["status"]))
+}
+
+test "an interrupted assignment is finished by the same command" with scenarios {
+  set_time_limit(120s)
+  with_one_review_back(() => check_all_or_nothing("assign Ann Cy", reads: ["status"]))
 }
 
 test "the help has assign" with scenarios {

@@ -13,6 +13,9 @@ code=0
 "$PROGRAM" draw s1 2> refused || code=$?
 [ "$code" = 3 ]
 
+# Nor can the teacher give one of those works out.
+"$PROGRAM" assign s1 s2 2>&1 | grep -q 'impossible to complete'
+
 head -c 50000000 /dev/zero | tr '\0' x > big.txt
 "$PROGRAM" hand-in s1000 big.txt > /dev/null
 "$PROGRAM" draw s1 > /dev/null
@@ -42,3 +45,7 @@ code=0
 printf 's%s can volunteer a review.\n' 1 1000 | cmp - listed
 "$PROGRAM" draw s1 2>&1 | grep -q -e --extra
 "$PROGRAM" draw --extra s1 | grep -qx 'Copy 1 was taken back\.'
+
+"$PROGRAM" assign s3 s999 | grep -qx "Copy 4 is assigned: s3's review of s999's work\."
+"$PROGRAM" draw s3 > /dev/null
+cmp work.py copy-4.py
