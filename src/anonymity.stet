@@ -83,6 +83,18 @@ pub fn make_up_is_anonymous(edit one: Round, edit other: Round, student: Size, e
       and (is_up_to_the_matching(second, next) or second is :refused(:no_make_up)))
 }
 
+// Whatever work a student draws, the teacher could have assigned it instead, and that would have
+// left the very same round. So nothing that the student is shown can tell the two apart.
+pub fn assigning_leaves_no_trace(edit drawn: Round, edit assigned: Round, student: Size) -> Bool
+    fails nothing {
+  proved require identical(drawn, assigned), student < drawn.students.size
+  claim result
+
+  at = drawn.draw(student) catch _ { return true }
+  (assigned.assign(student, drawn.draws[at].author) catch _ { return false }) == at
+    and assigned == drawn
+}
+
 type Answer = drawn(Size) | refused(Refusal)
 
 fn ask(edit round: Round, student: Size) -> Answer {

@@ -35,10 +35,35 @@ pub Objection is Shown {
 // Returns the reviewer's open draw of that author's work, and starts it if there's none.
 pub fn Round.assign(edit self, reviewer: Size, author: Size) -> Size {
   require reviewer < @students.size, author < @students.size
+  spec wanted = Draw { reviewer, author, progress: :open }
+  spec is_new = not (old @draws).has(wanted)
+
+  // Assigning adds that one draw, and changes nothing else. Doing it again changes nothing at all,
+  // and nor does a refusal.
+  claim if succeeds { result < @draws.size and @draws[result] == wanted }
+  claim if succeeds and is_new {
+    @draws == old @draws + [wanted] and result == old @draws.size
+  }
+
+  claim @students == old @students and @seed == old @seed
+  claim if not is_new { succeeds and identical(self, old self) }
+  claim if fails { identical(self, old self) }
+
+  // A new draw is granted exactly when the two students allow it, and it doesn't spoil the round.
+  claim if is_new {
+    succeeds
+      == (may_assign(@students, old @draws, Pair { reviewer, author })
+        and not spoils(@students, old @draws, wanted))
+  }
+
+  // It never starts a make-up.
+  claim adds_no_third(old self, self)
 
   if @open_draw(reviewer) is some(at) and @draws[at].author == author { return at }
   seats = @seats()
   @check_pairing(seats, reviewer, author)
+
+  proof only_harmful_draws_spoil(@students, @draws, seats, wanted)
 
   // The teacher's choice may leave a short round shorter, but never spoils a completable one.
   if drawing.first_safe(seats, reviewer, [author]) is none and @outlook().is_completable() {
@@ -52,6 +77,8 @@ pub fn Round.assign(edit self, reviewer: Size, author: Size) -> Size {
 // Fails if something about these two students rules out a new draw.
 fn Round.check_pairing(self, seats: [Seat], reviewer: Size, author: Size) {
   require reviewer < @students.size, author < @students.size
+  proved require describes(seats, @students, @draws)
+  claim succeeds == may_assign(@students, @draws, Pair { reviewer, author })
 
   @check_takes_part(reviewer)
   @check_takes_part(author)

@@ -155,6 +155,27 @@ pub spec fn adds_no_third(was: Round, now: Round) -> Bool {
   }
 }
 
+// Nothing about these two students keeps the teacher from starting a draw for them.
+pub spec fn may_assign(students: [Student], draws: [Draw], pair: Pair) -> Bool {
+  pair.reviewer < students.size
+    and pair.author < students.size
+    and not students[pair.reviewer].has_dropped
+    and not students[pair.author].has_dropped
+    and students[pair.reviewer].work is not none
+    and students[pair.author].work is not none
+    and not students[pair.reviewer].is_excused
+    and not has_open_draw(draws, pair.reviewer)
+    and students[pair.reviewer].team != students[pair.author].team
+    and not has_drawn(draws, pair.reviewer, pair.author)
+    and drawn_by(draws, pair.reviewer) < 2
+    and drawn_from(draws, pair.author) < 2
+}
+
+// The round can be completed now, and couldn't be after this draw.
+pub spec fn spoils(students: [Student], draws: [Draw], draw: Draw) -> Bool {
+  is_completable(students, draws) and not is_completable(students, draws + [draw])
+}
+
 // Some best way to go on leaves this work short, so it has a draw that no classmate needs.
 pub spec fn is_left_short(students: [Student], draws: [Draw], author: Int) -> Bool {
   any rest: List<Pair> {

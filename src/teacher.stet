@@ -156,6 +156,15 @@ pub fn make_ups(folder: Path) -> Text {
 
 // The reviewer collects the copy with `draw`, as if that had been interrupted.
 pub fn assign(folder: Path, reviewer: Str, author: Str) -> Text {
+  claim never uses files except [box.change]
+  claim if succeeds {
+    any Round.assign(round, _, _) returned _ { box.save(_, round) returned _ }
+  }
+
+  claim before Round.assign(_, by, of) {
+    Round.find(_, reviewer) returned by and Round.find(_, author) returned of
+  }
+
   box.change(folder, none, (edit round) => {
     at = round.assign(round.find(reviewer), round.find(author))
     "Copy {at + 1} is assigned: {describe_draw(round, round.draws[at])}.\n"
