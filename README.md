@@ -48,8 +48,8 @@ just prints the line again. Otherwise it's refused, and says why, if:
 - the reviewer or the work has two draws already, leaving out those canceled or taken back;
 - the round can be completed, and that pairing would make it impossible.
 
-In a round that's already short, a pairing is granted even if it leaves the round shorter. There's no
-command to undo one.
+In a round that's already short, a pairing is granted even if it leaves the round shorter, so look
+at `status` afterward. Like any draw, it can only be undone by `drop` or `excuse`.
 
 The teacher follows along:
 
@@ -94,6 +94,10 @@ and what it accepts may still be refused for want of `--anyway` or `--replace`:
 - A drop cancels the open draws by that student and of their work, and no others.
 - Anyone who hasn't been dropped can be excused. That takes back their open draw, changes no draw of
   their work, and loses no review.
+- `assign` adds that one draw, with the next copy number, and changes nothing else. If that draw is
+  open already, it succeeds and changes nothing. A refusal changes nothing either.
+- Assigning the work that a plain `draw` would have picked leaves the very same record as drawing
+  it. The record has no mark of who chose a work.
 - Handing in, handing back, feedback and the copy of a draw are the same for a student whoever wrote
   the works that they drew, and whoever drew theirs. So is the answer to `draw`, except for whether
   a new one or a make-up can be granted, and which work it is. Those have to depend on the rest of
@@ -111,8 +115,9 @@ what's saved goes in the right file and is read back the same, and that the lock
   checksum than it had.
 - Without `--anyway`, no command saves a work or a review in which the search for names finds the
   one that was typed. That search is only tested.
-- A hand-in, a hand-back, an excuse or a drop only succeeds once it's saved, for the student who was
-  named. A work or a review is saved before the round that names it.
+- A hand-in, a hand-back, an excuse, a drop or an `assign` only succeeds once it's saved, for the
+  students who were named. A work or a review is saved before the round that names it. `assign`
+  writes no copy.
 - A copy is only written after its draw has been saved, and has the checksum of the drawn work.
   Its name is just its number, and perhaps an extension from a fixed list.
 - `feedback` opens no review but those of the named student's work.
@@ -121,7 +126,10 @@ what's saved goes in the right file and is read back the same, and that the lock
 The matching search isn't proved. Each of its answers is checked to be valid and as large as
 possible, and the program stops without saving if one isn't. It's proved that, given that check:
 - Nothing but a drop or an excuse makes a completable round impossible to complete. In a round
-  that's short, a plain draw never lowers the number of reviews that the round can end with.
+  that's short, a plain `draw` never lowers the number of reviews that the round can end with,
+  though `assign` may.
+- `assign` starts a new draw exactly when none of the reasons to refuse it, listed above, applies.
+  Which reason it gives is only tested.
 - Every make-up lowers the outlook's total shortfall by exactly one, and raises neither side of it.
 - A student who has handed in, is still in the round, holds no copy, has under three reviews and has
   no plain draw left is granted a make-up exactly when a work in the box would do. If they still owe
@@ -132,8 +140,9 @@ possible, and the program stops without saving if one isn't. It's proved that, g
 - A student who has handed in is only refused a draw if no best way to go on gives them another work
   that's in the box. A plain draw's refusal says to wait exactly when a work that isn't in yet would
   do.
-- If classmates hand in identical files, nobody is given that file a second time while a different
-  one in the box is safe for them. It can still happen when none is (see NOTES.md).
+- If classmates hand in identical files, `draw` never picks that file for a student a second time
+  while a different one in the box is safe for them. It can still happen when none is, or if the
+  teacher assigns it (see NOTES.md).
 - `open` refuses a roster as unworkable only if its round can't be completed, and opens no such
   round.
 - `status` and `what-if NAME` say that the round is complete, can be completed or can't be, exactly
@@ -143,9 +152,10 @@ The saved round is checked against the first rule above whenever it's read, and 
 against its checksum.
 
 ## What's only tested
-- The search passes its check, and agrees with a maximum flow. Whole rounds with dropouts, excuses
-  and make-ups are compared with a model, which tries every way to go on in classes of five, and
-  uses a flow in those up to 20. That also checks that the least drawn work comes first.
+- The search passes its check, and agrees with a maximum flow. Whole rounds with dropouts, excuses,
+  make-ups and assigned draws are compared with a model, which tries every way to go on in classes
+  of five, and uses a flow in those up to 20. That also checks that `draw` puts the least drawn work
+  first.
 - Reading the roster, and which spellings of a name match. A roster is workable if it has three
   students and no team of over half, which is tried for every split of up to 14.
 - Commands that run at once act as if they took turns. After a kill, a power cut or a failing disk,
@@ -153,6 +163,7 @@ against its checksum.
 - A command that can't get the lock in 30 seconds exits with 3, and changes no file.
 - What a student is shown, refusals included, stays the same when their classmates swap parts. Ties
   between works are broken evenly, and a known extension is kept whatever its author is called.
+- `draw` prints the same lines and writes the same copy, whether the work was drawn or assigned.
 - Noticing a student's name in their file, the refusal of a blank file, and the command that `draw`
   suggests.
 - `--anyway` and `--replace` are only asked for when they're needed and would help, and each lets
