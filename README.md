@@ -78,78 +78,91 @@ Names are taken on trust, and anyone at the login can run the teacher's commands
 NOTES.md has more on that, and the smaller rules.
 
 ## What's proved
-Of the round's record. A blank file, or a review that isn't text, is refused before it gets that far,
-and what it accepts may still be refused for want of `--anyway` or `--replace`:
-- Nobody draws their own work or a teammate's, or draws from the same classmate twice. Leaving out
-  draws that were canceled or taken back, nobody draws more than three works, and no work is drawn
-  more than three times.
+These are rules of the round's record, which says who has handed in, drawn and reviewed what. They
+stop short of the printed words and the exit codes. A command can also be refused for a reason that
+they leave out: a blank file, a review that isn't text, a missing `--anyway` or `--replace`, a busy
+lock, or trouble with a file.
+- Nobody draws their own work or a teammate's, or draws from the same classmate twice. This goes by
+  who handed a work in, so a student may get a file just like their own from another team.
+- Nobody draws more than three works, and no work is drawn more than three times, leaving out draws
+  that were canceled or taken back.
 - A student who has an open draw gets that one again, with or without `--extra`, and nothing
-  changes. A refused draw, hand-in, hand-back or excuse changes nothing either.
+  changes.
+- When these rules refuse a draw, a hand-in, a hand-back, an excuse or an `assign`, nothing changes.
+  But a draw that's granted stands even if its copy can't be written, and `draw` exits with 1 or 2.
 - Without `--extra`, an excused student is given no new draw.
 - A student's first work is accepted unless they've been dropped, and changes nobody else's.
-- A review is accepted exactly when it's for the reviewer's own copy, the copy isn't canceled or
-  taken back, and either they haven't been dropped or it has the checksum that the copy's review
-  already has. It goes on that draw alone, and into its author's feedback alone. A dropped student's
-  changes nothing in the record.
+- A review is accepted exactly when it's for the reviewer's own copy, and the copy isn't canceled or
+  taken back. It goes on that draw alone, and into that author's feedback alone. A dropped student
+  can only send the same review again, which changes nothing in the record.
 - A drop cancels the open draws by that student and of their work, and no others.
 - Anyone who hasn't been dropped can be excused. That takes back their open draw, changes no draw of
   their work, and loses no review.
 - `assign` adds that one draw, with the next copy number, and changes nothing else. If that draw is
-  open already, it succeeds and changes nothing. A refusal changes nothing either.
+  open already, it succeeds and changes nothing.
 - Assigning the work that a plain `draw` would have picked leaves the very same record as drawing
-  it. The record has no mark of who chose a work.
-- Handing in, handing back, feedback and the copy of a draw are the same for a student whoever wrote
-  the works that they drew, and whoever drew theirs. So is the answer to `draw`, except for whether
-  a new one or a make-up can be granted, and which work it is. Those have to depend on the rest of
-  the class (see NOTES.md). This proof stops short of the printed text, what's in the files, and
-  timing.
+  it.
+- A student's own four commands give the same answers whoever wrote the works that they drew, and
+  whoever drew theirs. The exception is whether they can have a new draw or a make-up, and which
+  work it is. That can give an author away (see NOTES.md). What's in the files, and timing, aren't
+  covered.
 
-Of the commands. These take the disk on trust, and leave out the command line. It's only tested that
-what's saved goes in the right file and is read back the same, and that the lock is held throughout:
-- No command saves a round in which a name or a team has changed, a dropped student is back, an
-  excuse is undone, a draw is removed or reassigned, a drawn work has changed, a canceled or
-  taken-back draw is revived, or a draw whose review is back is canceled, taken back or reopened.
-  `open` never replaces a round that's there.
-- Without `--extra`, no command saves a round in which a student or a work has gained a third draw.
-- Without `--replace`, no command saves a round in which a work or a review is gone, or has another
-  checksum than it had.
-- Without `--anyway`, no command saves a work or a review in which the search for names finds the
-  one that was typed. That search is only tested.
+These are rules of the commands. They take the disk on trust, and leave out reading the command
+line. It's only tested that what's saved goes in the right file and is read back the same, and that
+the lock is held throughout.
+- No command changes a name or a team, brings back a dropped student, or undoes an excuse. `open`
+  never replaces a round that's there.
+- No command removes a draw, or changes its reviewer or its work. A draw that's handed back,
+  canceled or taken back stays that way.
+- Without `--extra`, no command gives a student or a work a third draw.
+- Without `--replace`, no command removes a work or a review from the record, or puts a different
+  one in its place.
+- Without `--anyway`, no command saves a work or a review in which the search finds the sender's
+  name. That search is only tested, and it can miss a name, as in a compressed file or one that
+  isn't UTF-8 (see REVIEWS.md).
 - A hand-in, a hand-back, an excuse, a drop or an `assign` only succeeds once it's saved, for the
   students who were named. A work or a review is saved before the round that names it. `assign`
   writes no copy.
-- A copy is only written after its draw has been saved, and has the checksum of the drawn work.
-  Its name is just its number, and perhaps an extension from a fixed list.
+- A copy is only written after its draw has been saved, and has the checksum of the drawn work. Its
+  name is just its number, and perhaps an extension from a fixed list.
 - `feedback` opens no review but those of the named student's work.
 
 ## What's checked on every call
 The matching search isn't proved. Each of its answers is checked to be valid and as large as
-possible, and the program stops without saving if one isn't. It's proved that, given that check:
-- Nothing but a drop or an excuse makes a completable round impossible to complete. In a round
-  that's short, a plain `draw` never lowers the number of reviews that the round can end with,
-  though `assign` may.
+possible, and the program stops without saving if one isn't. Given that check, the rules below are
+proved, with the same limits as the rules of the record above.
+
+They all assume that everyone still in the round will hand in and, unless excused, write their
+reviews. A round is *completable* if each of them could then get two reviews and, unless excused,
+write two, with no further make-ups. Otherwise it's *short*. A work is *safe* for a student if they
+may draw it, and that wouldn't lower the number of reviews that the round can end with.
+- Nothing but a drop or an excuse makes a completable round short.
+- A plain `draw` only gives out safe works, though `assign` may give out others in a short round.
+  That protects the class's total, and not any one student's share.
+- A student who has handed in is only refused a draw if no work in the box is safe for them. A plain
+  `draw` tells them to wait exactly when only a work that isn't in yet would be safe.
+- If classmates hand in identical files, `draw` only gives a student that file a second time when no
+  file that's new to them is safe. The teacher can still assign it.
 - `assign` starts a new draw exactly when none of the reasons to refuse it, listed above, applies.
   Which reason it gives is only tested.
-- Every make-up lowers the outlook's total shortfall by exactly one, and raises neither side of it.
-- A student who has handed in, is still in the round, holds no copy, has under three reviews and has
-  no plain draw left is granted a make-up exactly when a work in the box would do. If they still owe
-  a review, that's a work with two draws. Otherwise it's one that some best way to go on leaves
-  short. They're told to wait exactly when only a work that isn't in yet would do.
-- Plain `draw` is refused in favor of `--extra` exactly when a make-up would be granted, and the
-  list that's worked out for `make-ups` has just those students. The printed words are only tested.
-- A student who has handed in is only refused a draw if no best way to go on gives them another work
-  that's in the box. A plain draw's refusal says to wait exactly when a work that isn't in yet would
-  do.
-- If classmates hand in identical files, `draw` never picks that file for a student a second time
-  while a different one in the box is safe for them. It can still happen when none is, or if the
-  teacher assigns it (see NOTES.md).
+- Every make-up lowers the total shortfall by exactly one. It raises neither the reviews too few
+  written nor the reviews too few received.
+- A student may ask for a make-up if they've handed in, are still in the round, hold no copy, have
+  under three reviews and have no plain draw left. They get one exactly when a work in the box would
+  do, and are told to wait exactly when only a work that isn't in yet would. For one who still owes
+  a review, that's a work with two draws. For a volunteer, it's one that's short of a draw that no
+  classmate needs.
+- Plain `draw` suggests `--extra` exactly when a make-up would be granted, and `make-ups` finds just
+  those students.
 - `open` refuses a roster as unworkable only if its round can't be completed, and opens no such
   round.
 - `status` and `what-if NAME` say that the round is complete, can be completed or can't be, exactly
-  when that's so. So does each "yes" or "no" that's worked out for the table of `what-if`.
+  when that's so. Here the printed verdict is proved too. Each "yes" or "no" that's worked out for
+  the table of `what-if` is also right. A damaged review still counts toward "complete".
 
-The saved round is checked against the first rule above whenever it's read, and each work and review
-against its checksum.
+Whenever the saved round is read, it's checked against the first two rules under "What's proved". A
+work or a review is checked against its checksum only when it's copied or shown, so `status` doesn't
+notice a damaged one.
 
 ## What's only tested
 - The search passes its check, and agrees with a maximum flow. Whole rounds with dropouts, excuses,
