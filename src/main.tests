@@ -7,6 +7,7 @@ import server/scenarios {
   run_command, start_command, wait, write_file,
 }
 import ./privacy
+import ./saving { Encoding }
 
 fn with_machine(scene: fn()) {
   scenarios.run(main, autostart: false, settings: ["SWAPBOX=box"], scene: scene)
@@ -110,6 +111,32 @@ test "a student who signs with an ID, or in Devanagari, is stopped too" with sce
   })
 }
 
+test "a name is noticed in UTF-16, in Latin-1, in a notebook and in a Chinese sentence"
+    with scenarios {
+  (name, encoding, text): (Str, Encoding, Str) = each(
+    ("Ann Lee", :utf16_le, "# by Ann Lee\r\n"),
+    ("Ann Lee", :utf16_be, "# by Ann Lee\r\n"),
+    ("José", :latin1, "# by José\n"),
+    ("Ann", :utf8, `{"cells": [{"cell_type": "code", "source": ["# Author:\tAnn\n"]}]}`),
+    ("李明", :utf8, "# 作者是李明\nprint(1)\n"),
+  )
+
+  with_class("{name}\nBob\nCy", () => {
+    write_file("signed", encoding.save(text))
+    files = every_file()
+    expect_stop("hand-in '{name}' signed", 1, signed_message)
+    expect every_file() == files
+    expect ok("hand-in --anyway '{name}' signed") == "Your work is handed in.\n"
+  })
+}
+
+test "a longer word after an escape isn't taken for a name" with scenarios {
+  with_class("Ann\nBob\nCy", () => {
+    write_file("c.py", `print("Sorter\nCycle\tfancy")`)
+    expect ok("hand-in Cy c.py") == "Your work is handed in.\n"
+  })
+}
+
 // Ann and Bob have handed in, so each can only draw the other's work. Cy hasn't.
 fn with_two_works(scene: fn()) {
   with_class("Ann\nBob\nCy", () => {
@@ -137,7 +164,7 @@ test "a signed work can't be drawn before its author takes the name out" with sc
 test "a signed review can't be read before its writer takes the name out" with scenarios {
   with_two_works(() => {
     _ = ok("draw Ann")
-    write_file("signed.txt", "Nice loop.\n-- Ann\n")
+    write_file("signed.txt", each("Nice loop.\n-- Ann\n", `Nice loop.\nAnn`, "很好，我是Ann"))
     signed = run_command("hand-back Ann 1 signed.txt")
     expect ok("feedback Bob") == "No review of your work has come back yet.\n"
     expect (signed.exit_code, signed.stdout) == (1, "")
