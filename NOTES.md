@@ -32,7 +32,8 @@
 - An assigned draw is an ordinary one even before it's collected. Neither student can replace their work from then on, and if it's canceled or taken back, the reviewer's next draw says so of a copy that they may never have seen.
 - If the reviewer's open draw is of that work, `assign` prints its line whoever chose it, even if it's a make-up or the reviewer is excused. Once its review is back, the same command is refused.
 - A copy keeps the work's bytes, and its extension in lower case if that's on the list in src/privacy.stet. Any other extension is left off, since it could name the author.
-- A work or a review takes `--anyway` if its sender's own name, or a part of it, is a word in it, even if the box already has those bytes. Initials, and numbers of under four digits, don't count as parts. Compressed files aren't unpacked, so a name in one can be missed, and a short name can turn up by chance.
+- A work or a review takes `--anyway` if its sender's own name, or a part of it, is a word in it, even if the box already has those bytes. Initials, and numbers of under four digits, don't count as parts. A short name can turn up by chance, as in a compressed file.
+- A word may begin after `\n`, `\r` or `\t` even if its backslash is doubled, but not after `\N`, `\R` or `\T`. A name that begins with a Chinese, Japanese, Korean or Thai letter may come straight after any other letter, and likewise for one that ends with one.
 - A draw never overwrites a different file that has the copy's name. The draw stands, and the student is asked to move the file.
 - A review is UTF-8 text. It can be replaced at any time, unless its writer has been dropped. Then they can only hand back the very bytes that were accepted for that copy, which mends the review and changes nothing else.
 - Only different bytes take `--replace`. The same bytes under another extension just change the extension, and like any replacement that's refused once the student is part of a draw.

@@ -31,6 +31,17 @@ work in the box can safely be given out yet, it says to ask later.
 - `--replace` puts the file in place of a different work or review that's already there. A work can't
   be replaced once it has been drawn, or its author has drawn.
 
+The name is looked for as a word, in works and in reviews:
+- Every file is read as UTF-8. One that begins with a UTF-16 byte-order mark, in either order, is
+  also read as UTF-16, and any other that isn't valid UTF-8 is also read as Latin-1. A review still
+  has to be UTF-8.
+- A word may begin straight after `\n`, `\r` or `\t`, written with a backslash as in a notebook. It
+  may begin or end next to any Chinese, Japanese, Korean or Thai letter.
+
+It guesses no further, so students should still check their files. It can miss a name in any other
+encoding (Shift JIS, or UTF-16 with no mark), one that's written with other escapes (`Jos\u00e9`),
+and one in a compressed file (.zip, .docx). It doesn't look for teammates' names.
+
 If a review's file is missing, unreadable or altered, `feedback` and `reviews` mark it as damaged,
 print the others, and exit with 2. Handing back the original file again mends it, even for a
 student who has been dropped.
@@ -118,8 +129,7 @@ the lock is held throughout.
 - Without `--replace`, no command removes a work or a review from the record, or puts a different
   one in its place.
 - Without `--anyway`, no command saves a work or a review in which the search finds the sender's
-  name. That search is only tested, and it can miss a name, as in a compressed file or one that
-  isn't UTF-8 (see REVIEWS.md).
+  name. That search is only tested, and has the limits given above.
 - A hand-in, a hand-back, an excuse, a drop or an `assign` only succeeds once it's saved, for the
   students who were named. A work or a review is saved before the round that names it. `assign`
   writes no copy.

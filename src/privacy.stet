@@ -1,6 +1,7 @@
 // Keeps a student's name away from the classmates who get their files.
 import unicode
 import ./roster
+import ./utf16
 
 // All that's kept of a file's name, so that a copy opens in the right editor. It may be empty.
 pub type Extension = Text where it.bytes.all(b => b == '.' or b.is_letter() or b.is_digit())
@@ -32,15 +33,33 @@ pub fn known_extension(file_name: Str) -> Extension {
   known_extensions.first_where(known => lowered.ends_with(known)) else ""
 }
 
-// Whether the name, or any part of it, appears as a word.
+// Whether the name, or any part of it, appears as a word. Every file is read as UTF-8, and one that
+// isn't valid is also read as UTF-16 or Latin-1.
 pub fn mentions(contents: [u8], student_name: Str) -> Bool {
   signatures = signatures_of(student_name)
-  for line in contents.split('\n') {
-    text = unicode.name_key(line.utf8_lossy())
-    if signatures.any(signature => has_word(text, signature)) { return true }
+  if is_signed(contents, signatures) { return true }
+  contents.utf8() is none
+    and is_signed(utf16.decode(contents) else Text.from_latin1(contents), signatures)
+}
+
+fn is_signed(contents: [u8], signatures: Set<Text>) -> Bool {
+  for bytes in contents.split('\n') {
+    line = bytes.utf8_lossy()
+    if has_signature(line, signatures) { return true }
+
+    // The line had to be searched as it stands too, since \tom may be a folder of Tom's.
+    if line.has('\\') {
+      broken = line.replace(`\n`, "\n").replace(`\r`, "\n").replace(`\t`, "\n")
+      if broken.size < line.size and has_signature(broken, signatures) { return true }
+    }
   }
 
   false
+}
+
+fn has_signature(text: Str, signatures: Set<Text>) -> Bool {
+  key = unicode.name_key(text)
+  signatures.any(signature => has_word(key, signature))
 }
 
 // What a student might sign with. Initials and short numbers are too common in code to count.
@@ -73,11 +92,23 @@ fn has_word(text: Str, word: Str) -> Bool {
   false
 }
 
-// Whether joining the two would put a letter next to a letter, or a digit next to a digit.
+// Whether joining the two would put a letter next to a letter, or a digit next to a digit, in
+// scripts that leave a gap between words.
 fn runs_on(left: Str, right: Str) -> Bool {
   last = left.last_bytes(4).chars.last() else return false
   first = right.chars.first() else return false
-  kind_of(last) == kind_of(first) and kind_of(first) != :other
+  kind = kind_of(first)
+  kind != :other and kind_of(last) == kind and not needs_no_gap(last) and not needs_no_gap(first)
+}
+
+// Whether it's a Chinese, Japanese, Korean or Thai letter.
+fn needs_no_gap(c: Char) -> Bool {
+  match unicode.script(c) {
+    :han | :bopomofo | :hiragana | :katakana | :hangul | :thai => kind_of(c) == :letter
+    // Some, such as the ー of both kana, have no one script. They're in these blocks.
+    :common | :inherited => c is '\u{3000}'..='\u{30ff}' | '\u{ff65}'..='\u{ff9f}'
+    else => false
+  }
 }
 
 test "only a known extension is kept" {
@@ -109,9 +140,11 @@ test "any name that a roster accepts is noticed when it's signed in full" (line:
 }
 
 test "each part of a name is noticed alone, but not inside a longer word" {
-  part = each("Lee", "Zoë", "Иван", "李明", "राम", "s1042", "20271042")
+  part = each("Lee", "Zoë", "Иван", "李明", "राम", "s1042", "20271042", "๒๕๗๐")
   expect mentions("# by {part}", "Ann {part}")
 
+  // Chinese doesn't show where a word ends.
   chars = part.char_list()
-  expect not mentions(each("{chars[0]}{part}", "{part}{chars[chars.size - 1]}"), "Ann {part}")
+  longer = each("{chars[0]}{part}", "{part}{chars[chars.size - 1]}")
+  expect mentions(longer, "Ann {part}") == (part == "李明")
 }
