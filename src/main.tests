@@ -1447,6 +1447,26 @@ test "a pairing that would leave a classmate without a work is refused" with sce
   })
 }
 
+test "a pairing that would cost a classmate a review in a short round is refused" with scenarios {
+  draws = fine_reviews([(1, 3), (1, 0), (3, 1)])
+  with_box_before_excuses(["Ann", "Bob", "Cy", "Dee"], "Bob", draws, () => {
+    expect ok("status").contains("Reviews under way: 0. Still to draw: 4.")
+    saved = read_file("box/round.json")
+    expect_stop(
+      "assign Dee Ann",
+      1,
+      "that pairing would leave the round shorter. Choose another reviewer or work",
+    )
+    expect read_file("box/round.json") == saved
+
+    for _ in 0..2 {
+      expect ok("assign Dee Cy") == "Copy 4 is assigned: Dee's review of Cy's work.\n"
+    }
+
+    expect ok("status").contains("Reviews under way: 1. Still to draw: 3.")
+  })
+}
+
 test "an assigned draw is canceled or taken back like any other, and then stops counting"
     with scenarios {
   with_one_review_back(() => {
