@@ -149,6 +149,7 @@ fn Round.draw_make_up(edit self, reviewer: Size) -> Size {
     else fail if authors.is_empty() { Refusal.no_make_up } else { Refusal.not_yet }
 
   proof make_up_fills_one_gap(@students, @draws, Draw { reviewer, author })
+  proof make_up_loses_nothing(@students, @draws, Draw { reviewer, author })
   proof only_short_rounds_have_make_ups(@students, @draws, seats, Pair { reviewer, author })
   @draws.push(Draw { reviewer, author })
   @draws.size - 1

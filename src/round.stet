@@ -90,6 +90,13 @@ pub type Round {
     if is_completable(old @students, old @draws) { is_completable(@students, @draws) }
   }
 
+  // Nor can anything else lower the number of reviews that a round can end with, short or not.
+  claim every method except [drop_out, excuse] {
+    every total: Int {
+      if can_reach(old @students, old @draws, total) { can_reach(@students, @draws, total) }
+    }
+  }
+
 pub Round is Json { is_saved = true }
 
 pub fn Round.new(entries: [roster.Entry], seed: u64) -> Round {
@@ -205,12 +212,6 @@ pub fn Round.draw(edit self, reviewer: Size) -> Size {
     fails Refusal.all_done
   } else {
     succeeds or fails Refusal.not_yet or fails Refusal.nothing_left
-  }
-
-  // A completable round stays completable, as Round claims, and one that's already short
-  // gets no shorter.
-  claim every total: Int {
-    if can_reach(old @students, old @draws, total) { can_reach(@students, @draws, total) }
   }
 
   // A student who has handed in is only refused if no way to complete the round gives them a work

@@ -81,6 +81,24 @@ proof fn ways_after_make_up(students: [Student], draws: [Draw], draw: Draw, rest
   if can_follow(students, draws, rest) { is_left_out(students, draws, draw.reviewer, rest) }
 }
 
+// Whatever way could follow before, one as long still can.
+proof fn make_up_loses_nothing(students: [Student], draws: [Draw], draw: Draw) {
+  require draw.progress is :open, is_make_up(students, draws, pair_of(draw))
+  claim every total: Int {
+    if can_reach(students, draws, total) { can_reach(students, draws + [draw], total) }
+  }
+
+  prove every rest: List<Pair> {
+    if can_follow(students, draws, rest)
+        and (owed_by(students, draws, draw.reviewer) > 0
+          or matching.received_by(rest, draw.author) < due_to(students, draws, draw.author)) {
+      can_follow(students, draws + [draw], rest)
+    }
+  } by {
+    ways_after_make_up(students, draws, draw, rest)
+  }
+}
+
 // The best way to go on is as long as it was, and the quotas are one less in all.
 proof fn make_up_fills_one_gap(students: [Student], draws: [Draw], draw: Draw) {
   require draw.progress is :open, is_make_up(students, draws, pair_of(draw))
