@@ -1,8 +1,7 @@
 # Notes
 
 ## Open questions
-- Should the teacher be able to `assign` a pairing that makes a completable round impossible to complete? The ticket's refusals don't include it, but rule 2 forbids it, so it's refused.
-- Should `assign` also refuse a pairing that makes a short round shorter, as `draw` does? Neither the ticket nor a rule that must always hold forbids it, so it's granted. That can cost classmates a review, which only `status` shows.
+None.
 
 ## Rules that must always hold
 1. Nobody draws their own work, a teammate's, or the same work twice.
@@ -17,8 +16,9 @@
 10. After an interruption, running the very same command again finishes it.
 11. Every make-up lowers the round's total shortfall by exactly one, and raises neither side of it.
 12. Excusing me changes no draw of my work, and loses no review.
-13. Assigning adds that one draw and changes no other. A refusal changes nothing.
+13. Assigning adds that one draw and changes no other. A refused pairing or file changes nothing.
 14. What `draw` shows me for an assigned copy is just what it would show if I'd drawn that work myself.
+15. Assigning never lowers the number of reviews that the round can end with.
 
 ## Other rules
 - A round is complete when no draw is open, and everyone still in it has received at least two reviews and, unless excused, written at least two. Canceled and taken-back draws aren't counted, here or in rule 5.
@@ -43,7 +43,7 @@
 - Reviews that were handed back before a dropout still count, for both the reviewer and the author.
 - Excusing a student can't be undone. The round stops counting on their reviews, but their work is still due two, and they can still hand in, read feedback, and replace or mend reviews that are back. A dropped student can't be excused.
 - Each `excuse` takes back the student's open draw, even one that they volunteered for. Its review is refused, and they never get that work again. The next draw that they're granted says that it was taken back, and `status` goes on saying so even if they're later dropped.
-- If dropping or excusing a student leaves the round short, draws go on, but `draw` only grants those that don't lower the number of reviews that can still be shared out. `assign` may lower it. Unless make-ups fill the gap, a student may write or get fewer than two, or even none. The teacher is shown the shortfall.
+- If dropping or excusing a student leaves the round short, draws go on, but only those that don't lower the number of reviews that can still be shared out. That protects the total, so an assigned draw may still change who is left short. Unless make-ups fill the gap, a student may write or get fewer than two, or even none. The teacher is shown the shortfall.
 - Only `draw --extra` starts a make-up, and only where a plain `draw` is refused because the student has finished, is excused or has no work left to draw. That refusal mentions `--extra` exactly when it would be granted.
 - A make-up for a student who still owes a review is of a work that has two draws, and counts as one of their own two.
 - A student who has finished or is excused is a volunteer. They get a work that has under two draws, and only if that lowers the total of reviews too few received without raising the total too few written. If only a work that isn't in yet would do, they're told to wait. A dropped student's work is never given out.

@@ -57,10 +57,10 @@ just prints the line again. Otherwise it's refused, and says why, if:
 - the reviewer is excused, or has another draw open;
 - the work is the reviewer's own, a teammate's, or one that they've drawn before;
 - the reviewer or the work has two draws already, leaving out those canceled or taken back;
-- the round can be completed, and that pairing would make it impossible.
+- the round can be completed, and that pairing would make it impossible;
+- the round is already short, and that pairing would lower the number of reviews it can end with.
 
-In a round that's already short, a pairing is granted even if it leaves the round shorter, so look
-at `status` afterward. Like any draw, it can only be undone by `drop` or `excuse`.
+Like any draw, an assigned one can only be undone by `drop` or `excuse`.
 
 The teacher follows along:
 
@@ -146,9 +146,10 @@ They all assume that everyone still in the round will hand in and, unless excuse
 reviews. A round is *completable* if each of them could then get two reviews and, unless excused,
 write two, with no further make-ups. Otherwise it's *short*. A work is *safe* for a student if they
 may draw it, and that wouldn't lower the number of reviews that the round can end with.
-- Nothing but a drop or an excuse makes a completable round short.
-- A plain `draw` only gives out safe works, though `assign` may give out others in a short round.
-  That protects the class's total, and not any one student's share.
+- Nothing but a drop or an excuse makes a completable round short, or lowers the number of reviews
+  that a round can end with, not counting make-ups that haven't been drawn.
+- A plain `draw` and `assign` only give out safe works. That protects the class's total, and not any
+  one student's share.
 - A student who has handed in is only refused a draw if no work in the box is safe for them. A plain
   `draw` tells them to wait exactly when only a work that isn't in yet would be safe.
 - If classmates hand in identical files, `draw` only gives a student that file a second time when no

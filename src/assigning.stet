@@ -13,6 +13,7 @@ pub type Objection =
   | reviewer_has_two(name: Text)
   | work_has_two(name: Text)
   | spoils_round
+  | shortens_round
 
 pub Objection is Shown {
   fn text(self) -> Text {
@@ -28,6 +29,8 @@ pub Objection is Shown {
       :work_has_two(name) => "{name}'s work has been drawn twice already"
       :spoils_round =>
         "that pairing would make the round impossible to complete. Choose another reviewer or work"
+      :shortens_round =>
+        "that pairing would leave the round shorter. Choose another reviewer or work"
     }
   }
 }
@@ -49,11 +52,15 @@ pub fn Round.assign(edit self, reviewer: Size, author: Size) -> Size {
   claim if not is_new { succeeds and identical(self, old self) }
   claim if fails { identical(self, old self) }
 
-  // A new draw is granted exactly when the two students allow it, and it doesn't spoil the round.
+  // A new draw is granted exactly when the two students allow it, and it's safe. In a completable
+  // round, that only rules out a draw that would spoil it.
+  spec is_allowed = may_assign(old @students, old @draws, Pair { reviewer, author })
   claim if is_new {
-    succeeds
-      == (may_assign(@students, old @draws, Pair { reviewer, author })
-        and not spoils(@students, old @draws, wanted))
+    succeeds == (is_allowed and is_safe_draw(@students, old @draws, Pair { reviewer, author }))
+  }
+
+  claim if is_new and is_completable(@students, old @draws) {
+    succeeds == (is_allowed and not spoils(@students, old @draws, wanted))
   }
 
   // It never starts a make-up.
@@ -64,12 +71,12 @@ pub fn Round.assign(edit self, reviewer: Size, author: Size) -> Size {
   @check_pairing(seats, reviewer, author)
 
   proof only_harmful_draws_spoil(@students, @draws, seats, wanted)
-
-  // The teacher's choice may leave a short round shorter, but never spoils a completable one.
-  if drawing.first_safe(seats, reviewer, [author]) is none and @outlook().is_completable() {
-    fail Objection.spoils_round
+  proof safe_means_harmless(@students, @draws, seats, Pair { reviewer, author })
+  if drawing.first_safe(seats, reviewer, [author]) is none {
+    fail if @outlook().is_completable() { Objection.spoils_round } else { Objection.shortens_round }
   }
 
+  proof safe_draw_loses_nothing(@students, @draws, wanted)
   @draws.push(Draw { reviewer, author })
   @draws.size - 1
 }

@@ -72,7 +72,7 @@ pub fn first_safe(seats: [Seat], reviewer: Size, authors: [Size]) -> Size? {
 }
 
 // A draw is safe if it costs the best plan only the one review that it takes care of. That keeps a
-// completable round completable, and keeps one that a dropout has left short from getting worse.
+// completable round completable, and keeps one that's short from getting worse.
 fn is_safe(seats: [Seat], best: [Pair], pair: Pair) -> Bool {
   proved require is_best_plan(seats, best), is_available(seats, pair)
   claim result == is_harmless(seats, pair)

@@ -130,13 +130,14 @@ test "the teacher can't assign a work that others need to complete the round" {
   expect round.assign(2, 1) == 0
 }
 
-test "in a round that's already short, the teacher's choice stands even if it costs a review" {
+test "in a round that's already short, the teacher can't assign a work if that costs a review" {
   var round = round_of([0, 0, 0, 1, 2, 3])
   round.hand_in_all()
   round.drop_out(5)
   expect round.outlook().unreceived.sum() == 2
-  expect round.assign(3, 4) == 0
-  expect round.outlook().unreceived.sum() == 3
+  expect round.assign(3, 4) fails :shortens_round
+  expect round.assign(3, 0) == 0
+  expect round.outlook().unreceived.sum() == 2
 }
 
 // Every way to split `size` students into teams of at most `largest`.
@@ -357,6 +358,8 @@ fn Model.objections(edit self, by: Int, of: Int) -> List<Objection> {
     @tickets.push(Ticket { by, of })
     if @shortfall() != (0, 0) { found.push(:spoils_round) }
     _ = @tickets.pop()
+  } else if found.is_empty() and not @is_safe(by, of) {
+    found.push(:shortens_round)
   }
 
   found
