@@ -1467,6 +1467,19 @@ test "a pairing that would cost a classmate a review in a short round is refused
   })
 }
 
+test "a student with no work left isn't told of a dropout that never happened" with scenarios {
+  // An earlier version let the teacher pair them like this, once Eve was excused.
+  draws = fine_reviews([(0, 1), (0, 2), (1, 0), (1, 2), (2, 0), (2, 1), (3, 4)])
+  with_box_before_excuses(["Ann", "Bob", "Cy", "Dee", "Eve"], "", draws, () => {
+    _ = ok("excuse Eve")
+    expect_stop(
+      "draw Dee",
+      1,
+      "no work is left that you may review. Tell your teacher. {try_extra}",
+    )
+  })
+}
+
 test "an assigned draw is canceled or taken back like any other, and then stops counting"
     with scenarios {
   with_one_review_back(() => {
