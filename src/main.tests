@@ -738,11 +738,7 @@ test "a round that a dropout leaves short goes as far as it can" with scenarios 
       _ = ok("hand-back {name} {at + 1} review.txt")
     }
 
-    expect_stop(
-      "draw Ann",
-      1,
-      "after a dropout, no work is left that you may review. Tell your teacher",
-    )
+    expect_stop("draw Ann", 1, "no work is left that you may review. Tell your teacher")
     expect ok("status").ends_with("""
       The round can't be completed in full. Reviews under way: 0. Still to draw: 0.
       It ends like this:
@@ -1190,7 +1186,7 @@ test "a student with no work left makes up a review, which counts as one of thei
     expect_stop(
       "draw Dee",
       1,
-      "after a dropout, no work is left that you may review. Tell your teacher. {try_extra}",
+      "no work is left that you may review. Tell your teacher. {try_extra}",
     )
 
     answer = "You're reviewing copy 9, which is in copy-9.py.\n"

@@ -41,7 +41,7 @@ pub Refusal is Shown {
       :all_done => "you've handed back both of your reviews, so there's nothing more to draw"
       :not_yet =>
         "there's nothing that you can draw yet. Ask again when more work has been handed in"
-      :nothing_left => "after a dropout, no work is left that you may review. Tell your teacher"
+      :nothing_left => "no work is left that you may review. Tell your teacher"
       :needs_extra(otherwise) => "{otherwise}. You can still ask for a make-up, with --extra"
       :no_make_up => "there's no make-up that you can draw now"
       :copy_is_in_the_way(file_name) =>
