@@ -42,6 +42,32 @@ test "a round is opened once, and opening it again changes nothing" with scenari
   })
 }
 
+test "last week's round doesn't pass for a new one" with scenarios {
+  (steps, works): (List<Text>, Int) = each(
+    ([], 0),
+    (["hand-in Ann Ann.py", "drop Dee"], 1),
+    (["hand-in Ann Ann.py", "hand-in Bob Ann.py", "hand-in Cy Cy.py", "draw Ann", "drop Cy"], 3),
+  )
+
+  with_class("Ann, Bob\nCy\nDee", () => {
+    for command in steps { _ = ok(command) }
+    files = every_file()
+    expect ok("open roster")
+      == "This round was already open, for 4 students in 3 teams. Works handed in: {works}.\n"
+        + "For a new round, use a new folder.\n"
+    expect every_file() == files
+  })
+}
+
+test "of two teachers who open a round at once, just one is told that it's new" with scenarios {
+  with_machine(() => {
+    write_file("roster", "Ann\nBob\nCy\n")
+    runs = [start_command("open roster"), start_command("open roster")]
+    for run in runs { expect run.wait_for_exit(1m) == 0 }
+    expect runs.count(run => run.stdout().starts_with("The round is open")) == 1
+  })
+}
+
 test "a roster that could never be completed is refused" with scenarios {
   with_machine(() => {
     write_file("roster", each("Ann\nBob", "Ann, Bob, Cy\nDee\nEve"))
