@@ -25,6 +25,15 @@ pub fn open(folder: Path, roster_file: Path) -> Text {
     any Round.new(_, _) returned fresh { not is_completable(fresh.students, fresh.draws) }
   }
 
+  // The teacher is told that a round has been opened exactly when the box had none.
+  claim if succeeds {
+    if box.load failed box.Problem.no_round {
+      "The round is open".bytes.is_prefix_of(result)
+    } else {
+      "This round was already open".bytes.is_prefix_of(result)
+    }
+  }
+
   entries = roster.parse(io.read_text(roster_file))
   fresh = Round.new(entries, Random.bytes(8).load_le64(0))
   if not fresh.outlook().is_completable() { fail UnworkableRoster {} }
