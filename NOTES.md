@@ -23,7 +23,7 @@ None.
 ## Other rules
 - A round is complete when no draw is open, and everyone still in it has received at least two reviews and, unless excused, written at least two. Canceled and taken-back draws aren't counted, here or in rule 5.
 - The outlook counts the make-ups that have been drawn, and never counts on future ones. A third review doesn't offset somebody else's shortfall.
-- A box holds one round, and its roster can't change. Opening it again with the same roster does nothing.
+- A box holds one round, and its roster can't change. Opening it again with the same roster changes nothing and says that it was already open, even if the first run was interrupted before it could answer. Its count of works includes those of dropped students.
 - A roster that could never be completed is refused: one of under three students, or with a team of over half the class.
 - In a roster, `#` starts a comment. Names match in any case, so two can't differ only by case.
 - Each student's hand-in is a work of its own, even on a team, and is one file. A program of several files goes in as an archive. A work or a review that has only spaces and invisible characters is refused.

@@ -13,6 +13,9 @@ The teacher writes a roster, with a line for each team and commas between teamma
     printf 'Ann, Bob\nCy\nDee\n' > roster.txt
     swapbox open roster.txt
 
+Each round needs a new folder. If the folder already holds that roster's round, `open` changes
+nothing, and says so, with the number of works that have been handed in.
+
 Students use their roster names:
 
     echo 'print(sorted([2, 1]))' > sort.py
@@ -122,7 +125,8 @@ These are rules of the commands. They take the disk on trust, and leave out read
 line. It's only tested that what's saved goes in the right file and is read back the same, and that
 the lock is held throughout.
 - No command changes a name or a team, brings back a dropped student, or undoes an excuse. `open`
-  never replaces a round that's there.
+  never replaces a round that's there. When it succeeds, it says "The round is open" exactly if the
+  box had none. The numbers that it prints are only tested.
 - No command removes a draw, or changes its reviewer or its work. A draw that's handed back,
   canceled or taken back stays that way.
 - Without `--extra`, no command gives a student or a work a third draw.

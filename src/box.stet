@@ -27,8 +27,8 @@ pub Problem is Shown {
 }
 
 // Puts a new round in the box. If it has one with the same roster, that's kept, so that this can be
-// run again after an interruption.
-pub fn open(folder: Path, fresh: Round) {
+// run again after an interruption. Returns the round that was already there, if any.
+pub fn open(folder: Path, fresh: Round) -> Round? {
   claim before load(_) { io.lock returned _ }
   claim if succeeds { save returned _ }
   claim before save(_, now) { now.has_same_roster(fresh) }
@@ -41,9 +41,11 @@ pub fn open(folder: Path, fresh: Round) {
 
   io.make_folders("{folder}/files")
   _lock = lock(folder)
-  kept = load(folder) catch Problem.no_round { copy fresh }
+  earlier: Round? = load(folder) catch Problem.no_round { none }
+  kept = earlier else fresh
   if not kept.has_same_roster(fresh) { fail Problem.other_round }
   save(folder, kept)
+  earlier
 }
 
 // Changes the round while other runs wait, and returns once the change is on the disk. If the

@@ -37,10 +37,14 @@ pub fn open(folder: Path, roster_file: Path) -> Text {
   entries = roster.parse(io.read_text(roster_file))
   fresh = Round.new(entries, Random.bytes(8).load_le64(0))
   if not fresh.outlook().is_completable() { fail UnworkableRoster {} }
-  box.open(folder, fresh)
+  earlier = box.open(folder, fresh)
 
   teams = Set.of(entries.map(entry => entry.team))
-  "The round is open, for {entries.size} students in {teams.size} teams.\n"
+  class = "{entries.size} students in {teams.size} teams"
+  kept = earlier else return "The round is open, for {class}.\n"
+  works = kept.students.count(student => student.work is not none)
+  "This round was already open, for {class}. Works handed in: {works}.\n"
+    + "For a new round, use a new folder.\n"
 }
 
 pub fn status(folder: Path) -> Text {
