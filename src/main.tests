@@ -756,6 +756,42 @@ test "a dropout's reviews stand, and whoever held their work draws again" with s
   })
 }
 
+fn canceled_note(number: Int) -> Text {
+  "Also, copy {number} was canceled, since its author dropped out"
+}
+
+test "a student who gets no new copy still hears that their last one was canceled" with scenarios {
+  wait_for_more =
+    "there's nothing that you can draw yet. Ask again when more work has been handed in"
+  excused = "you've been excused from reviewing"
+  (steps, options, exit_code, reason): (List<Text>, Str, Int, Text) = each(
+    ([], "", 3, wait_for_more),
+    ([], "--extra", 3, wait_for_more),
+    (["drop Cy", "drop Dee"], "", 1, "no work is left that you may review. Tell your teacher"),
+    (["drop Cy", "drop Dee"], "--extra", 1, no_make_up),
+    (["excuse Ann"], "", 1, excused),
+    (["excuse Ann"], "--extra", 3, wait_for_more),
+    (["excuse Ann", "hand-in Cy Cy.py"], "", 1, "{excused}. {try_extra}"),
+  )
+
+  with_class("Ann\nBob\nCy\nDee", () => {
+    for command in ["hand-in Ann Ann.py", "hand-in Bob Bob.py", "draw Ann", "drop Bob"] {
+      _ = ok(command)
+    }
+
+    for command in steps { _ = ok(command) }
+    files = every_file()
+    for _ in 0..2 {
+      expect_stop("draw Ann {options}", exit_code, "{reason}. {canceled_note(1)}")
+    }
+
+    expect every_file() == files
+
+    _ = ok("drop Ann")
+    expect_stop("draw Ann {options}", 1, "you've been dropped from this round")
+  })
+}
+
 test "a round that a dropout leaves short goes as far as it can" with scenarios {
   with_two_works(() => {
     _ = ok("drop Cy")
@@ -1301,6 +1337,14 @@ test "an excused volunteer hears of the copy that was taken back, and can lose a
     expect ok("draw Bob") == answer
     expect ok("excuse Bob").contains("\nCopy 10 is taken back: Bob's review of Dee's work.\n")
     expect_stop("draw --extra Bob", 1, no_make_up)
+  })
+}
+
+test "a volunteer who has finished hears that their make-up was canceled" with scenarios {
+  with_stalled_reviewer(() => {
+    for command in ["excuse Bob", "draw --extra Ann", "drop Dee"] { _ = ok(command) }
+    all_done = "you've handed back both of your reviews, so there's nothing more to draw"
+    expect_stop("draw Ann", 1, "{all_done}. {canceled_note(10)}")
   })
 }
 
