@@ -1139,6 +1139,65 @@ test "what a student sees doesn't depend on who wrote or reviewed a work" with s
   })
 }
 
+// Asks for a draw, and checks that a canceled copy is told of, and is all that's added. To the
+// rules, a copy that's taken back is just like a canceled one, and no refusal tells of that.
+fn check_news_of_canceled(student: Size, arguments: Str) {
+  real = saved_round()
+  var twin = copy real
+  for edit draw in twin.draws {
+    if draw.progress is :canceled { draw.progress = :taken_back }
+  }
+
+  write_file("box/round.json", json.encode(twin))
+  plain = observe(arguments).0
+  expect not plain.stderr.contains("canceled")
+  write_file("box/round.json", json.encode(real))
+  result = observe(arguments).0
+  write_file("box/round.json", json.encode(real))
+
+  latest = real.draws.find_last_where(draw => draw.reviewer == student)
+  if plain.exit_code == 0 {
+    expect (result.exit_code, result.stderr) == (0, "")
+  } else if latest is some(at)
+      and real.draws[at].progress is :canceled
+      and not real.students[student].has_dropped {
+    expect result
+      == CommandResult { ..plain, stderr: "{plain.stderr.trim()}. {canceled_note(at + 1)}\n" }
+  } else {
+    expect result == plain
+  }
+}
+
+// What happens once a student has handed in and asked for a copy.
+type Sequel = holds_it | reviews_it | author_drops | is_excused | drops_out
+type Pupil = Int where 0 <= it <= 4
+
+test "whatever has happened, a refusal tells of a copy exactly when the latest one was canceled" (
+  turns: [(Pupil, Sequel); 9],
+) with scenarios {
+  set_time_limit(120s)
+  names = ["Ann", "Bob", "Cy", "Dee", "Eve"]
+  with_class(names.join("\n"), () => {
+    for name in names[..2] { _ = ok("hand-in {name} {name}.py") }
+    for (student, sequel) in turns {
+      name = names[student]
+      _ = run_command("hand-in {name} {name}.py")
+      _ = run_command("draw --extra {name}")
+      draws = saved_round().draws
+      held = draws.find_where(draw => draw.reviewer == student and draw.progress is :open)
+      match (sequel, held) {
+        (:reviews_it, some(at)) => _ = ok("hand-back {name} {at + 1} {name}.py")
+        (:author_drops, some(at)) => _ = ok("drop {names[draws[at].author]}")
+        (:is_excused, _) => _ = run_command("excuse {name}")
+        (:drops_out, _) => _ = ok("drop {name}")
+        else => {}
+      }
+
+      for option in ["", "--extra"] { check_news_of_canceled(student, "draw {name} {option}") }
+    }
+  })
+}
+
 // With a seed that was known, a student could work out from the roster whose work they drew.
 test "each round has a seed of its own" with scenarios {
   with_class("Ann\nBob\nCy", () => {
