@@ -39,7 +39,7 @@ None.
 - Only different bytes take `--replace`. The same bytes under another extension just change the extension, and like any replacement that's refused once the student is part of a draw.
 - Every other refusal comes before those that ask for `--anyway` or `--replace`, and neither option overrides one. If both are needed, the message names both.
 - A review whose file is missing, unreadable or altered keeps its heading and its number, but none of its text is shown. It still counts as handed back.
-- Dropping a student can't be undone, and leaves them only `feedback` and mending a review. It cancels the open draws by them and of their work. That and excusing are the only exceptions to rule 3. Whoever held their work draws again and is told that its author dropped out, which may give that author away.
+- Dropping a student can't be undone, and leaves them only `feedback` and mending a review. It cancels the open draws by them and of their work. That and excusing are the only exceptions to rule 3. Whoever held their work is told by `draw` that its author dropped out, which may give that author away. If there's no copy to give them, each refusal ends with that news, until they have a later copy or are dropped themselves.
 - Reviews that were handed back before a dropout still count, for both the reviewer and the author.
 - Excusing a student can't be undone. The round stops counting on their reviews, but their work is still due two, and they can still hand in, read feedback, and replace or mend reviews that are back. A dropped student can't be excused.
 - Each `excuse` takes back the student's open draw, even one that they volunteered for. Its review is refused, and they never get that work again. The next draw that they're granted says that it was taken back, and `status` goes on saying so even if they're later dropped.

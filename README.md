@@ -27,7 +27,8 @@ Students use their roster names:
     swapbox feedback Cy           # the reviews of Cy's work, without names
 
 `draw` gives the same copy until its review is handed back, so it's always safe to run again. If no
-work in the box can safely be given out yet, it says to ask later.
+work in the box can safely be given out yet, it says to ask later. If the student's latest copy was
+canceled because its author dropped out, it says that too, whether or not it has another to give.
 
 `hand-in` and `hand-back` refuse two likely slips, and keep nothing, unless they're given an option:
 - `--anyway` sends a file that has the student's name in it, for when that's just an ordinary word.
@@ -192,6 +193,8 @@ notice a damaged one.
 - What a student is shown, refusals included, stays the same when their classmates swap parts. Ties
   between works are broken evenly, and a known extension is kept whatever its author is called.
 - `draw` prints the same lines and writes the same copy, whether the work was drawn or assigned.
+- When `draw` has no copy to give, it tells of a canceled one exactly if that's the student's latest
+  and they're still in the round. The rest of the message and the exit code are the same either way.
 - Noticing a student's name in their file, the refusal of a blank file, and the command that `draw`
   suggests.
 - `--anyway` and `--replace` are only asked for when they're needed and would help, and each lets

@@ -34,6 +34,11 @@ pub proof fn assignment_is_anonymous(one: Round, other: Round, student: Size, at
   claim one.assignment(at) == other.assignment(at)
 }
 
+pub proof fn canceled_copy_is_anonymous(one: Round, other: Round, student: Size) {
+  require look_alike(one, other, student)
+  claim one.canceled_copy(student) == other.canceled_copy(student)
+}
+
 pub fn hand_in_is_anonymous(edit one: Round, edit other: Round, student: Size, work: Work) -> Bool
     fails nothing {
   proved require look_alike(one, other, student)

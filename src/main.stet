@@ -120,7 +120,8 @@ fn main() -> u8 {
   // Printing comes after the lock is released, so a stalled terminal holds nobody else up.
   report = run(folder, options) catch e {
     return match e {
-      box.Problem(:busy) | Refusal(:not_yet) => stop(:try_later, "{e}")
+      box.Problem(:busy) | Refusal(:not_yet | :after_canceled(_, :not_yet)) =>
+        stop(:try_later, "{e}")
       box.Problem(:other_round) | roster.Problem(_) | teacher.UnworkableRoster(_) =>
         stop(:refused, "{e}")
       Refusal(_) | round.Objection(_) => stop(:refused, "{e}")

@@ -1119,8 +1119,18 @@ const anonymous_make_ups: List<(Text, Text)> = [
   ("draw Ann --extra", "no make-up"),
 ]
 
+// And for a copy that's canceled when there's no other.
+const anonymous_cancellation: List<(Text, Text)> = [
+  ("hand-in Ann Ann.py", "is handed in"),
+  ("hand-in Bob Bob.py", "is handed in"),
+  ("draw Ann", "reviewing copy 1,"),
+  ("drop Bob", "Copy 1 is canceled"),
+  ("draw Ann", "copy 1 was canceled"),
+  ("draw Ann --extra", "copy 1 was canceled"),
+]
+
 test "what a student sees doesn't depend on who wrote or reviewed a work" with scenarios {
-  script = each(anonymous_round, anonymous_make_ups)
+  script = each(anonymous_round, anonymous_make_ups, anonymous_cancellation)
   (names, shift) = (["Ann", "Bob", "Cy", "Dee"], each(1, 2))
   with_class(names.join("\n"), () => {
     write_file("other.py", "pass\n")

@@ -13,6 +13,7 @@ pub type Refusal =
   | nothing_left
   | needs_extra(otherwise: Refusal)
   | no_make_up
+  | after_canceled(copy_number: Int, reason: Refusal)
   | copy_is_in_the_way(file_name: Text)
   | not_your_copy
   | canceled
@@ -44,6 +45,8 @@ pub Refusal is Shown {
       :nothing_left => "no work is left that you may review. Tell your teacher"
       :needs_extra(otherwise) => "{otherwise}. You can still ask for a make-up, with --extra"
       :no_make_up => "there's no make-up that you can draw now"
+      :after_canceled(copy_number, reason) =>
+        "{reason}. Also, copy {copy_number} was canceled, since its author dropped out"
       :copy_is_in_the_way(file_name) =>
         "your draw stands, but a different {file_name} is already there. Move it, and draw again"
       :not_your_copy => "you haven't drawn a copy with that number"

@@ -10,9 +10,9 @@ import ./refusal { Refusal }
 import ./roster
 import ./rules {
   adds_no_third, can_follow, can_reach, completes, drawn_by, drawn_from, due_to, fills_one_gap,
-  has_drawn, has_make_up_in_box, has_open_draw, is_best_way, is_completable, is_left_short,
-  is_make_up, is_previous_draw, is_repeat, is_safe_draw, keeps_draws, keeps_students, may_assign,
-  may_make_up, owed_by, spoils, too_few_received, too_few_written,
+  has_drawn, has_make_up_in_box, has_open_draw, is_best_way, is_completable, is_latest_draw,
+  is_left_short, is_make_up, is_previous_draw, is_repeat, is_safe_draw, keeps_draws, keeps_students,
+  may_assign, may_make_up, owed_by, spoils, too_few_received, too_few_written,
 }
 
 part assigning, make_ups, proofs/assigning, proofs/make_ups, proofs/round
@@ -381,6 +381,23 @@ pub fn Round.assignment(self, at: Size) -> Assignment {
   }
 
   Assignment { copy_number: at + 1, work, replaces }
+}
+
+// The reviewer's latest copy, if its author's dropping out canceled it. A student who has dropped
+// out themselves has none.
+pub fn Round.canceled_copy(self, reviewer: Size) -> CopyNumber? {
+  require reviewer < @students.size
+  claim if result is some(number) { number <= @draws.size }
+  claim every at, draw in @draws {
+    (result == at + 1)
+      == (is_latest_draw(@draws, reviewer, at)
+        and draw.progress is :canceled
+        and not @students[reviewer].has_dropped)
+  }
+
+  if @students[reviewer].has_dropped { return none }
+  at = try @draws.find_last_where(draw => draw.reviewer == reviewer)
+  if @draws[at].progress is :canceled { at + 1 } else { none }
 }
 
 // Records a review. Returns whether it took the place of a different one for that draw.

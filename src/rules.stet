@@ -40,6 +40,12 @@ pub spec fn has_open_draw(draws: [Draw], reviewer: Int) -> Bool {
   any draw in draws { draw.reviewer == reviewer and draw.progress is :open }
 }
 
+pub spec fn is_latest_draw(draws: [Draw], reviewer: Int, at: Int) -> Bool {
+  0 <= at < draws.size
+    and draws[at].reviewer == reviewer
+    and every later in at + 1..draws.size { draws[later].reviewer != reviewer }
+}
+
 // The same reviewer made both of these draws, and none in between.
 pub spec fn is_previous_draw(draws: [Draw], earlier: Int, later: Int) -> Bool {
   0 <= earlier < later < draws.size

@@ -93,7 +93,12 @@ pub fn draw(folder: Path, name: Str, extra: Bool, box_option: Str?) -> Text {
   }
 
   assignment = box.change(folder, none, (edit round) => {
-    at = round.ask(round.find(name), extra)
+    student = round.find(name)
+    at = round.ask(student, extra) catch reason {
+      canceled = round.canceled_copy(student) else fail reason
+      fail Refusal.after_canceled(canceled, reason)
+    }
+
     round.assignment(at)
   })
 
