@@ -468,6 +468,18 @@ test "an empty file with a byte-order mark doesn't replace a review" with scenar
   })
 }
 
+test "a UTF-16 line break, or eight zero bytes, is no work and no review" with scenarios {
+  command = each("hand-in Cy file", "hand-back Ann 1 file")
+  contents = each(Encoding.utf16_le.save("\r\n"), List.filled(8, u8(0)))
+  with_two_works(() => {
+    _ = ok("draw Ann")
+    write_file("file", contents)
+    files = every_file()
+    expect_stop("{command} {each("", "--anyway --replace")}", 1, "that file is empty")
+    expect every_file() == files
+  })
+}
+
 table Blank  | text: Str {
   space      | " \t"
   line_end   | "\r\n"
