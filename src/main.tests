@@ -487,19 +487,39 @@ table Blank  | text: Str {
   wide       | "\u{3000}"
   zero_width | "\u{200b}"
   order_mark | "\u{feff}"
+  zero       | "\u{0}"
 }
 
 test "a work or a review is refused as blank exactly when it has nothing to see" (
   blanks: [Blank; 3],
 ) with scenarios {
   command = each("hand-in Cy file", "hand-back Ann 1 file")
+  encoding = each(Encoding.utf8, :utf16_le, :utf16_be)
   padding = blanks.map(blank => blank.text).join("")
   with_two_works(() => {
     _ = ok("draw Ann")
-    write_file("file", padding)
-    expect_stop(command, 1, "that file is empty")
-    write_file("file", "{padding}?{padding}")
-    _ = ok(command)
+    for text in ["", padding] {
+      write_file("file", encoding.save(text))
+      expect_stop(command, 1, "that file is empty")
+    }
+
+    // In UTF-16, each byte of † or of ਠ is a space or a line break.
+    for sign in ["?", "†", "ਠ"] {
+      write_file("file", encoding.save("{padding}{sign}{padding}"))
+      if command.starts_with("hand-back") and encoding is not :utf8 {
+        expect_stop(command, 1, "a review has to be plain text, in UTF-8")
+      } else {
+        _ = ok("{command} --replace")
+      }
+    }
+  })
+}
+
+test "bytes that are no character in UTF-8 or UTF-16 don't make a work blank" with scenarios {
+  contents: List<u8> = each([0, 0xff, 0], [0xff, 0xfe, 0, 0xd8], [0xff, 0xfe, ' ', 0, 'x'])
+  with_two_works(() => {
+    write_file("file", contents)
+    _ = ok("hand-in Cy file")
   })
 }
 
