@@ -26,7 +26,7 @@ None.
 - A box holds one round, and its roster can't change. Opening it again with the same roster changes nothing and says that it was already open, even if the first run was interrupted before it could answer. Its count of works includes those of dropped students.
 - A roster that could never be completed is refused: one of under three students, or with a team of over half the class.
 - In a roster, `#` starts a comment. Names match in any case, so two can't differ only by case.
-- Each student's hand-in is a work of its own, even on a team, and is one file. A program of several files goes in as an archive. A work or a review that has only spaces and invisible characters is refused.
+- Each student's hand-in is a work of its own, even on a team, and is one file. A program of several files goes in as an archive. A work or a review that has only spaces and invisible characters, such as the zero character, is refused. For that it's read as UTF-16 if it begins with that byte-order mark, and otherwise as UTF-8. Bytes that are no character there count as visible.
 - A student has to hand in before drawing, even to volunteer. They can replace their work until it has been drawn or they have drawn, even if that draw was canceled or taken back.
 - `draw`, with or without `--extra`, prefers a file that the student hasn't had, then the works that have been drawn least, and picks among those at random. So if teammates hand in the same file, a reviewer only gets it twice when no other work in the box is safe for them, or the teacher assigns it.
 - An assigned draw is an ordinary one even before it's collected. Neither student can replace their work from then on, and if it's canceled or taken back, the reviewer's next draw says so of a copy that they may never have seen.

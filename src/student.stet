@@ -8,6 +8,7 @@ import ./layout { Report }
 import ./privacy
 import ./refusal { Refusal, Submission }
 import ./round { CopyNumber, Round, Work }
+import ./utf16
 
 // What a student has to ask for, since it's usually a slip.
 pub data Consent {
@@ -201,6 +202,10 @@ fn read_submission(file: Path) -> List<u8> {
 
 // Some editors begin even an empty file with a byte-order mark.
 fn is_blank(contents: [u8]) -> Bool {
-  contents.utf8() is some(text)
-    and text.chars.all(c => c.is_space() or unicode.is_default_ignorable(c))
+  if utf16.decode(contents) is some(text) { return is_invisible(text) }
+  contents.utf8() is some(text) and is_invisible(text)
+}
+
+fn is_invisible(text: Str) -> Bool {
+  text.chars.all(c => c == '\u{0}' or c.is_space() or unicode.is_default_ignorable(c))
 }
