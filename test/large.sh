@@ -49,3 +49,23 @@ printf 's%s can volunteer a review.\n' 1 1000 | cmp - listed
 "$PROGRAM" assign s3 s999 | grep -qx "Copy 4 is assigned: s3's review of s999's work\."
 "$PROGRAM" draw s3 > /dev/null
 cmp work.py copy-4.py
+
+# The first half needs just one review more than the second can write. So one draw within it costs
+# nothing, but another would.
+"$PROGRAM" assign s4 s5 > /dev/null
+"$PROGRAM" assign s6 s7 2>&1 | grep -q 'leave the round shorter'
+"$PROGRAM" drop s999 > /dev/null
+"$PROGRAM" excuse s3 > /dev/null
+"$PROGRAM" draw s3 2>&1 | grep -q 'copy 4 was canceled'
+"$PROGRAM" open roster | grep -q 'Works handed in: 502\.'
+
+# Large files are read to their ends, in each encoding.
+printf 'José\nBob\nCy\n' > roster
+"$PROGRAM" --box accents open roster > /dev/null
+{ cat big.txt; printf ' Jos\351'; } > latin1.txt
+{ printf '\377\376'; cat big.txt; printf ' \0J\0o\0s\0\351\0'; } > utf16.txt
+for file in latin1.txt utf16.txt; do
+  "$PROGRAM" --box accents hand-in José "$file" 2>&1 | grep -q -e --anyway
+done
+{ printf '\376\377'; head -c 50000000 /dev/zero; } > blank.txt
+"$PROGRAM" --box accents hand-in José blank.txt 2>&1 | grep -q 'is empty'
