@@ -27,8 +27,8 @@ Students use their roster names:
     swapbox feedback Cy           # the reviews of Cy's work, without names
 
 `draw` gives the same copy until its review is handed back, so it's always safe to run again. If no
-work in the box can safely be given out yet, it says to ask later. If the student's latest copy was
-canceled because its author dropped out, it says that too, whether or not it has another to give.
+work in the box can safely be given out yet, it says to ask later. A student who's still in the round
+is also told if their latest copy was canceled, whether or not there's another to give them.
 
 `hand-in` and `hand-back` refuse two likely slips, and keep nothing, unless they're given an option:
 - `--anyway` sends a file that has the student's name in it, for when that's just an ordinary word.

@@ -47,7 +47,7 @@ fn is_signed(contents: [u8], signatures: Set<Text>) -> Bool {
     line = bytes.utf8_lossy()
     if has_signature(line, signatures) { return true }
 
-    // The line had to be searched as it stands too, since \tom may be a folder of Tom's.
+    // A word may begin after an escape. That takes a second search, as \tom may be Tom's folder.
     if line.has('\\') {
       broken = line.replace(`\n`, "\n").replace(`\r`, "\n").replace(`\t`, "\n")
       if broken.size < line.size and has_signature(broken, signatures) { return true }
