@@ -1,6 +1,5 @@
 // These tests run the real main on a simulated machine.
-import file_details
-import json { Json }
+import json
 import shlex
 import server/scenarios {
   CommandResult, check_all_or_nothing, check_concurrent, main_host, read_file, remove_file,
@@ -8,20 +7,15 @@ import server/scenarios {
 }
 import ./privacy
 import ./saving { Encoding }
+import ./tests/classes {
+  with_class, with_draws_under_way, with_one_review_back, with_three_reviews, with_two_works,
+}
+import ./tests/helpers {
+  Harm, every_file, expect_stop, harm_review, listing_of, observe, ok, saved_round, stored_at,
+}
 
-fn with_machine(scene: fn()) {
+pub fn with_machine(scene: fn()) {
   scenarios.run(main, autostart: false, settings: ["SWAPBOX=box"], scene: scene)
-}
-
-// Runs a command that has to succeed, and returns what it printed.
-fn ok(arguments: Str) -> Text {
-  result = run_command(arguments)
-  expect (result.exit_code, result.stderr) == (0, "")
-  result.stdout
-}
-
-fn expect_stop(arguments: Str, exit_code: Int, message: Str) {
-  expect run_command(arguments) == CommandResult { exit_code, stderr: "swapbox: {message}\n" }
 }
 
 test "a round is opened once, and opening it again changes nothing" with scenarios {
@@ -93,16 +87,6 @@ test "the box has to be named" with scenarios {
   })
 }
 
-// Opens a round, and gives each student a file of work, such as Ann.py.
-fn with_class(roster_text: Str, scene: fn()) {
-  with_machine(() => {
-    write_file("roster", roster_text)
-    _ = ok("open roster")
-    for at, entry in roster.parse(roster_text) { write_file("{entry.name}.py", "print({at})\n") }
-    scene()
-  })
-}
-
 const signed_message =
   "your name is in the file. Take it out, or add --anyway if it's just an ordinary word there"
 
@@ -160,16 +144,6 @@ test "a longer word after an escape isn't taken for a name" with scenarios {
   with_class("Ann\nBob\nCy", () => {
     write_file("c.py", `print("Sorter\nCycle\tfancy")`)
     expect ok("hand-in Cy c.py") == "Your work is handed in.\n"
-  })
-}
-
-// Ann and Bob have handed in, so each can only draw the other's work. Cy hasn't.
-fn with_two_works(scene: fn()) {
-  with_class("Ann\nBob\nCy", () => {
-    _ = ok("hand-in Ann Ann.py")
-    _ = ok("hand-in Bob Bob.py")
-    write_file("review.txt", "Nice loop.\n")
-    scene()
   })
 }
 
@@ -549,72 +523,13 @@ test "an author reads reviews without names, and the teacher with them" with sce
   })
 }
 
-const damaged_line = "(This review is damaged, and has to be handed back again.)\n"
-
-fn stored_at(text: Str) -> Text { "box/files/{box.digest_of(text)}" }
-
-// Ann's work is reviewed in copies 1 and 3, by Cy and Dee. Copy 2 is her review of Cy's.
-fn with_three_reviews(texts: [Text], scene: fn()) {
-  with_class("Ann, Bob\nCy\nDee", () => {
-    for name in ["Ann", "Cy"] { _ = ok("hand-in {name} {name}.py") }
-    for at, reviewer in ["Cy", "Ann", "Dee"] {
-      _ = ok("hand-in {reviewer} {reviewer}.py")
-      _ = ok("draw {reviewer}")
-      write_file("{reviewer}.txt", texts[at])
-      _ = ok("hand-back {reviewer} {at + 1} {reviewer}.txt")
-    }
-
-    scene()
-  })
-}
-
 test "one lost review doesn't hide the others" with scenarios {
   with_three_reviews(["Clear names.", "Nice loop.", "Needs tests."], () => {
     remove_file(stored_at("Clear names."))
-    expect run_command("feedback Ann") == CommandResult {
-      exit_code: 2,
-      stdout: "Review 1 of your work:\n{damaged_line}\nReview 2 of your work:\n    Needs tests.\n",
-      stderr: "swapbox: 1 review is damaged\n",
-    }
-
+    expect run_command("feedback Ann")
+      == listing_of([("Review 1 of your work:", none), ("Review 2 of your work:", "Needs tests.")])
     expect run_command("reviews").stdout.contains("    Nice loop.\n")
   })
-}
-
-type Harm = removed | altered | emptied | no_permission | folder_instead | broken_link
-
-fn harm_review(text: Str, harm: Harm) {
-  path: Path = "box/files/{box.digest_of(text)}"
-  main_host().run_function(() => {
-    if harm is :removed | :folder_instead | :broken_link { io.remove(path) }
-    match harm {
-      :removed => {}
-      :altered => io.save(path, "Perfect.")
-      :emptied => io.save(path, "")
-      :no_permission => file_details.chmod(path, 0)
-      :folder_instead => io.make_folders("{path}/stray")
-      :broken_link => file_details.make_symlink("nowhere", path)
-    }
-  })
-}
-
-// What a command should answer, given each review's heading, and its text if it's intact.
-fn listing_of(reviews: [(Text, Text?)]) -> CommandResult {
-  stdout = reviews
-    .map(((heading, text)) => {
-      if text is some(intact) { "{heading}\n    {intact}\n" } else { "{heading}\n{damaged_line}" }
-    })
-    .join("\n")
-
-  match reviews.count(review => review.1 is none) {
-    0 => CommandResult { exit_code: 0, stdout }
-    1 => CommandResult { exit_code: 2, stdout, stderr: "swapbox: 1 review is damaged\n" }
-    count => CommandResult {
-      exit_code: 2,
-      stdout,
-      stderr: "swapbox: {count} reviews are damaged\n",
-    }
-  }
 }
 
 test "whichever reviews are damaged, and however, the rest are shown" (harms: [Harm?; 3])
@@ -725,19 +640,6 @@ test "the teacher sees who has done what" with scenarios {
     }
 
     expect ok("status").ends_with("\nThe round is complete.\n")
-  })
-}
-
-// Ann and Bob have drawn each other's work, and Ann has handed back her review.
-fn with_draws_under_way(scene: fn()) {
-  with_class("Ann\nBob\nCy\nDee\nEve", () => {
-    write_file("review.txt", "Nice loop.\n")
-    for command in ["hand-in Ann Ann.py", "hand-in Bob Bob.py", "draw Ann", "draw Bob"] {
-      _ = ok(command)
-    }
-
-    _ = ok("hand-back Ann 1 review.txt")
-    scene()
   })
 }
 
@@ -965,8 +867,6 @@ test "a draw whose answer was lost isn't used up" with scenarios {
   })
 }
 
-fn every_file() -> Map<Text, List<u8>> { main_host().edit_disk(disk => copy disk.files) }
-
 // Holds the box's lock, as a run that has been suspended would.
 fn with_lock_held(scene: fn()) {
   main_host().run_function(() => {
@@ -1032,11 +932,6 @@ test "a command that only reads doesn't wait for the lock, and writes nothing" w
   })
 }
 
-// round.json, in a form that a test can edit.
-data SavedRound is Json { students: List<round.Student>, draws: List<round.Draw>, seed: u64 }
-
-fn saved_round() -> SavedRound { json.decode<SavedRound>(read_file("box/round.json") else "") }
-
 // Rewrites the round so that what each classmate did was done by the one who's `shift` places on.
 // So every work that the student drew has another author, and every review another reviewer.
 fn recast_classmates(student: Size, shift: Size) {
@@ -1060,18 +955,6 @@ fn recast_classmates(student: Size, shift: Size) {
   }
 
   write_file("box/round.json", json.encode(recast))
-}
-
-// Runs a command, and removes any copy that it makes. Returns all that a student sees of it.
-fn observe(arguments: Str) -> (CommandResult, List<(Text, List<u8>)>) {
-  before = every_file()
-  result = run_command(arguments)
-  copies = every_file().filter_map((path, contents) => {
-    if before.has(path) or path.starts_with("box/") { none } else { (path, contents) }
-  })
-
-  for (path, _) in copies { remove_file(path) }
-  (result, copies)
 }
 
 // Runs a student's command with the classmates recast, and then for real. They mustn't be able to
@@ -1525,18 +1408,6 @@ test "an interrupted make-up is finished by the same command" with scenarios {
   with_stalled_reviewer(() => {
     _ = ok("excuse Bob")
     check_all_or_nothing("draw --extra Eve", reads: ["status"])
-  })
-}
-
-// Ann and Bob are a team, Bob has reviewed Cy's work, and only Fay hasn't handed in.
-fn with_one_review_back(scene: fn()) {
-  with_class("Ann, Bob\nCy\nDee\nEve\nFay", () => {
-    write_file("review.txt", "Short and clear.\n")
-    for name in ["Bob", "Cy"] { _ = ok("hand-in {name} {name}.py") }
-    for command in ["draw Bob", "hand-back Bob 1 review.txt"] { _ = ok(command) }
-    remove_file("copy-1.py")
-    for name in ["Ann", "Dee", "Eve"] { _ = ok("hand-in {name} {name}.py") }
-    scene()
   })
 }
 

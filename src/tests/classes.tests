@@ -1,0 +1,65 @@
+// The classes that tests start from, each part of the way through a round.
+import server/scenarios { remove_file, write_file }
+import ../main { with_machine }
+import ../roster
+import ./helpers { ok }
+
+// Opens a round, and gives each student a file of work, such as Ann.py.
+pub fn with_class(roster_text: Str, scene: fn()) {
+  with_machine(() => {
+    write_file("roster", roster_text)
+    _ = ok("open roster")
+    for at, entry in roster.parse(roster_text) { write_file("{entry.name}.py", "print({at})\n") }
+    scene()
+  })
+}
+
+// Ann and Bob have handed in, so each can only draw the other's work. Cy hasn't.
+pub fn with_two_works(scene: fn()) {
+  with_class("Ann\nBob\nCy", () => {
+    _ = ok("hand-in Ann Ann.py")
+    _ = ok("hand-in Bob Bob.py")
+    write_file("review.txt", "Nice loop.\n")
+    scene()
+  })
+}
+
+// Ann and Bob have drawn each other's work, and Ann has handed back her review.
+pub fn with_draws_under_way(scene: fn()) {
+  with_class("Ann\nBob\nCy\nDee\nEve", () => {
+    write_file("review.txt", "Nice loop.\n")
+    for command in ["hand-in Ann Ann.py", "hand-in Bob Bob.py", "draw Ann", "draw Bob"] {
+      _ = ok(command)
+    }
+
+    _ = ok("hand-back Ann 1 review.txt")
+    scene()
+  })
+}
+
+// Ann and Bob are a team, Bob has reviewed Cy's work, and only Fay hasn't handed in.
+pub fn with_one_review_back(scene: fn()) {
+  with_class("Ann, Bob\nCy\nDee\nEve\nFay", () => {
+    write_file("review.txt", "Short and clear.\n")
+    for name in ["Bob", "Cy"] { _ = ok("hand-in {name} {name}.py") }
+    for command in ["draw Bob", "hand-back Bob 1 review.txt"] { _ = ok(command) }
+    remove_file("copy-1.py")
+    for name in ["Ann", "Dee", "Eve"] { _ = ok("hand-in {name} {name}.py") }
+    scene()
+  })
+}
+
+// Ann's work is reviewed in copies 1 and 3, by Cy and Dee. Copy 2 is her review of Cy's.
+pub fn with_three_reviews(texts: [Text], scene: fn()) {
+  with_class("Ann, Bob\nCy\nDee", () => {
+    for name in ["Ann", "Cy"] { _ = ok("hand-in {name} {name}.py") }
+    for at, reviewer in ["Cy", "Ann", "Dee"] {
+      _ = ok("hand-in {reviewer} {reviewer}.py")
+      _ = ok("draw {reviewer}")
+      write_file("{reviewer}.txt", texts[at])
+      _ = ok("hand-back {reviewer} {at + 1} {reviewer}.txt")
+    }
+
+    scene()
+  })
+}
