@@ -13,6 +13,7 @@ import ./tests/classes {
 import ./tests/helpers {
   Harm, every_file, expect_stop, harm_review, listing_of, observe, ok, saved_round, stored_at,
 }
+import ./tests/messages
 
 pub fn with_machine(scene: fn()) {
   scenarios.run(main, autostart: false, settings: ["SWAPBOX=box"], scene: scene)
@@ -87,25 +88,17 @@ test "the box has to be named" with scenarios {
   })
 }
 
-const signed_message =
-  "your name is in the file. Take it out, or add --anyway if it's just an ordinary word there"
-
-const work_is_there = "a different work is already there. Check the name, or add --replace"
-
-const review_is_there =
-  "a different review is already there. Check the name and the copy number, or add --replace"
-
 test "work is handed in under a roster name, in any case" with scenarios {
   with_class("Ann\nBob\nCy", () => {
-    expect ok("hand-in ann Ann.py") == "Your work is handed in.\n"
+    expect ok("hand-in ann Ann.py") == messages.handed_in
     expect read_file("box/files/{box.digest_of("print(0)\n")}") == "print(0)\n"
 
     write_file("signed.py", "# by Ann\n")
-    expect_stop("hand-in Ann signed.py", 1, "{signed_message}. Also, {work_is_there}")
+    expect_stop("hand-in Ann signed.py", 1, "{messages.signed}. Also, {messages.work_is_there}")
 
     write_file("blank.py", " \n")
-    expect_stop("hand-in Ann blank.py", 1, "that file is empty")
-    expect_stop("hand-in Zed Bob.py", 1, "Zed isn't on the roster")
+    expect_stop("hand-in Ann blank.py", 1, messages.empty_file)
+    expect_stop("hand-in Zed Bob.py", 1, messages.unknown_name)
     expect read_file("box/files/{box.digest_of("print(1)\n")}") is none
     expect_stop("hand-in Ann lost.py", 2, `"lost.py": no such file or folder`)
     expect_stop("--box . hand-in Ann Ann.py", 2, "no round has been opened in this box")
@@ -117,7 +110,7 @@ test "a student who signs with an ID, or in Devanagari, is stopped too" with sce
   name = each("s1042", "20271042", "राम")
   with_class("{name}\nBob\nCy", () => {
     write_file("signed.py", "# by {name}\n")
-    expect_stop("hand-in {name} signed.py", 1, signed_message)
+    expect_stop("hand-in {name} signed.py", 1, messages.signed)
   })
 }
 
@@ -134,16 +127,16 @@ test "a name is noticed in UTF-16, in Latin-1, in a notebook and in a Chinese se
   with_class("{name}\nBob\nCy", () => {
     write_file("signed", encoding.save(text))
     files = every_file()
-    expect_stop("hand-in '{name}' signed", 1, signed_message)
+    expect_stop("hand-in '{name}' signed", 1, messages.signed)
     expect every_file() == files
-    expect ok("hand-in --anyway '{name}' signed") == "Your work is handed in.\n"
+    expect ok("hand-in --anyway '{name}' signed") == messages.handed_in
   })
 }
 
 test "a longer word after an escape isn't taken for a name" with scenarios {
   with_class("Ann\nBob\nCy", () => {
     write_file("c.py", `print("Sorter\nCycle\tfancy")`)
-    expect ok("hand-in Cy c.py") == "Your work is handed in.\n"
+    expect ok("hand-in Cy c.py") == messages.handed_in
   })
 }
 
@@ -155,7 +148,7 @@ test "a signed work can't be drawn before its author takes the name out" with sc
     expect run_command("draw Bob").exit_code == 3
     expect (signed.exit_code, signed.stdout) == (1, "")
 
-    expect ok("hand-in Ann Ann.py") == "Your work is handed in.\n"
+    expect ok("hand-in Ann Ann.py") == messages.handed_in
     _ = ok("draw Bob")
     expect read_file("copy-1.py") == "print(0)\n"
   })
@@ -166,23 +159,21 @@ test "a signed review can't be read before its writer takes the name out" with s
     _ = ok("draw Ann")
     write_file("signed.txt", each("Nice loop.\n-- Ann\n", `Nice loop.\nAnn`, "很好，我是Ann"))
     signed = run_command("hand-back Ann 1 signed.txt")
-    expect ok("feedback Bob") == "No review of your work has come back yet.\n"
+    expect ok("feedback Bob") == messages.no_feedback
     expect (signed.exit_code, signed.stdout) == (1, "")
   })
 }
 
 test "a name that's an ordinary word is let through by --anyway, each time" with scenarios {
-  (command, answer) = each(
-    ("hand-in Cy file", "Your work is handed in.\n"),
-    ("hand-back Ann 1 file", "Your review of copy 1 is handed back.\n"),
-  )
+  (command, answer) =
+    each(("hand-in Cy file", messages.handed_in), ("hand-back Ann 1 file", messages.handed_back))
 
   with_two_works(() => {
     _ = ok("draw Ann")
     write_file("file", "(cx, cy) = ann.center()\n")
     for _ in 0..2 {
       files = every_file()
-      expect_stop(command, 1, signed_message)
+      expect_stop(command, 1, messages.signed)
       expect every_file() == files
       expect ok("{command} --anyway") == answer
     }
@@ -191,7 +182,7 @@ test "a name that's an ordinary word is let through by --anyway, each time" with
 
 test "a draw gives an anonymous copy, and the same one until it's reviewed" with scenarios {
   with_two_works(() => {
-    expect_stop("draw Cy", 1, "hand in your own work before you draw")
+    expect_stop("draw Cy", 1, messages.hand_in_first)
     first = ok("draw Ann")
     expect first
       == "You're reviewing copy 1, which is in copy-1.py.\n"
@@ -204,7 +195,7 @@ test "a draw gives an anonymous copy, and the same one until it's reviewed" with
     expect ok("draw Ann") == first
     expect read_file("copy-1.py") == "print(1)\n"
 
-    expect ok("hand-back Ann 1 review.txt") == "Your review of copy 1 is handed back.\n"
+    expect ok("hand-back Ann 1 review.txt") == messages.handed_back
     _ = ok("draw Ann")
     expect read_file("copy-2.py") == "print(2)\n"
   })
@@ -295,11 +286,7 @@ test "a student who has to wait gets an exit code of its own" with scenarios {
   with_two_works(() => {
     _ = ok("draw Ann")
     _ = ok("hand-back Ann 1 review.txt")
-    expect_stop(
-      "draw Ann",
-      3,
-      "there's nothing that you can draw yet. Ask again when more work has been handed in",
-    )
+    expect_stop("draw Ann", 3, messages.not_yet)
   })
 }
 
@@ -319,10 +306,10 @@ test "notes in a copy aren't overwritten" with scenarios {
 test "a review has to be text, and for one's own copy" with scenarios {
   with_two_works(() => {
     _ = ok("draw Ann")
-    expect_stop("hand-back Bob 1 review.txt", 1, "you haven't drawn a copy with that number")
+    expect_stop("hand-back Bob 1 review.txt", 1, messages.not_your_copy)
     expect run_command("hand-back Ann 0 review.txt").exit_code == 2
     write_file("review.doc", [0xd0, 0xcf])
-    expect_stop("hand-back Ann 1 review.doc", 1, "a review has to be plain text, in UTF-8")
+    expect_stop("hand-back Ann 1 review.doc", 1, messages.not_text)
   })
 }
 
@@ -350,8 +337,8 @@ test "a hand-in under a classmate's name doesn't replace their work" with scenar
 
 test "each slip needs its own option, and a refusal keeps nothing" with scenarios {
   (command, done, is_there) = each(
-    ("hand-in Cy", "Your work is handed in", work_is_there),
-    ("hand-back Ann 1", "Your review of copy 1 is handed back", review_is_there),
+    ("hand-in Cy", "Your work is handed in", messages.work_is_there),
+    ("hand-back Ann 1", "Your review of copy 1 is handed back", messages.review_is_there),
   )
 
   text = each("Fine.\n", "by Ann and Cy\n")
@@ -368,7 +355,7 @@ test "each slip needs its own option, and a refusal keeps nothing" with scenario
     differs = earlier is not none and earlier != text
     var objections = List<Text>()
     if text.starts_with("by") and not options.contains("--anyway") {
-      objections.push(signed_message)
+      objections.push(messages.signed)
     }
 
     if differs and not options.contains("--replace") { objections.push(is_there) }
@@ -388,7 +375,7 @@ test "each slip needs its own option, and a refusal keeps nothing" with scenario
 test "the same bytes under another extension need no --replace" with scenarios {
   with_two_works(() => {
     write_file("Bob.txt", "print(1)\n")
-    expect ok("hand-in Bob Bob.txt {each("", "--replace")}") == "Your work is handed in.\n"
+    expect ok("hand-in Bob Bob.txt {each("", "--replace")}") == messages.handed_in
     expect ok("draw Ann").contains("copy-1.txt")
   })
 }
@@ -413,17 +400,14 @@ test "any other refusal comes first, and no option overrides it" with scenarios 
 
     files = every_file()
     for (command, message) in [
-      ("hand-in Zed signed", "Zed isn't on the roster"),
-      ("hand-in Cy signed", "you've been dropped from this round"),
+      ("hand-in Zed signed", messages.unknown_name),
+      ("hand-in Cy signed", messages.dropped),
       ("hand-in Bob signed", "your work has already been drawn, so it can't be replaced"),
       ("hand-in Ann signed", "you've drawn a classmate's work, so yours can't be replaced"),
-      ("hand-back Bob 1 signed", "you haven't drawn a copy with that number"),
-      (
-        "hand-back Ann 2 signed",
-        "that copy was canceled, since its author dropped out. Draw again",
-      ),
-      ("hand-back Ann 1 binary", "a review has to be plain text, in UTF-8"),
-      ("hand-back Ann 1 blank", "that file is empty"),
+      ("hand-back Bob 1 signed", messages.not_your_copy),
+      ("hand-back Ann 2 signed", messages.canceled),
+      ("hand-back Ann 1 binary", messages.not_text),
+      ("hand-back Ann 1 blank", messages.empty_file),
     ] {
       expect_stop("{command} {options}", 1, message)
     }
@@ -437,7 +421,7 @@ test "an empty file with a byte-order mark doesn't replace a review" with scenar
     _ = ok("draw Ann")
     _ = ok("hand-back Ann 1 review.txt")
     write_file("unsaved.txt", "\u{feff}\r\n")
-    expect_stop("hand-back Ann 1 unsaved.txt", 1, "that file is empty")
+    expect_stop("hand-back Ann 1 unsaved.txt", 1, messages.empty_file)
     expect ok("feedback Bob") == "Review 1 of your work:\n    Nice loop.\n"
   })
 }
@@ -449,7 +433,7 @@ test "a UTF-16 line break, or eight zero bytes, is no work and no review" with s
     _ = ok("draw Ann")
     write_file("file", contents)
     files = every_file()
-    expect_stop("{command} {each("", "--anyway --replace")}", 1, "that file is empty")
+    expect_stop("{command} {each("", "--anyway --replace")}", 1, messages.empty_file)
     expect every_file() == files
   })
 }
@@ -474,14 +458,14 @@ test "a work or a review is refused as blank exactly when it has nothing to see"
     _ = ok("draw Ann")
     for text in ["", padding] {
       write_file("file", encoding.save(text))
-      expect_stop(command, 1, "that file is empty")
+      expect_stop(command, 1, messages.empty_file)
     }
 
     // In UTF-16, each byte of † or of ਠ is a space or a line break.
     for sign in ["?", "†", "ਠ"] {
       write_file("file", encoding.save("{padding}{sign}{padding}"))
       if command.starts_with("hand-back") and encoding is not :utf8 {
-        expect_stop(command, 1, "a review has to be plain text, in UTF-8")
+        expect_stop(command, 1, messages.not_text)
       } else {
         _ = ok("{command} --replace")
       }
@@ -510,12 +494,12 @@ test "an altered work isn't given out, and handing it in again mends it" with sc
 test "an author reads reviews without names, and the teacher with them" with scenarios {
   with_two_works(() => {
     _ = ok("draw Ann")
-    expect ok("feedback Bob") == "No review of your work has come back yet.\n"
+    expect ok("feedback Bob") == messages.no_feedback
     expect ok("reviews") == "No review has come back yet.\n"
 
     _ = ok("hand-back Ann 1 review.txt")
     expect ok("feedback Bob") == "Review 1 of your work:\n    Nice loop.\n"
-    expect ok("feedback Ann") == "No review of your work has come back yet.\n"
+    expect ok("feedback Ann") == messages.no_feedback
 
     write_file("review.txt", "Second thoughts.")
     _ = ok("hand-back --replace Ann 1 review.txt")
@@ -567,8 +551,8 @@ test "handing back the original bytes mends any damage, and other bytes take --r
     whole = ok("reviews")
     harm_review("Clear names.", harm)
     expect run_command("reviews").exit_code == 2
-    expect_stop("hand-back Cy 1 Dee.txt", 1, review_is_there)
-    expect ok("hand-back Cy 1 Cy.txt") == "Your review of copy 1 is handed back.\n"
+    expect_stop("hand-back Cy 1 Dee.txt", 1, messages.review_is_there)
+    expect ok("hand-back Cy 1 Cy.txt") == messages.handed_back
     expect ok("reviews") == whole
   })
 }
@@ -581,11 +565,11 @@ test "a dropped student can mend a review with its very bytes, and that changes 
     (whole, saved) = (ok("reviews"), read_file("box/round.json"))
     harm_review("Clear names.", harm)
     for options in ["", "--replace"] {
-      expect_stop("hand-back Cy 1 Dee.txt {options}", 1, "you've been dropped from this round")
+      expect_stop("hand-back Cy 1 Dee.txt {options}", 1, messages.dropped)
     }
 
-    expect_stop("hand-back Cy 3 Dee.txt", 1, "you haven't drawn a copy with that number")
-    expect ok("hand-back Cy 1 Cy.txt") == "Your review of copy 1 is handed back.\n"
+    expect_stop("hand-back Cy 3 Dee.txt", 1, messages.not_your_copy)
+    expect ok("hand-back Cy 1 Cy.txt") == messages.handed_back
     expect ok("reviews") == whole and read_file("box/round.json") == saved
   })
 }
@@ -597,7 +581,7 @@ test "a dropped student's signed review still takes --anyway" with scenarios {
       _ = ok(command)
     }
 
-    expect_stop("hand-back Ann 1 signed.txt", 1, signed_message)
+    expect_stop("hand-back Ann 1 signed.txt", 1, messages.signed)
     _ = ok("hand-back --anyway Ann 1 signed.txt")
   })
 }
@@ -639,7 +623,7 @@ test "the teacher sees who has done what" with scenarios {
       _ = ok("hand-back {name} {at + 3} review.txt")
     }
 
-    expect ok("status").ends_with("\nThe round is complete.\n")
+    expect ok("status").ends_with(messages.complete)
   })
 }
 
@@ -673,15 +657,11 @@ test "a dropout's reviews stand, and whoever held their work draws again" with s
   with_draws_under_way(() => {
     _ = ok("drop Ann")
     for command in ["hand-in Ann Ann.py", "draw Ann", "hand-back --replace Ann 1 Ann.py"] {
-      expect_stop(command, 1, "you've been dropped from this round")
+      expect_stop(command, 1, messages.dropped)
     }
 
     expect ok("feedback Bob").contains("Nice loop.")
-    expect_stop(
-      "hand-back Bob 2 review.txt",
-      1,
-      "that copy was canceled, since its author dropped out. Draw again",
-    )
+    expect_stop("hand-back Bob 2 review.txt", 1, messages.canceled)
 
     _ = ok("hand-in Cy Cy.py")
     expect ok("draw Bob")
@@ -690,22 +670,15 @@ test "a dropout's reviews stand, and whoever held their work draws again" with s
   })
 }
 
-fn canceled_note(number: Int) -> Text {
-  "Also, copy {number} was canceled, since its author dropped out"
-}
-
 test "a student who gets no new copy still hears that their last one was canceled" with scenarios {
-  wait_for_more =
-    "there's nothing that you can draw yet. Ask again when more work has been handed in"
-  excused = "you've been excused from reviewing"
   (steps, options, exit_code, reason): (List<Text>, Str, Int, Text) = each(
-    ([], "", 3, wait_for_more),
-    ([], "--extra", 3, wait_for_more),
-    (["drop Cy", "drop Dee"], "", 1, "no work is left that you may review. Tell your teacher"),
-    (["drop Cy", "drop Dee"], "--extra", 1, no_make_up),
-    (["excuse Ann"], "", 1, excused),
-    (["excuse Ann"], "--extra", 3, wait_for_more),
-    (["excuse Ann", "hand-in Cy Cy.py"], "", 1, "{excused}. {try_extra}"),
+    ([], "", 3, messages.not_yet),
+    ([], "--extra", 3, messages.not_yet),
+    (["drop Cy", "drop Dee"], "", 1, messages.nothing_left),
+    (["drop Cy", "drop Dee"], "--extra", 1, messages.no_make_up),
+    (["excuse Ann"], "", 1, messages.excused),
+    (["excuse Ann"], "--extra", 3, messages.not_yet),
+    (["excuse Ann", "hand-in Cy Cy.py"], "", 1, "{messages.excused}. {messages.try_extra}"),
   )
 
   with_class("Ann\nBob\nCy\nDee", () => {
@@ -716,13 +689,13 @@ test "a student who gets no new copy still hears that their last one was cancele
     for command in steps { _ = ok(command) }
     files = every_file()
     for _ in 0..2 {
-      expect_stop("draw Ann {options}", exit_code, "{reason}. {canceled_note(1)}")
+      expect_stop("draw Ann {options}", exit_code, "{reason}. {messages.canceled_note(1)}")
     }
 
     expect every_file() == files
 
     _ = ok("drop Ann")
-    expect_stop("draw Ann {options}", 1, "you've been dropped from this round")
+    expect_stop("draw Ann {options}", 1, messages.dropped)
   })
 }
 
@@ -734,7 +707,7 @@ test "a round that a dropout leaves short goes as far as it can" with scenarios 
       _ = ok("hand-back {name} {at + 1} review.txt")
     }
 
-    expect_stop("draw Ann", 1, "no work is left that you may review. Tell your teacher")
+    expect_stop("draw Ann", 1, messages.nothing_left)
     expect ok("status").ends_with("""
       The round can't be completed in full. Reviews under way: 0. Still to draw: 0.
       It ends like this:
@@ -761,7 +734,7 @@ test "excusing takes back the open draw, and leaves the student's work in" with 
       "that copy was taken back, since you've been excused from reviewing",
     )
 
-    expect_stop("draw Bob", 1, "you've been excused from reviewing")
+    expect_stop("draw Bob", 1, messages.excused)
     expect ok("feedback Bob").contains("Nice loop.")
     expect ok("status").contains("Bob      2     handed in, excused  0                1\n")
 
@@ -770,7 +743,7 @@ test "excusing takes back the open draw, and leaves the student's work in" with 
     expect ok("status").contains("2     Bob       Ann     taken back\n")
     files = every_file()
     expect_stop("excuse Bob", 1, "that student has dropped out, so they can't be excused")
-    expect_stop("excuse Zed", 1, "Zed isn't on the roster")
+    expect_stop("excuse Zed", 1, messages.unknown_name)
     expect every_file() == files
   })
 }
@@ -1086,8 +1059,10 @@ fn check_news_of_canceled(student: Size, arguments: Str) {
   } else if latest is some(at)
       and real.draws[at].progress is :canceled
       and not real.students[student].has_dropped {
-    expect result
-      == CommandResult { ..plain, stderr: "{plain.stderr.trim()}. {canceled_note(at + 1)}\n" }
+    expect result == CommandResult {
+      ..plain,
+      stderr: "{plain.stderr.trim()}. {messages.canceled_note(at + 1)}\n",
+    }
   } else {
     expect result == plain
   }
@@ -1217,9 +1192,6 @@ fn fine_reviews(pairs: [(Int, Int)]) -> List<(Int, Int, Text)> {
   pairs.map(((reviewer, author)) => (reviewer, author, returned_json("Fine.\n")))
 }
 
-const try_extra = "You can still ask for a make-up, with --extra"
-const no_make_up = "there's no make-up that you can draw now"
-
 // Fay has dropped out. Dee and Eve have reviewed each other, and every other work has two reviews.
 fn with_two_left_over(scene: fn()) {
   draws = fine_reviews([(0, 1), (0, 2), (1, 0), (1, 2), (2, 0), (2, 1), (3, 4), (4, 3)])
@@ -1229,11 +1201,7 @@ fn with_two_left_over(scene: fn()) {
 test "a student with no work left makes up a review, which counts as one of their two"
     with scenarios {
   with_two_left_over(() => {
-    expect_stop(
-      "draw Dee",
-      1,
-      "no work is left that you may review. Tell your teacher. {try_extra}",
-    )
+    expect_stop("draw Dee", 1, "{messages.nothing_left}. {messages.try_extra}")
 
     answer = "You're reviewing copy 9, which is in copy-9.py.\n"
       + "When you've written your review: swapbox --box=box hand-back Dee 9 FILE\n"
@@ -1263,7 +1231,7 @@ fn with_stalled_reviewer(scene: fn()) {
 
 test "volunteers complete a round whose stalled reviewer is excused" with scenarios {
   with_stalled_reviewer(() => {
-    expect_stop("draw --extra Ann", 1, no_make_up)
+    expect_stop("draw --extra Ann", 1, messages.no_make_up)
     expect ok("excuse Bob") == """
       Bob is excused from reviewing.
       Copy 3 is taken back: Bob's review of Cy's work.
@@ -1304,11 +1272,11 @@ test "volunteers complete a round whose stalled reviewer is excused" with scenar
       """
 
     // Only Cy's work is short now, and Bob never gets that again.
-    expect_stop("draw --extra Bob", 1, no_make_up)
+    expect_stop("draw --extra Bob", 1, messages.no_make_up)
     expect ok("what-if Cy").ends_with("can be completed. Reviews under way: 1. Still to draw: 0.\n")
     _ = ok("draw --extra Eve")
     for copy_of in ["Ann 10", "Eve 11"] { _ = ok("hand-back {copy_of} review.txt") }
-    expect ok("status").ends_with("\nThe round is complete.\n")
+    expect ok("status").ends_with(messages.complete)
   })
 }
 
@@ -1320,15 +1288,14 @@ test "an excused volunteer hears of the copy that was taken back, and can lose a
     expect answer.starts_with("Copy 3 was taken back.\nYou're reviewing copy 10,")
     expect ok("draw Bob") == answer
     expect ok("excuse Bob").contains("\nCopy 10 is taken back: Bob's review of Dee's work.\n")
-    expect_stop("draw --extra Bob", 1, no_make_up)
+    expect_stop("draw --extra Bob", 1, messages.no_make_up)
   })
 }
 
 test "a volunteer who has finished hears that their make-up was canceled" with scenarios {
   with_stalled_reviewer(() => {
     for command in ["excuse Bob", "draw --extra Ann", "drop Dee"] { _ = ok(command) }
-    all_done = "you've handed back both of your reviews, so there's nothing more to draw"
-    expect_stop("draw Ann", 1, "{all_done}. {canceled_note(10)}")
+    expect_stop("draw Ann", 1, "{messages.all_done}. {messages.canceled_note(10)}")
   })
 }
 
@@ -1338,9 +1305,9 @@ test "a volunteer waits for a work that isn't in yet" with scenarios {
       _ = ok(command)
     }
 
-    expect_stop("draw --extra Cy", 1, "hand in your own work before you draw")
+    expect_stop("draw --extra Cy", 1, messages.hand_in_first)
     expect run_command("draw --extra Ann").exit_code == 3
-    expect_stop("draw Ann", 1, "you've been excused from reviewing")
+    expect_stop("draw Ann", 1, messages.excused)
     _ = ok("hand-in Cy Cy.py")
     expect ok("draw --extra Ann").starts_with("You're reviewing copy 2,")
   })
@@ -1352,7 +1319,7 @@ test "a volunteer doesn't take the work that a classmate needs, and a dropout me
     + [(4, 1, returned_json("Name the loop variable.\n")), (4, 0, `"canceled"`)]
   with_box_before_excuses(["Ann", "Bob", "Cy", "Dee", "Eve"], "Eve", draws, () => {
     // Dee's work is the only one that's left for Bob.
-    expect_stop("draw --extra Ann", 1, no_make_up)
+    expect_stop("draw --extra Ann", 1, messages.no_make_up)
     expect ok("hand-back Eve 8 review.txt") == "Your review of copy 8 is handed back.\n"
     expect ok("feedback Bob").contains("Name the loop variable.")
   })
@@ -1360,10 +1327,9 @@ test "a volunteer doesn't take the work that a classmate needs, and a dropout me
 
 test "the teacher sees who can draw a make-up, and a refusal tells just those students"
     with scenarios {
-  all_done = "you've handed back both of your reviews, so there's nothing more to draw"
   with_stalled_reviewer(() => {
     expect ok("make-ups") == "Nobody can draw a make-up now.\n"
-    expect_stop("draw Ann", 1, all_done)
+    expect_stop("draw Ann", 1, messages.all_done)
 
     _ = ok("excuse Bob")
     expect ok("make-ups") == """
@@ -1375,9 +1341,9 @@ test "the teacher sees who can draw a make-up, and a refusal tells just those st
       """
 
     files = every_file()
-    expect_stop("draw Ann", 1, "{all_done}. {try_extra}")
-    expect_stop("draw Bob", 1, "you've been excused from reviewing. {try_extra}")
-    expect_stop("draw Cy", 1, all_done)
+    expect_stop("draw Ann", 1, "{messages.all_done}. {messages.try_extra}")
+    expect_stop("draw Bob", 1, "{messages.excused}. {messages.try_extra}")
+    expect_stop("draw Cy", 1, messages.all_done)
     expect every_file() == files
   })
 }
@@ -1449,8 +1415,8 @@ test "the teacher assigns a work, and the student collects it" with scenarios {
 
 test "the teacher is told why a pairing is refused, and nothing changes" with scenarios {
   (setup, pairing, message): (List<Text>, Str, Str) = each(
-    ([], "Zed Cy", "Zed isn't on the roster"),
-    ([], "Cy Zed", "Zed isn't on the roster"),
+    ([], "Zed Cy", messages.unknown_name),
+    ([], "Cy Zed", messages.unknown_name),
     (["drop Dee"], "dee Cy", "Dee has been dropped from this round"),
     (["drop Dee"], "Cy dee", "Dee has been dropped from this round"),
     ([], "Fay Dee", "Fay hasn't handed in yet"),
@@ -1510,11 +1476,7 @@ test "a student with no work left isn't told of a dropout that never happened" w
   draws = fine_reviews([(0, 1), (0, 2), (1, 0), (1, 2), (2, 0), (2, 1), (3, 4)])
   with_box_before_excuses(["Ann", "Bob", "Cy", "Dee", "Eve"], "", draws, () => {
     _ = ok("excuse Eve")
-    expect_stop(
-      "draw Dee",
-      1,
-      "no work is left that you may review. Tell your teacher. {try_extra}",
-    )
+    expect_stop("draw Dee", 1, "{messages.nothing_left}. {messages.try_extra}")
   })
 }
 
@@ -1625,12 +1587,12 @@ test "slips are stopped in an older box, and the options let them through" with 
     write_file("signed.py", "# by Ann\nprint(1)\n")
     write_file("clean.py", "print(1)\n")
     write_file("new.txt", "The loop is off by one.\n")
-    expect_stop("hand-in Ann signed.py", 1, signed_message)
-    expect ok("hand-in Ann clean.py") == "Your work is handed in.\n"
-    expect_stop("hand-in Eve clean.py", 1, work_is_there)
+    expect_stop("hand-in Ann signed.py", 1, messages.signed)
+    expect ok("hand-in Ann clean.py") == messages.handed_in
+    expect_stop("hand-in Eve clean.py", 1, messages.work_is_there)
     expect ok("hand-in --replace --anyway Ann signed.py")
       == "Your work is handed in, in place of the earlier one.\n"
-    expect_stop("hand-back Bob 1 new.txt", 1, review_is_there)
+    expect_stop("hand-back Bob 1 new.txt", 1, messages.review_is_there)
     expect ok("hand-back --replace Bob 1 new.txt")
       == "Your review of copy 1 is handed back, in place of the earlier one.\n"
   })
