@@ -1,5 +1,4 @@
 // These tests run the real main on a simulated machine.
-import json
 import shlex
 import server/scenarios {
   CommandResult, check_all_or_nothing, check_concurrent, main_host, read_file, remove_file,
@@ -8,10 +7,12 @@ import server/scenarios {
 import ./privacy
 import ./saving { Encoding }
 import ./tests/classes {
-  with_class, with_draws_under_way, with_one_review_back, with_three_reviews, with_two_works,
+  hand_in, with_class, with_draws_under_way, with_one_review_back, with_three_reviews,
+  with_two_works,
 }
 import ./tests/helpers {
-  Harm, every_file, expect_stop, harm_review, listing_of, observe, ok, saved_round, stored_at,
+  Harm, every_file, expect_no_change, expect_refusal, expect_stop, harm_review, listing_of, observe,
+  ok, ok_all, save_round, saved_round, stored_at,
 }
 import ./tests/messages
 
@@ -27,9 +28,8 @@ test "a round is opened once, and opening it again changes nothing" with scenari
     _ = ok("open roster")
 
     write_file("other", "Ann\nBob\nCy\nDee\n")
-    expect_stop(
+    expect_refusal(
       "open other",
-      1,
       "this box already has a round with another roster. Use a new folder",
     )
     expect read_file("box/round.json") == saved
@@ -45,12 +45,12 @@ test "last week's round doesn't pass for a new one" with scenarios {
   )
 
   with_class("Ann, Bob\nCy\nDee", () => {
-    for command in steps { _ = ok(command) }
-    files = every_file()
-    expect ok("open roster")
-      == "This round was already open, for 4 students in 3 teams. Works handed in: {works}.\n"
-        + "For a new round, use a new folder.\n"
-    expect every_file() == files
+    ok_all(steps)
+    expect_no_change(() => {
+      expect ok("open roster")
+        == "This round was already open, for 4 students in 3 teams. Works handed in: {works}.\n"
+          + "For a new round, use a new folder.\n"
+    })
   })
 }
 
@@ -91,15 +91,15 @@ test "the box has to be named" with scenarios {
 test "work is handed in under a roster name, in any case" with scenarios {
   with_class("Ann\nBob\nCy", () => {
     expect ok("hand-in ann Ann.py") == messages.handed_in
-    expect read_file("box/files/{box.digest_of("print(0)\n")}") == "print(0)\n"
+    expect read_file(stored_at("print(0)\n")) == "print(0)\n"
 
     write_file("signed.py", "# by Ann\n")
-    expect_stop("hand-in Ann signed.py", 1, "{messages.signed}. Also, {messages.work_is_there}")
+    expect_refusal("hand-in Ann signed.py", "{messages.signed}. Also, {messages.work_is_there}")
 
     write_file("blank.py", " \n")
-    expect_stop("hand-in Ann blank.py", 1, messages.empty_file)
-    expect_stop("hand-in Zed Bob.py", 1, messages.unknown_name)
-    expect read_file("box/files/{box.digest_of("print(1)\n")}") is none
+    expect_refusal("hand-in Ann blank.py", messages.empty_file)
+    expect_refusal("hand-in Zed Bob.py", messages.unknown_name)
+    expect read_file(stored_at("print(1)\n")) is none
     expect_stop("hand-in Ann lost.py", 2, `"lost.py": no such file or folder`)
     expect_stop("--box . hand-in Ann Ann.py", 2, "no round has been opened in this box")
     expect read_file("lock") is none
@@ -110,7 +110,7 @@ test "a student who signs with an ID, or in Devanagari, is stopped too" with sce
   name = each("s1042", "20271042", "राम")
   with_class("{name}\nBob\nCy", () => {
     write_file("signed.py", "# by {name}\n")
-    expect_stop("hand-in {name} signed.py", 1, messages.signed)
+    expect_refusal("hand-in {name} signed.py", messages.signed)
   })
 }
 
@@ -126,9 +126,7 @@ test "a name is noticed in UTF-16, in Latin-1, in a notebook and in a Chinese se
 
   with_class("{name}\nBob\nCy", () => {
     write_file("signed", encoding.save(text))
-    files = every_file()
-    expect_stop("hand-in '{name}' signed", 1, messages.signed)
-    expect every_file() == files
+    expect_refusal("hand-in '{name}' signed", messages.signed)
     expect ok("hand-in --anyway '{name}' signed") == messages.handed_in
   })
 }
@@ -172,9 +170,7 @@ test "a name that's an ordinary word is let through by --anyway, each time" with
     _ = ok("draw Ann")
     write_file("file", "(cx, cy) = ann.center()\n")
     for _ in 0..2 {
-      files = every_file()
-      expect_stop(command, 1, messages.signed)
-      expect every_file() == files
+      expect_refusal(command, messages.signed)
       expect ok("{command} --anyway") == answer
     }
   })
@@ -182,7 +178,7 @@ test "a name that's an ordinary word is let through by --anyway, each time" with
 
 test "a draw gives an anonymous copy, and the same one until it's reviewed" with scenarios {
   with_two_works(() => {
-    expect_stop("draw Cy", 1, messages.hand_in_first)
+    expect_refusal("draw Cy", messages.hand_in_first)
     first = ok("draw Ann")
     expect first
       == "You're reviewing copy 1, which is in copy-1.py.\n"
@@ -240,16 +236,6 @@ test "the command that a draw suggests hands back that copy, whatever the box an
   })
 }
 
-test "a name in place of an extension isn't passed on" with scenarios {
-  with_class("Ann Lee\nBob\nCy", () => {
-    write_file("homework.AnnLee", "print(0)\n")
-    _ = ok("hand-in 'Ann Lee' homework.AnnLee")
-    _ = ok("hand-in Bob Bob.py")
-    expect ok("draw Bob").starts_with("You're reviewing copy 1, which is in copy-1.\n")
-    expect read_file("copy-1") == "print(0)\n"
-  })
-}
-
 // Hands in a file under that name, and checks the name of the copy that a classmate draws.
 fn expect_copy_name(author: Str, file_name: Str, copy_name: Str) {
   with_class("{author}\nBob\nCy", () => {
@@ -259,6 +245,10 @@ fn expect_copy_name(author: Str, file_name: Str, copy_name: Str) {
     expect ok("draw Bob").starts_with("You're reviewing copy 1, which is in {copy_name}.\n")
     expect read_file(copy_name) == "print(0)\n"
   })
+}
+
+test "a name in place of an extension isn't passed on" with scenarios {
+  expect_copy_name("Ann Lee", "homework.AnnLee", "copy-1")
 }
 
 test "words of the author's own aren't passed on as an extension" with scenarios {
@@ -294,9 +284,8 @@ test "notes in a copy aren't overwritten" with scenarios {
   with_two_works(() => {
     _ = ok("draw Ann")
     write_file("copy-1.py", "print(1)  # why?\n")
-    expect_stop(
+    expect_refusal(
       "draw Ann",
-      1,
       "your draw stands, but a different copy-1.py is already there. Move it, and draw again",
     )
     expect read_file("copy-1.py") == "print(1)  # why?\n"
@@ -306,10 +295,10 @@ test "notes in a copy aren't overwritten" with scenarios {
 test "a review has to be text, and for one's own copy" with scenarios {
   with_two_works(() => {
     _ = ok("draw Ann")
-    expect_stop("hand-back Bob 1 review.txt", 1, messages.not_your_copy)
+    expect_refusal("hand-back Bob 1 review.txt", messages.not_your_copy)
     expect run_command("hand-back Ann 0 review.txt").exit_code == 2
     write_file("review.doc", [0xd0, 0xcf])
-    expect_stop("hand-back Ann 1 review.doc", 1, messages.not_text)
+    expect_refusal("hand-back Ann 1 review.doc", messages.not_text)
   })
 }
 
@@ -365,9 +354,7 @@ test "each slip needs its own option, and a refusal keeps nothing" with scenario
       expect ok("{command} file {options}") == "{done}{ending}.\n"
       expect (read_file("box/round.json") else "").contains(box.digest_of(text))
     } else {
-      files = every_file()
-      expect_stop("{command} file {options}", 1, objections.join(". Also, "))
-      expect every_file() == files
+      expect_refusal("{command} file {options}", objections.join(". Also, "))
     }
   })
 }
@@ -386,7 +373,7 @@ test "any other refusal comes first, and no option overrides it" with scenarios 
     write_file("signed", "by Ann, Bob, Cy and Zed\n")
     write_file("binary", concat(["by Ann ", [0xff]]))
     write_file("blank", "\n")
-    for command in [
+    ok_all([
       "hand-in Ann Ann.py",
       "hand-in Bob Bob.py",
       "draw Ann",
@@ -394,11 +381,8 @@ test "any other refusal comes first, and no option overrides it" with scenarios 
       "hand-in Cy Cy.py",
       "draw Ann",
       "drop Cy",
-    ] {
-      _ = ok(command)
-    }
+    ])
 
-    files = every_file()
     for (command, message) in [
       ("hand-in Zed signed", messages.unknown_name),
       ("hand-in Cy signed", messages.dropped),
@@ -409,10 +393,8 @@ test "any other refusal comes first, and no option overrides it" with scenarios 
       ("hand-back Ann 1 binary", messages.not_text),
       ("hand-back Ann 1 blank", messages.empty_file),
     ] {
-      expect_stop("{command} {options}", 1, message)
+      expect_refusal("{command} {options}", message)
     }
-
-    expect every_file() == files
   })
 }
 
@@ -421,7 +403,7 @@ test "an empty file with a byte-order mark doesn't replace a review" with scenar
     _ = ok("draw Ann")
     _ = ok("hand-back Ann 1 review.txt")
     write_file("unsaved.txt", "\u{feff}\r\n")
-    expect_stop("hand-back Ann 1 unsaved.txt", 1, messages.empty_file)
+    expect_refusal("hand-back Ann 1 unsaved.txt", messages.empty_file)
     expect ok("feedback Bob") == "Review 1 of your work:\n    Nice loop.\n"
   })
 }
@@ -432,9 +414,7 @@ test "a UTF-16 line break, or eight zero bytes, is no work and no review" with s
   with_two_works(() => {
     _ = ok("draw Ann")
     write_file("file", contents)
-    files = every_file()
-    expect_stop("{command} {each("", "--anyway --replace")}", 1, messages.empty_file)
-    expect every_file() == files
+    expect_refusal("{command} {each("", "--anyway --replace")}", messages.empty_file)
   })
 }
 
@@ -458,14 +438,14 @@ test "a work or a review is refused as blank exactly when it has nothing to see"
     _ = ok("draw Ann")
     for text in ["", padding] {
       write_file("file", encoding.save(text))
-      expect_stop(command, 1, messages.empty_file)
+      expect_refusal(command, messages.empty_file)
     }
 
     // In UTF-16, each byte of † or of ਠ is a space or a line break.
     for sign in ["?", "†", "ਠ"] {
       write_file("file", encoding.save("{padding}{sign}{padding}"))
       if command.starts_with("hand-back") and encoding is not :utf8 {
-        expect_stop(command, 1, messages.not_text)
+        expect_refusal(command, messages.not_text)
       } else {
         _ = ok("{command} --replace")
       }
@@ -483,9 +463,9 @@ test "bytes that are no character in UTF-8 or UTF-16 don't make a work blank" wi
 
 test "an altered work isn't given out, and handing it in again mends it" with scenarios {
   with_two_works(() => {
-    stored = "files/{box.digest_of("print(1)\n")}"
-    write_file("box/{stored}", "print(7)\n")
-    expect_stop("draw Ann", 2, "the box is damaged: {stored} has been altered")
+    stored = stored_at("print(1)\n")
+    write_file(stored, "print(7)\n")
+    expect_stop("draw Ann", 2, "the box is damaged: {stored.trim_prefix("box/")} has been altered")
     _ = ok("hand-in Bob Bob.py")
     expect ok("draw Ann").contains("copy 1,")
   })
@@ -551,7 +531,7 @@ test "handing back the original bytes mends any damage, and other bytes take --r
     whole = ok("reviews")
     harm_review("Clear names.", harm)
     expect run_command("reviews").exit_code == 2
-    expect_stop("hand-back Cy 1 Dee.txt", 1, messages.review_is_there)
+    expect_refusal("hand-back Cy 1 Dee.txt", messages.review_is_there)
     expect ok("hand-back Cy 1 Cy.txt") == messages.handed_back
     expect ok("reviews") == whole
   })
@@ -565,10 +545,10 @@ test "a dropped student can mend a review with its very bytes, and that changes 
     (whole, saved) = (ok("reviews"), read_file("box/round.json"))
     harm_review("Clear names.", harm)
     for options in ["", "--replace"] {
-      expect_stop("hand-back Cy 1 Dee.txt {options}", 1, messages.dropped)
+      expect_refusal("hand-back Cy 1 Dee.txt {options}", messages.dropped)
     }
 
-    expect_stop("hand-back Cy 3 Dee.txt", 1, messages.not_your_copy)
+    expect_refusal("hand-back Cy 3 Dee.txt", messages.not_your_copy)
     expect ok("hand-back Cy 1 Cy.txt") == messages.handed_back
     expect ok("reviews") == whole and read_file("box/round.json") == saved
   })
@@ -577,11 +557,9 @@ test "a dropped student can mend a review with its very bytes, and that changes 
 test "a dropped student's signed review still takes --anyway" with scenarios {
   with_two_works(() => {
     write_file("signed.txt", "Nice loop.\n-- Ann\n")
-    for command in ["draw Ann", "hand-back --anyway Ann 1 signed.txt", "drop Ann"] {
-      _ = ok(command)
-    }
+    ok_all(["draw Ann", "hand-back --anyway Ann 1 signed.txt", "drop Ann"])
 
-    expect_stop("hand-back Ann 1 signed.txt", 1, messages.signed)
+    expect_refusal("hand-back Ann 1 signed.txt", messages.signed)
     _ = ok("hand-back --anyway Ann 1 signed.txt")
   })
 }
@@ -657,11 +635,11 @@ test "a dropout's reviews stand, and whoever held their work draws again" with s
   with_draws_under_way(() => {
     _ = ok("drop Ann")
     for command in ["hand-in Ann Ann.py", "draw Ann", "hand-back --replace Ann 1 Ann.py"] {
-      expect_stop(command, 1, messages.dropped)
+      expect_refusal(command, messages.dropped)
     }
 
     expect ok("feedback Bob").contains("Nice loop.")
-    expect_stop("hand-back Bob 2 review.txt", 1, messages.canceled)
+    expect_refusal("hand-back Bob 2 review.txt", messages.canceled)
 
     _ = ok("hand-in Cy Cy.py")
     expect ok("draw Bob")
@@ -682,20 +660,18 @@ test "a student who gets no new copy still hears that their last one was cancele
   )
 
   with_class("Ann\nBob\nCy\nDee", () => {
-    for command in ["hand-in Ann Ann.py", "hand-in Bob Bob.py", "draw Ann", "drop Bob"] {
-      _ = ok(command)
-    }
+    hand_in(["Ann", "Bob"])
+    ok_all(["draw Ann", "drop Bob"])
 
-    for command in steps { _ = ok(command) }
-    files = every_file()
-    for _ in 0..2 {
-      expect_stop("draw Ann {options}", exit_code, "{reason}. {messages.canceled_note(1)}")
-    }
-
-    expect every_file() == files
+    ok_all(steps)
+    expect_no_change(() => {
+      for _ in 0..2 {
+        expect_stop("draw Ann {options}", exit_code, "{reason}. {messages.canceled_note(1)}")
+      }
+    })
 
     _ = ok("drop Ann")
-    expect_stop("draw Ann {options}", 1, messages.dropped)
+    expect_refusal("draw Ann {options}", messages.dropped)
   })
 }
 
@@ -707,7 +683,7 @@ test "a round that a dropout leaves short goes as far as it can" with scenarios 
       _ = ok("hand-back {name} {at + 1} review.txt")
     }
 
-    expect_stop("draw Ann", 1, messages.nothing_left)
+    expect_refusal("draw Ann", messages.nothing_left)
     expect ok("status").ends_with("""
       The round can't be completed in full. Reviews under way: 0. Still to draw: 0.
       It ends like this:
@@ -728,23 +704,20 @@ test "excusing takes back the open draw, and leaves the student's work in" with 
     )
 
     expect ok("excuse Bob").starts_with("Bob is excused from reviewing.\n{outlook}")
-    expect_stop(
+    expect_refusal(
       "hand-back Bob 2 review.txt",
-      1,
       "that copy was taken back, since you've been excused from reviewing",
     )
 
-    expect_stop("draw Bob", 1, messages.excused)
+    expect_refusal("draw Bob", messages.excused)
     expect ok("feedback Bob").contains("Nice loop.")
     expect ok("status").contains("Bob      2     handed in, excused  0                1\n")
 
     _ = ok("drop Bob")
     expect ok("status").contains("Bob      2     dropped out  0")
     expect ok("status").contains("2     Bob       Ann     taken back\n")
-    files = every_file()
-    expect_stop("excuse Bob", 1, "that student has dropped out, so they can't be excused")
-    expect_stop("excuse Zed", 1, messages.unknown_name)
-    expect every_file() == files
+    expect_refusal("excuse Bob", "that student has dropped out, so they can't be excused")
+    expect_refusal("excuse Zed", messages.unknown_name)
   })
 }
 
@@ -862,17 +835,15 @@ test "a change gives up after 30 seconds without the lock, and leaves the box al
 
   with_draws_under_way(() => {
     _ = ok("hand-in Cy Cy.py")
-    files = every_file()
-    with_lock_held(() => {
+    expect_no_change(() => with_lock_held(() => {
       process = start_command(command)
       wait(29s)
       expect process.exit_code() is none
       expect process.wait_for_exit(2s) == 3
       expect process.stdout() == ""
       expect process.stderr() == "swapbox: another run has kept the box locked for 30s. Try again\n"
-    })
+    }))
 
-    expect every_file() == files
     _ = ok(command)
   })
 }
@@ -894,14 +865,12 @@ test "a change goes ahead if the lock is released in time" with scenarios {
 test "a command that only reads doesn't wait for the lock, and writes nothing" with scenarios {
   command = each("feedback Bob", "status", "reviews", "what-if", "what-if Ann", "make-ups")
   with_draws_under_way(() => {
-    (output, files) = (ok(command), every_file())
-    with_lock_held(() => {
+    output = ok(command)
+    expect_no_change(() => with_lock_held(() => {
       process = start_command(command)
       expect process.wait_for_exit(1s) == 0
       expect process.stdout() == output
-    })
-
-    expect every_file() == files
+    }))
   })
 }
 
@@ -927,7 +896,7 @@ fn recast_classmates(student: Size, shift: Size) {
     (draw.reviewer, draw.author) = (actor_for[draw.reviewer], actor_for[draw.author])
   }
 
-  write_file("box/round.json", json.encode(recast))
+  save_round(recast)
 }
 
 // Runs a student's command with the classmates recast, and then for real. They mustn't be able to
@@ -936,7 +905,7 @@ fn run_both_ways(student: Size, shift: Size, arguments: Str) -> CommandResult {
   real = saved_round()
   recast_classmates(student, shift)
   (recast_result, recast_copies) = observe(arguments)
-  write_file("box/round.json", json.encode(real))
+  save_round(real)
   (result, copies) = observe(arguments)
 
   expect result == recast_result
@@ -1046,12 +1015,12 @@ fn check_news_of_canceled(student: Size, arguments: Str) {
     if draw.progress is :canceled { draw.progress = :taken_back }
   }
 
-  write_file("box/round.json", json.encode(twin))
+  save_round(twin)
   plain = observe(arguments).0
   expect not plain.stderr.contains("canceled")
-  write_file("box/round.json", json.encode(real))
+  save_round(real)
   result = observe(arguments).0
-  write_file("box/round.json", json.encode(real))
+  save_round(real)
 
   latest = real.draws.find_last_where(draw => draw.reviewer == student)
   if plain.exit_code == 0 {
@@ -1078,7 +1047,7 @@ test "whatever has happened, a refusal tells of a copy exactly when the latest o
   set_time_limit(120s)
   names = ["Ann", "Bob", "Cy", "Dee", "Eve"]
   with_class(names.join("\n"), () => {
-    for name in names[..2] { _ = ok("hand-in {name} {name}.py") }
+    hand_in(names[..2])
     for (student, sequel) in turns {
       name = names[student]
       _ = run_command("hand-in {name} {name}.py")
@@ -1120,7 +1089,7 @@ type Damage = own_work | teammate | same_work_twice | fourth_draw | no_such_stud
 test "a saved round that breaks a rule is refused, without saying whose draw it is" with scenarios {
   damage = each(Damage.all)
   with_draws_under_way(() => {
-    for name in ["Cy", "Dee", "Eve"] { _ = ok("hand-in {name} {name}.py") }
+    hand_in(["Cy", "Dee", "Eve"])
     var saved = saved_round()
     reviewed = saved.draws[0]  // by Ann, of Bob's work
     match damage {
@@ -1134,16 +1103,15 @@ test "a saved round that breaks a rule is refused, without saying whose draw it 
       :not_handed_in => saved.students[1].work = none
     }
 
-    write_file("box/round.json", json.encode(saved))
-    files = every_file()
-    for command in ["draw Cy", "hand-back Bob 2 review.txt", "feedback Bob", "open roster"] {
-      result = run_command(command)
-      expect (result.exit_code, result.stdout) == (2, "")
-      expect result.stderr.starts_with("swapbox: the box is damaged: round.json: breaks a rule")
-      expect not saved.students.any(student => result.stderr.contains(student.name))
-    }
-
-    expect every_file() == files
+    save_round(saved)
+    expect_no_change(() => {
+      for command in ["draw Cy", "hand-back Bob 2 review.txt", "feedback Bob", "open roster"] {
+        result = run_command(command)
+        expect (result.exit_code, result.stdout) == (2, "")
+        expect result.stderr.starts_with("swapbox: the box is damaged: round.json: breaks a rule")
+        expect not saved.students.any(student => result.stderr.contains(student.name))
+      }
+    })
   })
 }
 
@@ -1294,20 +1262,18 @@ test "an excused volunteer hears of the copy that was taken back, and can lose a
 
 test "a volunteer who has finished hears that their make-up was canceled" with scenarios {
   with_stalled_reviewer(() => {
-    for command in ["excuse Bob", "draw --extra Ann", "drop Dee"] { _ = ok(command) }
+    ok_all(["excuse Bob", "draw --extra Ann", "drop Dee"])
     expect_stop("draw Ann", 1, "{messages.all_done}. {messages.canceled_note(10)}")
   })
 }
 
 test "a volunteer waits for a work that isn't in yet" with scenarios {
   with_two_works(() => {
-    for command in ["draw Ann", "hand-back Ann 1 review.txt", "excuse Ann", "excuse Cy"] {
-      _ = ok(command)
-    }
+    ok_all(["draw Ann", "hand-back Ann 1 review.txt", "excuse Ann", "excuse Cy"])
 
-    expect_stop("draw --extra Cy", 1, messages.hand_in_first)
+    expect_refusal("draw --extra Cy", messages.hand_in_first)
     expect run_command("draw --extra Ann").exit_code == 3
-    expect_stop("draw Ann", 1, messages.excused)
+    expect_refusal("draw Ann", messages.excused)
     _ = ok("hand-in Cy Cy.py")
     expect ok("draw --extra Ann").starts_with("You're reviewing copy 2,")
   })
@@ -1382,13 +1348,11 @@ test "the teacher assigns a work, and the student collects it" with scenarios {
     line = "Copy 2 is assigned: Ann's review of Cy's work.\n"
     expect observe("assign ann CY") == (CommandResult { exit_code: 0, stdout: line }, [])
 
-    files = every_file()
-    expect ok("assign Ann Cy") == line
-    expect_stop("assign Ann Dee", 1, "Ann is still reviewing copy 2")
-    expect_stop("assign Dee Cy", 1, "Cy's work has been drawn twice already")
-    expect_stop("assign Bob Ann", 1, "Bob and Ann are teammates")
-    expect_stop("assign Dee Fay", 1, "Fay hasn't handed in yet")
-    expect every_file() == files
+    expect_no_change(() => { expect ok("assign Ann Cy") == line })
+    expect_refusal("assign Ann Dee", "Ann is still reviewing copy 2")
+    expect_refusal("assign Dee Cy", "Cy's work has been drawn twice already")
+    expect_refusal("assign Bob Ann", "Bob and Ann are teammates")
+    expect_refusal("assign Dee Fay", "Fay hasn't handed in yet")
     expect ok("status") == """
       Student  Team  Work        Reviews written  Reviews received
       Ann      1     handed in   0                0
@@ -1431,23 +1395,18 @@ test "the teacher is told why a pairing is refused, and nothing changes" with sc
   )
 
   with_one_review_back(() => {
-    for command in setup { _ = ok(command) }
-    files = every_file()
-    expect_stop("assign {pairing}", 1, message)
-    expect every_file() == files
+    ok_all(setup)
+    expect_refusal("assign {pairing}", message)
   })
 }
 
 test "a pairing that would leave a classmate without a work is refused" with scenarios {
   with_class("Ann, Bob\nCy\nDee", () => {
-    for name in ["Cy", "Dee"] { _ = ok("hand-in {name} {name}.py") }
-    files = every_file()
-    expect_stop(
+    hand_in(["Cy", "Dee"])
+    expect_refusal(
       "assign Cy Dee",
-      1,
       "that pairing would make the round impossible to complete. Choose another reviewer or work",
     )
-    expect every_file() == files
   })
 }
 
@@ -1507,9 +1466,7 @@ test "assigning never starts a make-up, but prints the line of one that's open" 
 test "a student can't tell an assigned copy from one that they drew" with scenarios {
   (option, has_lost_one) = (each("", "--extra"), each(false, true))
   with_one_review_back(() => {
-    if has_lost_one {
-      for command in ["assign Ann Dee", "drop Dee"] { _ = ok(command) }
-    }
+    if has_lost_one { ok_all(["assign Ann Dee", "drop Dee"]) }
 
     before = saved_round()
     drawn = observe("draw Ann {option}")
@@ -1517,7 +1474,7 @@ test "a student can't tell an assigned copy from one that they drew" with scenar
     files = every_file()
     author = saved_round().draws[before.draws.size].author
 
-    write_file("box/round.json", json.encode(before))
+    save_round(before)
     _ = ok("assign Ann {before.students[author].name}")
     expect every_file() == files
     expect observe("draw Ann {option}") == drawn

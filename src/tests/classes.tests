@@ -2,7 +2,7 @@
 import server/scenarios { remove_file, write_file }
 import ../main { with_machine }
 import ../roster
-import ./helpers { ok }
+import ./helpers { ok, ok_all }
 
 // Opens a round, and gives each student a file of work, such as Ann.py.
 pub fn with_class(roster_text: Str, scene: fn()) {
@@ -14,11 +14,13 @@ pub fn with_class(roster_text: Str, scene: fn()) {
   })
 }
 
+// Each of these students hands in the file that `with_class` gave them.
+pub fn hand_in(names: [Str]) { ok_all(names.map(name => "hand-in {name} {name}.py")) }
+
 // Ann and Bob have handed in, so each can only draw the other's work. Cy hasn't.
 pub fn with_two_works(scene: fn()) {
   with_class("Ann\nBob\nCy", () => {
-    _ = ok("hand-in Ann Ann.py")
-    _ = ok("hand-in Bob Bob.py")
+    hand_in(["Ann", "Bob"])
     write_file("review.txt", "Nice loop.\n")
     scene()
   })
@@ -28,11 +30,8 @@ pub fn with_two_works(scene: fn()) {
 pub fn with_draws_under_way(scene: fn()) {
   with_class("Ann\nBob\nCy\nDee\nEve", () => {
     write_file("review.txt", "Nice loop.\n")
-    for command in ["hand-in Ann Ann.py", "hand-in Bob Bob.py", "draw Ann", "draw Bob"] {
-      _ = ok(command)
-    }
-
-    _ = ok("hand-back Ann 1 review.txt")
+    hand_in(["Ann", "Bob"])
+    ok_all(["draw Ann", "draw Bob", "hand-back Ann 1 review.txt"])
     scene()
   })
 }
@@ -41,10 +40,10 @@ pub fn with_draws_under_way(scene: fn()) {
 pub fn with_one_review_back(scene: fn()) {
   with_class("Ann, Bob\nCy\nDee\nEve\nFay", () => {
     write_file("review.txt", "Short and clear.\n")
-    for name in ["Bob", "Cy"] { _ = ok("hand-in {name} {name}.py") }
-    for command in ["draw Bob", "hand-back Bob 1 review.txt"] { _ = ok(command) }
+    hand_in(["Bob", "Cy"])
+    ok_all(["draw Bob", "hand-back Bob 1 review.txt"])
     remove_file("copy-1.py")
-    for name in ["Ann", "Dee", "Eve"] { _ = ok("hand-in {name} {name}.py") }
+    hand_in(["Ann", "Dee", "Eve"])
     scene()
   })
 }
@@ -52,9 +51,9 @@ pub fn with_one_review_back(scene: fn()) {
 // Ann's work is reviewed in copies 1 and 3, by Cy and Dee. Copy 2 is her review of Cy's.
 pub fn with_three_reviews(texts: [Text], scene: fn()) {
   with_class("Ann, Bob\nCy\nDee", () => {
-    for name in ["Ann", "Cy"] { _ = ok("hand-in {name} {name}.py") }
+    hand_in(["Ann", "Cy"])
     for at, reviewer in ["Cy", "Ann", "Dee"] {
-      _ = ok("hand-in {reviewer} {reviewer}.py")
+      hand_in([reviewer])
       _ = ok("draw {reviewer}")
       write_file("{reviewer}.txt", texts[at])
       _ = ok("hand-back {reviewer} {at + 1} {reviewer}.txt")

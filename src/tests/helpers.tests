@@ -2,7 +2,10 @@
 import file_details
 import io
 import json { Json }
-import server/scenarios { CommandResult, main_host, read_file, remove_file, run_command }
+import system
+import server/scenarios {
+  CommandResult, main_host, read_file, remove_file, run_command, write_file,
+}
 import ../box
 import ../round { Draw, Student }
 
@@ -13,8 +16,23 @@ pub fn ok(arguments: Str) -> Text {
   result.stdout
 }
 
+pub fn ok_all(commands: [Text]) {
+  for command in commands { _ = ok(command) }
+}
+
 pub fn expect_stop(arguments: Str, exit_code: Int, message: Str) {
   expect run_command(arguments) == CommandResult { exit_code, stderr: "swapbox: {message}\n" }
+}
+
+// Runs a command that has to be refused, and leave every file as it was.
+pub fn expect_refusal(arguments: Str, message: Str) {
+  expect_no_change(() => expect_stop(arguments, 1, message))
+}
+
+pub fn expect_no_change(scene: fn()) {
+  files = every_file()
+  scene()
+  expect every_file() == files
 }
 
 pub fn every_file() -> Map<Text, List<u8>> { main_host().edit_disk(disk => copy disk.files) }
@@ -31,6 +49,7 @@ pub fn observe(arguments: Str) -> (CommandResult, List<(Text, List<u8>)>) {
   (result, copies)
 }
 
+// Where the box keeps a work or a review.
 pub fn stored_at(text: Str) -> Text { "box/files/{box.digest_of(text)}" }
 
 // round.json, in a form that a test can edit.
@@ -38,10 +57,12 @@ pub data SavedRound is Json { students: List<Student>, draws: List<Draw>, seed: 
 
 pub fn saved_round() -> SavedRound { json.decode<SavedRound>(read_file("box/round.json") else "") }
 
+pub fn save_round(saved: SavedRound) { write_file("box/round.json", json.encode(saved)) }
+
 pub type Harm = removed | altered | emptied | no_permission | folder_instead | broken_link
 
 pub fn harm_review(text: Str, harm: Harm) {
-  path: Path = "box/files/{box.digest_of(text)}"
+  path = system.any_path(stored_at(text))
   main_host().run_function(() => {
     if harm is :removed | :folder_instead | :broken_link { io.remove(path) }
     match harm {
