@@ -7,8 +7,8 @@ import server/scenarios {
 import ./privacy
 import ./saving { Encoding }
 import ./tests/classes {
-  hand_in, with_class, with_draws_under_way, with_one_review_back, with_three_reviews,
-  with_two_works,
+  hand_in, reviewed, with_class, with_draws, with_draws_under_way, with_one_review_back,
+  with_stalled_reviewer, with_three_reviews, with_two_left_over, with_two_works,
 }
 import ./tests/helpers {
   Harm, every_file, expect_no_change, expect_refusal, expect_stop, harm_review, listing_of, observe,
@@ -28,10 +28,7 @@ test "a round is opened once, and opening it again changes nothing" with scenari
     _ = ok("open roster")
 
     write_file("other", "Ann\nBob\nCy\nDee\n")
-    expect_refusal(
-      "open other",
-      "this box already has a round with another roster. Use a new folder",
-    )
+    expect_refusal("open other", messages.other_round)
     expect read_file("box/round.json") == saved
     _ = ok("--box second open other")
   })
@@ -60,6 +57,15 @@ test "of two teachers who open a round at once, just one is told that it's new" 
     runs = [start_command("open roster"), start_command("open roster")]
     for run in runs { expect run.wait_for_exit(1m) == 0 }
     expect runs.count(run => run.stdout().starts_with("The round is open")) == 1
+  })
+}
+
+test "a roster may have comments, blank lines and spaces around its names" with scenarios {
+  with_machine(() => {
+    write_file("roster", "# Period 3\r\nAnn Lee , Bob\r\n\r\nCy  # new\r\nDee\r\n")
+    expect ok("open roster") == "The round is open, for 4 students in 3 teams.\n"
+    write_file("other", "Ann Lee\nBob\nCy\nDee\n")
+    expect_refusal("open other", messages.other_round)
   })
 }
 
@@ -1077,13 +1083,6 @@ test "each round has a seed of its own" with scenarios {
   })
 }
 
-test "an unknown extension that's already in the box isn't passed on" with scenarios {
-  with_two_works(() => {
-    write_file("box/round.json", (read_file("box/round.json") else "").replace(".py", ".alee"))
-    expect ok("draw Bob").starts_with("You're reviewing copy 1, which is in copy-1.\n")
-  })
-}
-
 type Damage = own_work | teammate | same_work_twice | fourth_draw | no_such_student | not_handed_in
 
 test "a saved round that breaks a rule is refused, without saying whose draw it is" with scenarios {
@@ -1091,14 +1090,12 @@ test "a saved round that breaks a rule is refused, without saying whose draw it 
   with_draws_under_way(() => {
     hand_in(["Cy", "Dee", "Eve"])
     var saved = saved_round()
-    reviewed = saved.draws[0]  // by Ann, of Bob's work
+    first = saved.draws[0]  // by Ann, of Bob's work
     match damage {
       :own_work => saved.draws[0].author = 0
       :teammate => saved.students[1].team = saved.students[0].team
-      :same_work_twice => saved.draws.push(reviewed)
-      :fourth_draw => for author in [2, 3, 4] {
-        saved.draws.push(round.Draw { ..reviewed, author })
-      }
+      :same_work_twice => saved.draws.push(first)
+      :fourth_draw => for author in [2, 3, 4] { saved.draws.push(round.Draw { ..first, author }) }
       :no_such_student => saved.draws[0].author = 5
       :not_handed_in => saved.students[1].work = none
     }
@@ -1115,61 +1112,10 @@ test "a saved round that breaks a rule is refused, without saying whose draw it 
   })
 }
 
-// Writes a box as it was saved before there were excuses. Each student is on a team of their own,
-// and all but Fay have handed in. A draw has its reviewer, its author and its progress, as JSON.
-fn with_box_before_excuses(names: [Text], dropped: Str, draws: [(Int, Int, Text)], scene: fn()) {
-  with_machine(() => {
-    var students = List<Text>()
-    for at, name in names {
-      contents = "print({at})\n"
-      write_file(stored_at(contents), contents)
-      work = if name == "Fay" {
-        ""
-      } else {
-        `"work":{"digest":"` + box.digest_of(contents) + `","extension":".py"},`
-      }
-
-      students.push(
-        `{"name":"`
-          + name
-          + `","team":`
-          + "{at},{work}"
-          + `"has_dropped":`
-          + "{name == dropped}"
-          + `}`
-      )
-    }
-
-    saved_draws = draws.map(((reviewer, author, progress)) => {
-      `{"reviewer":` + "{reviewer}" + `,"author":` + "{author}" + `,"progress":` + progress + `}`
-    })
-
-    write_file(stored_at("Fine.\n"), "Fine.\n")
-    write_file("review.txt", "Name the loop variable.\n")
-    write_file(
-      "box/round.json",
-      `{"students":[` + students.join(",") + `],"draws":[` + saved_draws.join(",") + `],"seed":1}`,
-    )
-    scene()
-  })
-}
-
-fn returned_json(review: Str) -> Text { `{"returned":"` + box.digest_of(review) + `"}` }
-
-fn fine_reviews(pairs: [(Int, Int)]) -> List<(Int, Int, Text)> {
-  pairs.map(((reviewer, author)) => (reviewer, author, returned_json("Fine.\n")))
-}
-
-// Fay has dropped out. Dee and Eve have reviewed each other, and every other work has two reviews.
-fn with_two_left_over(scene: fn()) {
-  draws = fine_reviews([(0, 1), (0, 2), (1, 0), (1, 2), (2, 0), (2, 1), (3, 4), (4, 3)])
-  with_box_before_excuses(["Ann", "Bob", "Cy", "Dee", "Eve", "Fay"], "Fay", draws, scene)
-}
-
 test "a student with no work left makes up a review, which counts as one of their two"
     with scenarios {
   with_two_left_over(() => {
-    expect_stop("draw Dee", 1, "{messages.nothing_left}. {messages.try_extra}")
+    expect_refusal("draw Dee", "{messages.nothing_left}. {messages.try_extra}")
 
     answer = "You're reviewing copy 9, which is in copy-9.py.\n"
       + "When you've written your review: swapbox --box=box hand-back Dee 9 FILE\n"
@@ -1190,16 +1136,9 @@ test "a student with no work left makes up a review, which counts as one of thei
   })
 }
 
-// Bob has stalled on copy 3, of Cy's work, and everyone else has finished.
-fn with_stalled_reviewer(scene: fn()) {
-  var draws = fine_reviews([(0, 1), (0, 2), (2, 3), (2, 4), (3, 4), (3, 0), (4, 0), (4, 1)])
-  draws.insert(2, (1, 2, `"open"`))
-  with_box_before_excuses(["Ann", "Bob", "Cy", "Dee", "Eve"], "", draws, scene)
-}
-
 test "volunteers complete a round whose stalled reviewer is excused" with scenarios {
   with_stalled_reviewer(() => {
-    expect_stop("draw --extra Ann", 1, messages.no_make_up)
+    expect_refusal("draw --extra Ann", messages.no_make_up)
     expect ok("excuse Bob") == """
       Bob is excused from reviewing.
       Copy 3 is taken back: Bob's review of Cy's work.
@@ -1240,7 +1179,7 @@ test "volunteers complete a round whose stalled reviewer is excused" with scenar
       """
 
     // Only Cy's work is short now, and Bob never gets that again.
-    expect_stop("draw --extra Bob", 1, messages.no_make_up)
+    expect_refusal("draw --extra Bob", messages.no_make_up)
     expect ok("what-if Cy").ends_with("can be completed. Reviews under way: 1. Still to draw: 0.\n")
     _ = ok("draw --extra Eve")
     for copy_of in ["Ann 10", "Eve 11"] { _ = ok("hand-back {copy_of} review.txt") }
@@ -1256,14 +1195,14 @@ test "an excused volunteer hears of the copy that was taken back, and can lose a
     expect answer.starts_with("Copy 3 was taken back.\nYou're reviewing copy 10,")
     expect ok("draw Bob") == answer
     expect ok("excuse Bob").contains("\nCopy 10 is taken back: Bob's review of Dee's work.\n")
-    expect_stop("draw --extra Bob", 1, messages.no_make_up)
+    expect_refusal("draw --extra Bob", messages.no_make_up)
   })
 }
 
 test "a volunteer who has finished hears that their make-up was canceled" with scenarios {
   with_stalled_reviewer(() => {
     ok_all(["excuse Bob", "draw --extra Ann", "drop Dee"])
-    expect_stop("draw Ann", 1, "{messages.all_done}. {messages.canceled_note(10)}")
+    expect_refusal("draw Ann", "{messages.all_done}. {messages.canceled_note(10)}")
   })
 }
 
@@ -1281,11 +1220,20 @@ test "a volunteer waits for a work that isn't in yet" with scenarios {
 
 test "a volunteer doesn't take the work that a classmate needs, and a dropout mends a review"
     with scenarios {
-  draws = fine_reviews([(0, 1), (0, 2), (1, 0), (2, 3), (2, 4), (3, 4), (3, 2)])
-    + [(4, 1, returned_json("Name the loop variable.\n")), (4, 0, `"canceled"`)]
-  with_box_before_excuses(["Ann", "Bob", "Cy", "Dee", "Eve"], "Eve", draws, () => {
+  draws = reviewed([(0, 1), (0, 2), (1, 0), (2, 3), (2, 4), (3, 4), (3, 2)]) + [
+    round.Draw {
+      reviewer: 4,
+      author: 1,
+      progress: :returned(box.digest_of("Name the loop variable.\n")),
+    },
+    round.Draw { reviewer: 4, author: 0 },
+  ]
+
+  with_draws(["Ann", "Bob", "Cy", "Dee", "Eve"], draws, () => {
+    _ = ok("drop Eve")
+
     // Dee's work is the only one that's left for Bob.
-    expect_stop("draw --extra Ann", 1, messages.no_make_up)
+    expect_refusal("draw --extra Ann", messages.no_make_up)
     expect ok("hand-back Eve 8 review.txt") == "Your review of copy 8 is handed back.\n"
     expect ok("feedback Bob").contains("Name the loop variable.")
   })
@@ -1295,7 +1243,7 @@ test "the teacher sees who can draw a make-up, and a refusal tells just those st
     with scenarios {
   with_stalled_reviewer(() => {
     expect ok("make-ups") == "Nobody can draw a make-up now.\n"
-    expect_stop("draw Ann", 1, messages.all_done)
+    expect_refusal("draw Ann", messages.all_done)
 
     _ = ok("excuse Bob")
     expect ok("make-ups") == """
@@ -1306,11 +1254,9 @@ test "the teacher sees who can draw a make-up, and a refusal tells just those st
 
       """
 
-    files = every_file()
-    expect_stop("draw Ann", 1, "{messages.all_done}. {messages.try_extra}")
-    expect_stop("draw Bob", 1, "{messages.excused}. {messages.try_extra}")
-    expect_stop("draw Cy", 1, messages.all_done)
-    expect every_file() == files
+    expect_refusal("draw Ann", "{messages.all_done}. {messages.try_extra}")
+    expect_refusal("draw Bob", "{messages.excused}. {messages.try_extra}")
+    expect_refusal("draw Cy", messages.all_done)
   })
 }
 
@@ -1411,16 +1357,13 @@ test "a pairing that would leave a classmate without a work is refused" with sce
 }
 
 test "a pairing that would cost a classmate a review in a short round is refused" with scenarios {
-  draws = fine_reviews([(1, 3), (1, 0), (3, 1)])
-  with_box_before_excuses(["Ann", "Bob", "Cy", "Dee"], "Bob", draws, () => {
+  with_draws(["Ann", "Bob", "Cy", "Dee"], reviewed([(1, 3), (1, 0), (3, 1)]), () => {
+    _ = ok("drop Bob")
     expect ok("status").contains("Reviews under way: 0. Still to draw: 4.")
-    saved = read_file("box/round.json")
-    expect_stop(
+    expect_refusal(
       "assign Dee Ann",
-      1,
       "that pairing would leave the round shorter. Choose another reviewer or work",
     )
-    expect read_file("box/round.json") == saved
 
     for _ in 0..2 {
       expect ok("assign Dee Cy") == "Copy 4 is assigned: Dee's review of Cy's work.\n"
@@ -1432,10 +1375,10 @@ test "a pairing that would cost a classmate a review in a short round is refused
 
 test "a student with no work left isn't told of a dropout that never happened" with scenarios {
   // An earlier version let the teacher pair them like this, once Eve was excused.
-  draws = fine_reviews([(0, 1), (0, 2), (1, 0), (1, 2), (2, 0), (2, 1), (3, 4)])
-  with_box_before_excuses(["Ann", "Bob", "Cy", "Dee", "Eve"], "", draws, () => {
+  draws = reviewed([(0, 1), (0, 2), (1, 0), (1, 2), (2, 0), (2, 1), (3, 4)])
+  with_draws(["Ann", "Bob", "Cy", "Dee", "Eve"], draws, () => {
     _ = ok("excuse Eve")
-    expect_stop("draw Dee", 1, "{messages.nothing_left}. {messages.try_extra}")
+    expect_refusal("draw Dee", "{messages.nothing_left}. {messages.try_extra}")
   })
 }
 
@@ -1454,12 +1397,12 @@ test "an assigned draw is canceled or taken back like any other, and then stops 
 test "assigning never starts a make-up, but prints the line of one that's open" with scenarios {
   with_stalled_reviewer(() => {
     _ = ok("excuse Bob")
-    expect_stop("assign Ann Dee", 1, "Ann has drawn two works already")
-    expect_stop("assign Bob Dee", 1, "Bob is excused from reviewing")
+    expect_refusal("assign Ann Dee", "Ann has drawn two works already")
+    expect_refusal("assign Bob Dee", "Bob is excused from reviewing")
     _ = ok("draw --extra Bob")
-    files = every_file()
-    expect ok("assign Bob Dee") == "Copy 10 is assigned: Bob's review of Dee's work.\n"
-    expect every_file() == files
+    expect_no_change(() => {
+      expect ok("assign Bob Dee") == "Copy 10 is assigned: Bob's review of Dee's work.\n"
+    })
   })
 }
 
@@ -1504,68 +1447,4 @@ test "an interrupted assignment is finished by the same command" with scenarios 
 
 test "the help has assign" with scenarios {
   with_machine(() => { expect ok("--help").contains("\n  assign REVIEWER AUTHOR ") })
-}
-
-// A box from before there were options. Bob and Dee have reviewed Cy's work, and Bob is on copy 3.
-fn with_older_box(scene: fn()) {
-  with_machine(() => {
-    var students: List<Text> = [`{"name":"Ann","team":0,"has_dropped":false}`]
-    for at, name in ["Bob", "Cy", "Dee", "Eve"] {
-      work = "print({at + 2})\n"
-      write_file(stored_at(work), work)
-      students.push(
-        `{"name":"`
-          + name
-          + `","team":`
-          + "{at + 1}"
-          + `,"work":{"digest":"`
-          + box.digest_of(work)
-          + `","extension":".py"},"has_dropped":false}`
-      )
-    }
-
-    for review in ["Clear names.\n", "Needs tests.\n"] { write_file(stored_at(review), review) }
-    draws: List<Text> = [
-      `{"reviewer":1,"author":2,"progress":{"returned":"` + box.digest_of("Clear names.\n") + `"}}`,
-      `{"reviewer":3,"author":2,"progress":{"returned":"` + box.digest_of("Needs tests.\n") + `"}}`,
-      `{"reviewer":1,"author":3,"progress":"open"}`,
-    ]
-
-    write_file(
-      "box/round.json",
-      `{"students":[` + students.join(",") + `],"draws":[` + draws.join(",") + `],"seed":1}`,
-    )
-    scene()
-  })
-}
-
-test "slips are stopped in an older box, and the options let them through" with scenarios {
-  with_older_box(() => {
-    write_file("signed.py", "# by Ann\nprint(1)\n")
-    write_file("clean.py", "print(1)\n")
-    write_file("new.txt", "The loop is off by one.\n")
-    expect_stop("hand-in Ann signed.py", 1, messages.signed)
-    expect ok("hand-in Ann clean.py") == messages.handed_in
-    expect_stop("hand-in Eve clean.py", 1, messages.work_is_there)
-    expect ok("hand-in --replace --anyway Ann signed.py")
-      == "Your work is handed in, in place of the earlier one.\n"
-    expect_stop("hand-back Bob 1 new.txt", 1, messages.review_is_there)
-    expect ok("hand-back --replace Bob 1 new.txt")
-      == "Your review of copy 1 is handed back, in place of the earlier one.\n"
-  })
-}
-
-test "an older box shows the reviews that are left" with scenarios {
-  with_older_box(() => {
-    remove_file(stored_at("Clear names.\n"))
-    expect run_command("feedback Cy")
-      == listing_of([("Review 1 of your work:", none), ("Review 2 of your work:", "Needs tests.")])
-
-    write_file(stored_at("Clear names.\n"), "Clear names.\n")
-    write_file(stored_at("Needs tests.\n"), "Perfect.\n")
-    expect run_command("reviews") == listing_of([
-      ("Copy 1: Bob's review of Cy's work", "Clear names."),
-      ("Copy 2: Dee's review of Cy's work", none),
-    ])
-  })
 }

@@ -1,8 +1,10 @@
 // The classes that tests start from, each part of the way through a round.
 import server/scenarios { remove_file, write_file }
+import ../box
 import ../main { with_machine }
 import ../roster
-import ./helpers { ok, ok_all }
+import ../round { Draw, Progress }
+import ./helpers { SavedRound, ok, ok_all, save_round, saved_round, stored_at }
 
 // Opens a round, and gives each student a file of work, such as Ann.py.
 pub fn with_class(roster_text: Str, scene: fn()) {
@@ -61,4 +63,44 @@ pub fn with_three_reviews(texts: [Text], scene: fn()) {
 
     scene()
   })
+}
+
+// A draw for each reviewer and author, whose review has been handed back.
+pub fn reviewed(pairs: [(Size, Size)]) -> List<Draw> {
+  progress: Progress = :returned(box.digest_of("Fine.\n"))
+  pairs.map(((reviewer, author)) => Draw { reviewer, author, progress })
+}
+
+// Rewrites the round as if these had been its draws, since no command may lead to just those. It
+// fixes the seed too, so that the next draws are the same in every run.
+pub fn set_draws(draws: [Draw]) {
+  write_file(stored_at("Fine.\n"), "Fine.\n")
+  write_file("review.txt", "Name the loop variable.\n")
+  save_round(SavedRound { ..saved_round(), draws, seed: 1 })
+}
+
+// Each student is on a team of their own and has handed in, and these are the draws so far.
+pub fn with_draws(names: [Str], draws: [Draw], scene: fn()) {
+  with_class(names.join("\n"), () => {
+    hand_in(names)
+    set_draws(draws)
+    scene()
+  })
+}
+
+// Fay has dropped out. Dee and Eve have reviewed each other, and every other work has two reviews.
+pub fn with_two_left_over(scene: fn()) {
+  with_class("Ann\nBob\nCy\nDee\nEve\nFay", () => {
+    hand_in(["Ann", "Bob", "Cy", "Dee", "Eve"])
+    set_draws(reviewed([(0, 1), (0, 2), (1, 0), (1, 2), (2, 0), (2, 1), (3, 4), (4, 3)]))
+    _ = ok("drop Fay")
+    scene()
+  })
+}
+
+// Bob has stalled on copy 3, of Cy's work, and everyone else has finished.
+pub fn with_stalled_reviewer(scene: fn()) {
+  var draws = reviewed([(0, 1), (0, 2), (2, 3), (2, 4), (3, 4), (3, 0), (4, 0), (4, 1)])
+  draws.insert(2, Draw { reviewer: 1, author: 2 })
+  with_draws(["Ann", "Bob", "Cy", "Dee", "Eve"], draws, scene)
 }

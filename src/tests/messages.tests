@@ -5,6 +5,9 @@
 pub const unknown_name = "Zed isn't on the roster"
 pub const dropped = "you've been dropped from this round"
 
+// `open`
+pub const other_round = "this box already has a round with another roster. Use a new folder"
+
 // `hand-in` and `hand-back`
 pub const handed_in = "Your work is handed in.\n"
 pub const handed_back = "Your review of copy 1 is handed back.\n"
