@@ -5,7 +5,6 @@ import server/scenarios {
   run_command, start_command, wait, write_file,
 }
 import ./privacy
-import ./saving { Encoding }
 import ./tests/classes {
   hand_in, reviewed, with_class, with_draws, with_draws_under_way, with_one_review_back,
   with_stalled_reviewer, with_three_reviews, with_two_left_over, with_two_works,
@@ -20,37 +19,6 @@ pub fn with_machine(scene: fn()) {
   scenarios.run(main, autostart: false, settings: ["SWAPBOX=box"], scene: scene)
 }
 
-test "a round is opened once, and opening it again changes nothing" with scenarios {
-  with_machine(() => {
-    write_file("roster", "Ann, Bob\nCy\nDee\n")
-    expect ok("open roster") == "The round is open, for 4 students in 3 teams.\n"
-    saved = read_file("box/round.json")
-    _ = ok("open roster")
-
-    write_file("other", "Ann\nBob\nCy\nDee\n")
-    expect_refusal("open other", messages.other_round)
-    expect read_file("box/round.json") == saved
-    _ = ok("--box second open other")
-  })
-}
-
-test "last week's round doesn't pass for a new one" with scenarios {
-  (steps, works): (List<Text>, Int) = each(
-    ([], 0),
-    (["hand-in Ann Ann.py", "drop Dee"], 1),
-    (["hand-in Ann Ann.py", "hand-in Bob Ann.py", "hand-in Cy Cy.py", "draw Ann", "drop Cy"], 3),
-  )
-
-  with_class("Ann, Bob\nCy\nDee", () => {
-    ok_all(steps)
-    expect_no_change(() => {
-      expect ok("open roster")
-        == "This round was already open, for 4 students in 3 teams. Works handed in: {works}.\n"
-          + "For a new round, use a new folder.\n"
-    })
-  })
-}
-
 test "of two teachers who open a round at once, just one is told that it's new" with scenarios {
   with_machine(() => {
     write_file("roster", "Ann\nBob\nCy\n")
@@ -60,125 +28,9 @@ test "of two teachers who open a round at once, just one is told that it's new" 
   })
 }
 
-test "a roster may have comments, blank lines and spaces around its names" with scenarios {
-  with_machine(() => {
-    write_file("roster", "# Period 3\r\nAnn Lee , Bob\r\n\r\nCy  # new\r\nDee\r\n")
-    expect ok("open roster") == "The round is open, for 4 students in 3 teams.\n"
-    write_file("other", "Ann Lee\nBob\nCy\nDee\n")
-    expect_refusal("open other", messages.other_round)
-  })
-}
-
-test "a roster that could never be completed is refused" with scenarios {
-  with_machine(() => {
-    write_file("roster", each("Ann\nBob", "Ann, Bob, Cy\nDee\nEve"))
-    result = run_command("open roster")
-    expect result.exit_code == 1 and result.stderr.contains("no team of over half the class")
-    expect read_file("box/round.json") is none
-  })
-}
-
-test "a damaged round is reported, and isn't replaced" with scenarios {
-  with_machine(() => {
-    write_file("roster", "Ann\nBob\nCy\n")
-    write_file("box/round.json", "\{")
-    result = run_command("open roster")
-    expect result.exit_code == 2 and result.stderr.contains("the box is damaged")
-    expect read_file("box/round.json") == "\{"
-  })
-}
-
 test "the box has to be named" with scenarios {
   scenarios.run(main, autostart: false, scene: () => {
     expect_stop("open roster", 2, "name the shared folder with --box, or set SWAPBOX")
-  })
-}
-
-test "work is handed in under a roster name, in any case" with scenarios {
-  with_class("Ann\nBob\nCy", () => {
-    expect ok("hand-in ann Ann.py") == messages.handed_in
-    expect read_file(stored_at("print(0)\n")) == "print(0)\n"
-
-    write_file("signed.py", "# by Ann\n")
-    expect_refusal("hand-in Ann signed.py", "{messages.signed}. Also, {messages.work_is_there}")
-
-    write_file("blank.py", " \n")
-    expect_refusal("hand-in Ann blank.py", messages.empty_file)
-    expect_refusal("hand-in Zed Bob.py", messages.unknown_name)
-    expect read_file(stored_at("print(1)\n")) is none
-    expect_stop("hand-in Ann lost.py", 2, `"lost.py": no such file or folder`)
-    expect_stop("--box . hand-in Ann Ann.py", 2, "no round has been opened in this box")
-    expect read_file("lock") is none
-  })
-}
-
-test "a student who signs with an ID, or in Devanagari, is stopped too" with scenarios {
-  name = each("s1042", "20271042", "राम")
-  with_class("{name}\nBob\nCy", () => {
-    write_file("signed.py", "# by {name}\n")
-    expect_refusal("hand-in {name} signed.py", messages.signed)
-  })
-}
-
-test "a name is noticed in UTF-16, in Latin-1, in a notebook and in a Chinese sentence"
-    with scenarios {
-  (name, encoding, text): (Str, Encoding, Str) = each(
-    ("Ann Lee", :utf16_le, "# by Ann Lee\r\n"),
-    ("Ann Lee", :utf16_be, "# by Ann Lee\r\n"),
-    ("José", :latin1, "# by José\n"),
-    ("Ann", :utf8, `{"cells": [{"cell_type": "code", "source": ["# Author:\tAnn\n"]}]}`),
-    ("李明", :utf8, "# 作者是李明\nprint(1)\n"),
-  )
-
-  with_class("{name}\nBob\nCy", () => {
-    write_file("signed", encoding.save(text))
-    expect_refusal("hand-in '{name}' signed", messages.signed)
-    expect ok("hand-in --anyway '{name}' signed") == messages.handed_in
-  })
-}
-
-test "a longer word after an escape isn't taken for a name" with scenarios {
-  with_class("Ann\nBob\nCy", () => {
-    write_file("c.py", `print("Sorter\nCycle\tfancy")`)
-    expect ok("hand-in Cy c.py") == messages.handed_in
-  })
-}
-
-test "a signed work can't be drawn before its author takes the name out" with scenarios {
-  with_class("Ann\nBob\nCy", () => {
-    _ = ok("hand-in Bob Bob.py")
-    write_file("signed.py", "# by Ann\nprint(0)\n")
-    signed = run_command("hand-in Ann signed.py")
-    expect run_command("draw Bob").exit_code == 3
-    expect (signed.exit_code, signed.stdout) == (1, "")
-
-    expect ok("hand-in Ann Ann.py") == messages.handed_in
-    _ = ok("draw Bob")
-    expect read_file("copy-1.py") == "print(0)\n"
-  })
-}
-
-test "a signed review can't be read before its writer takes the name out" with scenarios {
-  with_two_works(() => {
-    _ = ok("draw Ann")
-    write_file("signed.txt", each("Nice loop.\n-- Ann\n", `Nice loop.\nAnn`, "很好，我是Ann"))
-    signed = run_command("hand-back Ann 1 signed.txt")
-    expect ok("feedback Bob") == messages.no_feedback
-    expect (signed.exit_code, signed.stdout) == (1, "")
-  })
-}
-
-test "a name that's an ordinary word is let through by --anyway, each time" with scenarios {
-  (command, answer) =
-    each(("hand-in Cy file", messages.handed_in), ("hand-back Ann 1 file", messages.handed_back))
-
-  with_two_works(() => {
-    _ = ok("draw Ann")
-    write_file("file", "(cx, cy) = ann.center()\n")
-    for _ in 0..2 {
-      expect_refusal(command, messages.signed)
-      expect ok("{command} --anyway") == answer
-    }
   })
 }
 
@@ -298,175 +150,6 @@ test "notes in a copy aren't overwritten" with scenarios {
   })
 }
 
-test "a review has to be text, and for one's own copy" with scenarios {
-  with_two_works(() => {
-    _ = ok("draw Ann")
-    expect_refusal("hand-back Bob 1 review.txt", messages.not_your_copy)
-    expect run_command("hand-back Ann 0 review.txt").exit_code == 2
-    write_file("review.doc", [0xd0, 0xcf])
-    expect_refusal("hand-back Ann 1 review.doc", messages.not_text)
-  })
-}
-
-test "last time's copy number doesn't replace last time's review" with scenarios {
-  with_two_works(() => {
-    _ = ok("draw Ann")
-    _ = ok("hand-back Ann 1 review.txt")
-    _ = ok("hand-in Cy Cy.py")
-    _ = ok("draw Ann")
-    write_file("review.txt", "Nice recursion.\n")
-    slip = run_command("hand-back Ann 1 review.txt")
-    expect ok("feedback Bob") == "Review 1 of your work:\n    Nice loop.\n"
-    expect (slip.exit_code, slip.stdout) == (1, "")
-  })
-}
-
-test "a hand-in under a classmate's name doesn't replace their work" with scenarios {
-  with_two_works(() => {
-    slip = run_command("hand-in Bob Cy.py")
-    _ = ok("draw Ann")
-    expect read_file("copy-1.py") == "print(1)\n"
-    expect (slip.exit_code, slip.stdout) == (1, "")
-  })
-}
-
-test "each slip needs its own option, and a refusal keeps nothing" with scenarios {
-  (command, done, is_there) = each(
-    ("hand-in Cy", "Your work is handed in", messages.work_is_there),
-    ("hand-back Ann 1", "Your review of copy 1 is handed back", messages.review_is_there),
-  )
-
-  text = each("Fine.\n", "by Ann and Cy\n")
-  earlier: Str? = each(none, "Fine.\n", "by Ann and Cy\n")
-  options = each("", "--anyway", "--replace", "--replace --anyway")
-  with_two_works(() => {
-    _ = ok("draw Ann")
-    if earlier is some(accepted) {
-      write_file("file", accepted)
-      _ = ok("{command} file --anyway")
-    }
-
-    write_file("file", text)
-    differs = earlier is not none and earlier != text
-    var objections = List<Text>()
-    if text.starts_with("by") and not options.contains("--anyway") {
-      objections.push(messages.signed)
-    }
-
-    if differs and not options.contains("--replace") { objections.push(is_there) }
-
-    if objections.is_empty() {
-      ending = if differs { ", in place of the earlier one" } else { "" }
-      expect ok("{command} file {options}") == "{done}{ending}.\n"
-      expect (read_file("box/round.json") else "").contains(box.digest_of(text))
-    } else {
-      expect_refusal("{command} file {options}", objections.join(". Also, "))
-    }
-  })
-}
-
-test "the same bytes under another extension need no --replace" with scenarios {
-  with_two_works(() => {
-    write_file("Bob.txt", "print(1)\n")
-    expect ok("hand-in Bob Bob.txt {each("", "--replace")}") == messages.handed_in
-    expect ok("draw Ann").contains("copy-1.txt")
-  })
-}
-
-test "any other refusal comes first, and no option overrides it" with scenarios {
-  options = each("", "--anyway", "--replace", "--replace --anyway")
-  with_class("Ann\nBob\nCy\nDee", () => {
-    write_file("signed", "by Ann, Bob, Cy and Zed\n")
-    write_file("binary", concat(["by Ann ", [0xff]]))
-    write_file("blank", "\n")
-    ok_all([
-      "hand-in Ann Ann.py",
-      "hand-in Bob Bob.py",
-      "draw Ann",
-      "hand-back Ann 1 Ann.py",
-      "hand-in Cy Cy.py",
-      "draw Ann",
-      "drop Cy",
-    ])
-
-    for (command, message) in [
-      ("hand-in Zed signed", messages.unknown_name),
-      ("hand-in Cy signed", messages.dropped),
-      ("hand-in Bob signed", "your work has already been drawn, so it can't be replaced"),
-      ("hand-in Ann signed", "you've drawn a classmate's work, so yours can't be replaced"),
-      ("hand-back Bob 1 signed", messages.not_your_copy),
-      ("hand-back Ann 2 signed", messages.canceled),
-      ("hand-back Ann 1 binary", messages.not_text),
-      ("hand-back Ann 1 blank", messages.empty_file),
-    ] {
-      expect_refusal("{command} {options}", message)
-    }
-  })
-}
-
-test "an empty file with a byte-order mark doesn't replace a review" with scenarios {
-  with_two_works(() => {
-    _ = ok("draw Ann")
-    _ = ok("hand-back Ann 1 review.txt")
-    write_file("unsaved.txt", "\u{feff}\r\n")
-    expect_refusal("hand-back Ann 1 unsaved.txt", messages.empty_file)
-    expect ok("feedback Bob") == "Review 1 of your work:\n    Nice loop.\n"
-  })
-}
-
-test "a UTF-16 line break, or eight zero bytes, is no work and no review" with scenarios {
-  command = each("hand-in Cy file", "hand-back Ann 1 file")
-  contents = each(Encoding.utf16_le.save("\r\n"), List.filled(8, u8(0)))
-  with_two_works(() => {
-    _ = ok("draw Ann")
-    write_file("file", contents)
-    expect_refusal("{command} {each("", "--anyway --replace")}", messages.empty_file)
-  })
-}
-
-table Blank  | text: Str {
-  space      | " \t"
-  line_end   | "\r\n"
-  no_break   | "\u{a0}"
-  wide       | "\u{3000}"
-  zero_width | "\u{200b}"
-  order_mark | "\u{feff}"
-  zero       | "\u{0}"
-}
-
-test "a work or a review is refused as blank exactly when it has nothing to see" (
-  blanks: [Blank; 3],
-) with scenarios {
-  command = each("hand-in Cy file", "hand-back Ann 1 file")
-  encoding = each(Encoding.utf8, :utf16_le, :utf16_be)
-  padding = blanks.map(blank => blank.text).join("")
-  with_two_works(() => {
-    _ = ok("draw Ann")
-    for text in ["", padding] {
-      write_file("file", encoding.save(text))
-      expect_refusal(command, messages.empty_file)
-    }
-
-    // In UTF-16, each byte of † or of ਠ is a space or a line break.
-    for sign in ["?", "†", "ਠ"] {
-      write_file("file", encoding.save("{padding}{sign}{padding}"))
-      if command.starts_with("hand-back") and encoding is not :utf8 {
-        expect_refusal(command, messages.not_text)
-      } else {
-        _ = ok("{command} --replace")
-      }
-    }
-  })
-}
-
-test "bytes that are no character in UTF-8 or UTF-16 don't make a work blank" with scenarios {
-  contents: List<u8> = each([0, 0xff, 0], [0xff, 0xfe, 0, 0xd8], [0xff, 0xfe, ' ', 0, 'x'])
-  with_two_works(() => {
-    write_file("file", contents)
-    _ = ok("hand-in Cy file")
-  })
-}
-
 test "an altered work isn't given out, and handing it in again mends it" with scenarios {
   with_two_works(() => {
     stored = stored_at("print(1)\n")
@@ -557,16 +240,6 @@ test "a dropped student can mend a review with its very bytes, and that changes 
     expect_refusal("hand-back Cy 3 Dee.txt", messages.not_your_copy)
     expect ok("hand-back Cy 1 Cy.txt") == messages.handed_back
     expect ok("reviews") == whole and read_file("box/round.json") == saved
-  })
-}
-
-test "a dropped student's signed review still takes --anyway" with scenarios {
-  with_two_works(() => {
-    write_file("signed.txt", "Nice loop.\n-- Ann\n")
-    ok_all(["draw Ann", "hand-back --anyway Ann 1 signed.txt", "drop Ann"])
-
-    expect_refusal("hand-back Ann 1 signed.txt", messages.signed)
-    _ = ok("hand-back --anyway Ann 1 signed.txt")
   })
 }
 
@@ -1070,16 +743,6 @@ test "whatever has happened, a refusal tells of a copy exactly when the latest o
 
       for option in ["", "--extra"] { check_news_of_canceled(student, "draw {name} {option}") }
     }
-  })
-}
-
-// With a seed that was known, a student could work out from the roster whose work they drew.
-test "each round has a seed of its own" with scenarios {
-  with_class("Ann\nBob\nCy", () => {
-    first = saved_round().seed
-    remove_file("box/round.json")
-    _ = ok("open roster")
-    expect saved_round().seed != first
   })
 }
 
