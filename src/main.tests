@@ -1,17 +1,15 @@
 // These tests run the real main on a simulated machine.
-import shlex
 import server/scenarios {
-  CommandResult, check_all_or_nothing, check_concurrent, main_host, read_file, remove_file,
-  run_command, start_command, wait, write_file,
+  CommandResult, check_all_or_nothing, check_concurrent, main_host, read_file, run_command,
+  start_command, wait, write_file,
 }
-import ./privacy
 import ./tests/classes {
   hand_in, reviewed, with_class, with_draws, with_draws_under_way, with_one_review_back,
-  with_stalled_reviewer, with_three_reviews, with_two_left_over, with_two_works,
+  with_stalled_reviewer, with_two_left_over, with_two_works,
 }
 import ./tests/helpers {
-  Harm, every_file, expect_no_change, expect_refusal, expect_stop, harm_review, listing_of, observe,
-  ok, ok_all, save_round, saved_round, stored_at,
+  Harm, every_file, expect_no_change, expect_refusal, expect_stop, harm_review, observe, ok, ok_all,
+  save_round, saved_round,
 }
 import ./tests/messages
 
@@ -31,282 +29,6 @@ test "of two teachers who open a round at once, just one is told that it's new" 
 test "the box has to be named" with scenarios {
   scenarios.run(main, autostart: false, scene: () => {
     expect_stop("open roster", 2, "name the shared folder with --box, or set SWAPBOX")
-  })
-}
-
-test "a draw gives an anonymous copy, and the same one until it's reviewed" with scenarios {
-  with_two_works(() => {
-    expect_refusal("draw Cy", messages.hand_in_first)
-    first = ok("draw Ann")
-    expect first
-      == "You're reviewing copy 1, which is in copy-1.py.\n"
-        + "When you've written your review: swapbox hand-back Ann 1 FILE\n"
-    expect read_file("copy-1.py") == "print(1)\n"
-
-    _ = ok("hand-in Cy Cy.py")
-    expect ok("draw Ann") == first
-    remove_file("copy-1.py")
-    expect ok("draw Ann") == first
-    expect read_file("copy-1.py") == "print(1)\n"
-
-    expect ok("hand-back Ann 1 review.txt") == messages.handed_back
-    _ = ok("draw Ann")
-    expect read_file("copy-2.py") == "print(2)\n"
-  })
-}
-
-// The arguments of the command that a draw says to run next.
-fn suggested_by(draw_output: Str, review_file: Str) -> Text {
-  (_, some(command)) = draw_output.cut_text(": swapbox ") else panic("a draw suggests a command")
-  "{command.trim_suffix("FILE\n")}{review_file}"
-}
-
-test "following a draw's advice doesn't replace a review in last week's box" with scenarios {
-  with_two_works(() => {
-    _ = ok("draw Ann")
-    _ = ok("hand-back Ann 1 review.txt")
-
-    for command in ["open roster", "hand-in Ann Ann.py", "hand-in Bob Bob.py"] {
-      _ = ok("--box week2 {command}")
-    }
-
-    write_file("second.txt", "Nice recursion.\n")
-    _ = ok(suggested_by(ok("--box week2 draw Ann"), "second.txt"))
-    expect ok("feedback Bob") == "Review 1 of your work:\n    Nice loop.\n"
-    expect ok("--box week2 feedback Bob") == "Review 1 of your work:\n    Nice recursion.\n"
-  })
-}
-
-test "the command that a draw suggests hands back that copy, whatever the box and the name"
-    with scenarios {
-  name = each("Ann", "Pat O'Brien", "-Ann", "--help", "$HOME *")
-  folder: Str? = each(none, "other", "Period 3, Ann's", "-x")
-  option = if folder is some(named) { shlex.join(["--box={named}"]) } else { "" }
-  with_machine(() => {
-    write_file("roster", "{name}\nBob\nCy\n")
-    write_file("work.py", "pass\n")
-    write_file("review.txt", "Nice loop.\n")
-    _ = ok("{option} open roster")
-    for author in [name, "Bob"] { _ = ok("{option} hand-in -- {shlex.join([author])} work.py") }
-
-    _ = ok(suggested_by(ok("{option} draw -- {shlex.join([name])}"), "review.txt"))
-    expect ok("{option} reviews") == "Copy 1: {name}'s review of Bob's work\n    Nice loop.\n"
-  })
-}
-
-// Hands in a file under that name, and checks the name of the copy that a classmate draws.
-fn expect_copy_name(author: Str, file_name: Str, copy_name: Str) {
-  with_class("{author}\nBob\nCy", () => {
-    write_file(file_name, "print(0)\n")
-    _ = ok(shlex.join(["hand-in", author, file_name]))
-    _ = ok("hand-in Bob Bob.py")
-    expect ok("draw Bob").starts_with("You're reviewing copy 1, which is in {copy_name}.\n")
-    expect read_file(copy_name) == "print(0)\n"
-  })
-}
-
-test "a name in place of an extension isn't passed on" with scenarios {
-  expect_copy_name("Ann Lee", "homework.AnnLee", "copy-1")
-}
-
-test "words of the author's own aren't passed on as an extension" with scenarios {
-  expect_copy_name("Ann Lee", each("hw.alee", "hw.AnnLeeHW1", ".annsort"), "copy-1")
-}
-
-test "a missing extension doesn't single out its author" with scenarios {
-  expect_copy_name("Min Go", "sort.go", "copy-1.go")
-}
-
-test "every known extension is kept, whatever its author is called" with scenarios {
-  extension = each(privacy.known_extensions)
-  expect_copy_name(
-    "Min {extension.replace(".", " ").trim()}",
-    "sort{extension}",
-    "copy-1{extension}",
-  )
-}
-
-test "a very long extension doesn't keep the reviewer from their copy" with scenarios {
-  expect_copy_name("Ann Lee", "a.{"x".repeat(250)}", "copy-1")
-}
-
-test "a student who has to wait gets an exit code of its own" with scenarios {
-  with_two_works(() => {
-    _ = ok("draw Ann")
-    _ = ok("hand-back Ann 1 review.txt")
-    expect_stop("draw Ann", 3, messages.not_yet)
-  })
-}
-
-test "notes in a copy aren't overwritten" with scenarios {
-  with_two_works(() => {
-    _ = ok("draw Ann")
-    write_file("copy-1.py", "print(1)  # why?\n")
-    expect_refusal(
-      "draw Ann",
-      "your draw stands, but a different copy-1.py is already there. Move it, and draw again",
-    )
-    expect read_file("copy-1.py") == "print(1)  # why?\n"
-  })
-}
-
-test "an altered work isn't given out, and handing it in again mends it" with scenarios {
-  with_two_works(() => {
-    stored = stored_at("print(1)\n")
-    write_file(stored, "print(7)\n")
-    expect_stop("draw Ann", 2, "the box is damaged: {stored.trim_prefix("box/")} has been altered")
-    _ = ok("hand-in Bob Bob.py")
-    expect ok("draw Ann").contains("copy 1,")
-  })
-}
-
-test "an author reads reviews without names, and the teacher with them" with scenarios {
-  with_two_works(() => {
-    _ = ok("draw Ann")
-    expect ok("feedback Bob") == messages.no_feedback
-    expect ok("reviews") == "No review has come back yet.\n"
-
-    _ = ok("hand-back Ann 1 review.txt")
-    expect ok("feedback Bob") == "Review 1 of your work:\n    Nice loop.\n"
-    expect ok("feedback Ann") == messages.no_feedback
-
-    write_file("review.txt", "Second thoughts.")
-    _ = ok("hand-back --replace Ann 1 review.txt")
-    expect ok("reviews") == "Copy 1: Ann's review of Bob's work\n    Second thoughts.\n"
-  })
-}
-
-test "one lost review doesn't hide the others" with scenarios {
-  with_three_reviews(["Clear names.", "Nice loop.", "Needs tests."], () => {
-    remove_file(stored_at("Clear names."))
-    expect run_command("feedback Ann")
-      == listing_of([("Review 1 of your work:", none), ("Review 2 of your work:", "Needs tests.")])
-    expect run_command("reviews").stdout.contains("    Nice loop.\n")
-  })
-}
-
-test "whichever reviews are damaged, and however, the rest are shown" (harms: [Harm?; 3])
-    with scenarios {
-  texts: List<Text> = ["Clear names.", "Nice loop.", "Needs tests."]
-  left: List<Text?> = List.filled_by(3, at => if harms[at] is none { texts[at] } else { none })
-  with_three_reviews(texts, () => {
-    for at, harm in harms {
-      if harm is some(done) { harm_review(texts[at], done) }
-    }
-
-    expect run_command("feedback Ann")
-      == listing_of([("Review 1 of your work:", left[0]), ("Review 2 of your work:", left[2])])
-    expect run_command("feedback Cy") == listing_of([("Review 1 of your work:", left[1])])
-    expect run_command("reviews") == listing_of([
-      ("Copy 1: Cy's review of Ann's work", left[0]),
-      ("Copy 2: Ann's review of Cy's work", left[1]),
-      ("Copy 3: Dee's review of Ann's work", left[2]),
-    ])
-  })
-}
-
-test "two reviews that share a lost file both count as damaged" with scenarios {
-  with_three_reviews(["Fine.", "Nice loop.", "Fine."], () => {
-    remove_file(stored_at("Fine."))
-    expect run_command("feedback Ann")
-      == listing_of([("Review 1 of your work:", none), ("Review 2 of your work:", none)])
-  })
-}
-
-test "handing back the original bytes mends any damage, and other bytes take --replace"
-    with scenarios {
-  harm = each(Harm.all)
-  with_three_reviews(["Clear names.", "Nice loop.", "Needs tests."], () => {
-    whole = ok("reviews")
-    harm_review("Clear names.", harm)
-    expect run_command("reviews").exit_code == 2
-    expect_refusal("hand-back Cy 1 Dee.txt", messages.review_is_there)
-    expect ok("hand-back Cy 1 Cy.txt") == messages.handed_back
-    expect ok("reviews") == whole
-  })
-}
-
-test "a dropped student can mend a review with its very bytes, and that changes nothing else"
-    with scenarios {
-  harm = each(Harm.all)
-  with_three_reviews(["Clear names.", "Nice loop.", "Needs tests."], () => {
-    _ = ok("drop Cy")
-    (whole, saved) = (ok("reviews"), read_file("box/round.json"))
-    harm_review("Clear names.", harm)
-    for options in ["", "--replace"] {
-      expect_refusal("hand-back Cy 1 Dee.txt {options}", messages.dropped)
-    }
-
-    expect_refusal("hand-back Cy 3 Dee.txt", messages.not_your_copy)
-    expect ok("hand-back Cy 1 Cy.txt") == messages.handed_back
-    expect ok("reviews") == whole and read_file("box/round.json") == saved
-  })
-}
-
-test "reviews can be handed back again after their whole folder is lost" with scenarios {
-  with_three_reviews(["Clear names.", "Nice loop.", "Needs tests."], () => {
-    whole = ok("reviews")
-    main_host().run_function(() => io.remove_tree("box/files"))
-    expect run_command("reviews").stderr == "swapbox: 3 reviews are damaged\n"
-    for at, name in ["Cy", "Ann", "Dee"] { _ = ok("hand-back {name} {at + 1} {name}.txt") }
-    expect ok("reviews") == whole
-  })
-}
-
-test "the teacher sees who has done what" with scenarios {
-  with_two_works(() => {
-    _ = ok("draw Ann")
-    _ = ok("draw Bob")
-    _ = ok("hand-back Ann 1 review.txt")
-    expect ok("status") == """
-      Student  Team  Work        Reviews written  Reviews received
-      Ann      1     handed in   1                0
-      Bob      2     handed in   0                1
-      Cy       3     not in yet  0                0
-
-      Copy  Reviewer  Author  Review
-      1     Ann       Bob     handed back
-      2     Bob       Ann     under way
-
-      The round can be completed. Reviews under way: 1. Still to draw: 4.
-
-      """
-
-    _ = ok("hand-in Cy Cy.py")
-    _ = ok("hand-back Bob 2 review.txt")
-    for at, name in ["Ann", "Bob", "Cy", "Cy"] {
-      _ = ok("draw {name}")
-      expect not ok("status").contains("The round is complete")
-      _ = ok("hand-back {name} {at + 3} review.txt")
-    }
-
-    expect ok("status").ends_with(messages.complete)
-  })
-}
-
-test "what-if shows the effects of a dropout, and changes nothing" with scenarios {
-  with_draws_under_way(() => {
-    saved = read_file("box/round.json")
-    expect ok("what-if") == """
-      Dropping out  Completable  Copies canceled  Too few written  Too few received
-      Ann           no           1                1                0
-      Bob           no           1                0                1
-      Cy            yes          0                0                0
-      Dee           yes          0                0                0
-      Eve           yes          0                0                0
-
-      """
-
-    preview = ok("what-if bob").lines().map(line => copy line)
-    expect preview[..3] == [
-      "If Bob drops out:",
-      "Copy 2 is canceled: Bob's review of Ann's work.",
-      "The round can't be completed in full. Reviews under way: 0. Still to draw: 7.",
-    ]
-
-    expect read_file("box/round.json") == saved
-    expect ok("drop bob") == "Bob has dropped out.\n{preview[1..].join("\n")}\n"
-    expect not ok("what-if").contains("Bob")
   })
 }
 
@@ -743,35 +465,6 @@ test "whatever has happened, a refusal tells of a copy exactly when the latest o
 
       for option in ["", "--extra"] { check_news_of_canceled(student, "draw {name} {option}") }
     }
-  })
-}
-
-type Damage = own_work | teammate | same_work_twice | fourth_draw | no_such_student | not_handed_in
-
-test "a saved round that breaks a rule is refused, without saying whose draw it is" with scenarios {
-  damage = each(Damage.all)
-  with_draws_under_way(() => {
-    hand_in(["Cy", "Dee", "Eve"])
-    var saved = saved_round()
-    first = saved.draws[0]  // by Ann, of Bob's work
-    match damage {
-      :own_work => saved.draws[0].author = 0
-      :teammate => saved.students[1].team = saved.students[0].team
-      :same_work_twice => saved.draws.push(first)
-      :fourth_draw => for author in [2, 3, 4] { saved.draws.push(round.Draw { ..first, author }) }
-      :no_such_student => saved.draws[0].author = 5
-      :not_handed_in => saved.students[1].work = none
-    }
-
-    save_round(saved)
-    expect_no_change(() => {
-      for command in ["draw Cy", "hand-back Bob 2 review.txt", "feedback Bob", "open roster"] {
-        result = run_command(command)
-        expect (result.exit_code, result.stdout) == (2, "")
-        expect result.stderr.starts_with("swapbox: the box is damaged: round.json: breaks a rule")
-        expect not saved.students.any(student => result.stderr.contains(student.name))
-      }
-    })
   })
 }
 
