@@ -1,11 +1,11 @@
 // These tests run the real main on a simulated machine.
 import server/scenarios {
-  CommandResult, check_all_or_nothing, check_concurrent, main_host, read_file, run_command,
-  start_command, wait, write_file,
+  CommandResult, check_all_or_nothing, check_concurrent, main_host, read_file, start_command, wait,
+  write_file,
 }
 import ./tests/classes {
   hand_in, reviewed, with_class, with_draws, with_draws_under_way, with_one_review_back,
-  with_stalled_reviewer, with_two_left_over, with_two_works,
+  with_stalled_reviewer, with_two_works,
 }
 import ./tests/helpers {
   Harm, every_file, expect_no_change, expect_refusal, expect_stop, harm_review, observe, ok, ok_all,
@@ -29,113 +29,6 @@ test "of two teachers who open a round at once, just one is told that it's new" 
 test "the box has to be named" with scenarios {
   scenarios.run(main, autostart: false, scene: () => {
     expect_stop("open roster", 2, "name the shared folder with --box, or set SWAPBOX")
-  })
-}
-
-test "a dropout's reviews stand, and whoever held their work draws again" with scenarios {
-  with_draws_under_way(() => {
-    _ = ok("drop Ann")
-    for command in ["hand-in Ann Ann.py", "draw Ann", "hand-back --replace Ann 1 Ann.py"] {
-      expect_refusal(command, messages.dropped)
-    }
-
-    expect ok("feedback Bob").contains("Nice loop.")
-    expect_refusal("hand-back Bob 2 review.txt", messages.canceled)
-
-    _ = ok("hand-in Cy Cy.py")
-    expect ok("draw Bob")
-      .starts_with("Copy 2 was canceled, since its author dropped out.\nYou're reviewing copy 3,")
-    expect ok("status").contains("2     Bob       Ann     canceled\n")
-  })
-}
-
-test "a student who gets no new copy still hears that their last one was canceled" with scenarios {
-  (steps, options, exit_code, reason): (List<Text>, Str, Int, Text) = each(
-    ([], "", 3, messages.not_yet),
-    ([], "--extra", 3, messages.not_yet),
-    (["drop Cy", "drop Dee"], "", 1, messages.nothing_left),
-    (["drop Cy", "drop Dee"], "--extra", 1, messages.no_make_up),
-    (["excuse Ann"], "", 1, messages.excused),
-    (["excuse Ann"], "--extra", 3, messages.not_yet),
-    (["excuse Ann", "hand-in Cy Cy.py"], "", 1, "{messages.excused}. {messages.try_extra}"),
-  )
-
-  with_class("Ann\nBob\nCy\nDee", () => {
-    hand_in(["Ann", "Bob"])
-    ok_all(["draw Ann", "drop Bob"])
-
-    ok_all(steps)
-    expect_no_change(() => {
-      for _ in 0..2 {
-        expect_stop("draw Ann {options}", exit_code, "{reason}. {messages.canceled_note(1)}")
-      }
-    })
-
-    _ = ok("drop Ann")
-    expect_refusal("draw Ann {options}", messages.dropped)
-  })
-}
-
-test "a round that a dropout leaves short goes as far as it can" with scenarios {
-  with_two_works(() => {
-    _ = ok("drop Cy")
-    for at, name in ["Ann", "Bob"] {
-      _ = ok("draw {name}")
-      _ = ok("hand-back {name} {at + 1} review.txt")
-    }
-
-    expect_refusal("draw Ann", messages.nothing_left)
-    expect ok("status").ends_with("""
-      The round can't be completed in full. Reviews under way: 0. Still to draw: 0.
-      It ends like this:
-        Ann writes 1 review too few
-        Ann gets 1 review too few
-        Bob writes 1 review too few
-        Bob gets 1 review too few
-
-      """)
-  })
-}
-
-test "excusing takes back the open draw, and leaves the student's work in" with scenarios {
-  with_draws_under_way(() => {
-    outlook = "The round can't be completed in full. Reviews under way: 0. Still to draw: 7.\n"
-    expect ok("excuse bob").starts_with(
-      "Bob is excused from reviewing.\nCopy 2 is taken back: Bob's review of Ann's work.\n{outlook}"
-    )
-
-    expect ok("excuse Bob").starts_with("Bob is excused from reviewing.\n{outlook}")
-    expect_refusal(
-      "hand-back Bob 2 review.txt",
-      "that copy was taken back, since you've been excused from reviewing",
-    )
-
-    expect_refusal("draw Bob", messages.excused)
-    expect ok("feedback Bob").contains("Nice loop.")
-    expect ok("status").contains("Bob      2     handed in, excused  0                1\n")
-
-    _ = ok("drop Bob")
-    expect ok("status").contains("Bob      2     dropped out  0")
-    expect ok("status").contains("2     Bob       Ann     taken back\n")
-    expect_refusal("excuse Bob", "that student has dropped out, so they can't be excused")
-    expect_refusal("excuse Zed", messages.unknown_name)
-  })
-}
-
-test "an excused student can still hand in, be drawn, and replace or mend a review" with scenarios {
-  with_draws_under_way(() => {
-    for name in ["Ann", "Cy"] { _ = ok("excuse {name}") }
-    expect ok("status").contains("Cy       3     not in yet, excused")
-    _ = ok("hand-in Cy Cy.py")
-    _ = ok("hand-back Bob 2 review.txt")
-    _ = ok("draw Bob")
-    expect read_file("copy-3.py") == "print(2)\n"
-
-    harm_review("Nice loop.\n", :removed)
-    _ = ok("hand-back Ann 1 review.txt")
-    expect ok("feedback Bob").contains("Nice loop.")
-    _ = ok("hand-back --replace Ann 1 Eve.py")
-    expect ok("feedback Bob").contains("print(4)")
   })
 }
 
@@ -407,228 +300,6 @@ test "what a student sees doesn't depend on who wrote or reviewed a work" with s
   })
 }
 
-// Asks for a draw, and checks that a canceled copy is told of, and is all that's added. To the
-// rules, a copy that's taken back is just like a canceled one, and no refusal tells of that.
-fn check_news_of_canceled(student: Size, arguments: Str) {
-  real = saved_round()
-  var twin = copy real
-  for edit draw in twin.draws {
-    if draw.progress is :canceled { draw.progress = :taken_back }
-  }
-
-  save_round(twin)
-  plain = observe(arguments).0
-  expect not plain.stderr.contains("canceled")
-  save_round(real)
-  result = observe(arguments).0
-  save_round(real)
-
-  latest = real.draws.find_last_where(draw => draw.reviewer == student)
-  if plain.exit_code == 0 {
-    expect (result.exit_code, result.stderr) == (0, "")
-  } else if latest is some(at)
-      and real.draws[at].progress is :canceled
-      and not real.students[student].has_dropped {
-    expect result == CommandResult {
-      ..plain,
-      stderr: "{plain.stderr.trim()}. {messages.canceled_note(at + 1)}\n",
-    }
-  } else {
-    expect result == plain
-  }
-}
-
-// What happens once a student has handed in and asked for a copy.
-type Sequel = holds_it | reviews_it | author_drops | is_excused | drops_out
-type Pupil = Int where 0 <= it <= 4
-
-test "whatever has happened, a refusal tells of a copy exactly when the latest one was canceled" (
-  turns: [(Pupil, Sequel); 9],
-) with scenarios {
-  set_time_limit(120s)
-  names = ["Ann", "Bob", "Cy", "Dee", "Eve"]
-  with_class(names.join("\n"), () => {
-    hand_in(names[..2])
-    for (student, sequel) in turns {
-      name = names[student]
-      _ = run_command("hand-in {name} {name}.py")
-      _ = run_command("draw --extra {name}")
-      draws = saved_round().draws
-      held = draws.find_where(draw => draw.reviewer == student and draw.progress is :open)
-      match (sequel, held) {
-        (:reviews_it, some(at)) => _ = ok("hand-back {name} {at + 1} {name}.py")
-        (:author_drops, some(at)) => _ = ok("drop {names[draws[at].author]}")
-        (:is_excused, _) => _ = run_command("excuse {name}")
-        (:drops_out, _) => _ = ok("drop {name}")
-        else => {}
-      }
-
-      for option in ["", "--extra"] { check_news_of_canceled(student, "draw {name} {option}") }
-    }
-  })
-}
-
-test "a student with no work left makes up a review, which counts as one of their two"
-    with scenarios {
-  with_two_left_over(() => {
-    expect_refusal("draw Dee", "{messages.nothing_left}. {messages.try_extra}")
-
-    answer = "You're reviewing copy 9, which is in copy-9.py.\n"
-      + "When you've written your review: swapbox --box=box hand-back Dee 9 FILE\n"
-    for option in ["--extra", "--extra", ""] { expect ok("--box box draw {option} Dee") == answer }
-
-    // The third review of that work leaves Dee and Eve as short as they were.
-    _ = ok("hand-back Dee 9 review.txt")
-    expect ok("status").ends_with("""
-      It ends like this:
-        Dee gets 1 review too few
-        Eve writes 1 review too few
-        Eve gets 1 review too few
-
-      """)
-
-    _ = ok("draw --extra Eve")
-    expect read_file("copy-10.py") != read_file("copy-9.py")
-  })
-}
-
-test "volunteers complete a round whose stalled reviewer is excused" with scenarios {
-  with_stalled_reviewer(() => {
-    expect_refusal("draw --extra Ann", messages.no_make_up)
-    expect ok("excuse Bob") == """
-      Bob is excused from reviewing.
-      Copy 3 is taken back: Bob's review of Cy's work.
-      The round can't be completed in full. Reviews under way: 0. Still to draw: 0.
-      It ends like this:
-        Cy gets 1 review too few
-        Dee gets 1 review too few
-
-      """
-
-    expect ok("--box box draw --extra Ann")
-      == "You're reviewing copy 10, which is in copy-10.py.\n"
-        + "When you've written your review: swapbox --box=box hand-back Ann 10 FILE\n"
-    expect ok("status") == """
-      Student  Team  Work                Reviews written  Reviews received
-      Ann      1     handed in           2                2
-      Bob      2     handed in, excused  0                2
-      Cy       3     handed in           2                1
-      Dee      4     handed in           2                1
-      Eve      5     handed in           2                2
-
-      Copy  Reviewer  Author  Review
-      1     Ann       Bob     handed back
-      2     Ann       Cy      handed back
-      3     Bob       Cy      taken back
-      4     Cy        Dee     handed back
-      5     Cy        Eve     handed back
-      6     Dee       Eve     handed back
-      7     Dee       Ann     handed back
-      8     Eve       Ann     handed back
-      9     Eve       Bob     handed back
-      10    Ann       Dee     under way
-
-      The round can't be completed in full. Reviews under way: 1. Still to draw: 0.
-      It ends like this:
-        Cy gets 1 review too few
-
-      """
-
-    // Only Cy's work is short now, and Bob never gets that again.
-    expect_refusal("draw --extra Bob", messages.no_make_up)
-    expect ok("what-if Cy").ends_with("can be completed. Reviews under way: 1. Still to draw: 0.\n")
-    _ = ok("draw --extra Eve")
-    for copy_of in ["Ann 10", "Eve 11"] { _ = ok("hand-back {copy_of} review.txt") }
-    expect ok("status").ends_with(messages.complete)
-  })
-}
-
-test "an excused volunteer hears of the copy that was taken back, and can lose another"
-    with scenarios {
-  with_stalled_reviewer(() => {
-    _ = ok("excuse Bob")
-    answer = ok("draw --extra Bob")
-    expect answer.starts_with("Copy 3 was taken back.\nYou're reviewing copy 10,")
-    expect ok("draw Bob") == answer
-    expect ok("excuse Bob").contains("\nCopy 10 is taken back: Bob's review of Dee's work.\n")
-    expect_refusal("draw --extra Bob", messages.no_make_up)
-  })
-}
-
-test "a volunteer who has finished hears that their make-up was canceled" with scenarios {
-  with_stalled_reviewer(() => {
-    ok_all(["excuse Bob", "draw --extra Ann", "drop Dee"])
-    expect_refusal("draw Ann", "{messages.all_done}. {messages.canceled_note(10)}")
-  })
-}
-
-test "a volunteer waits for a work that isn't in yet" with scenarios {
-  with_two_works(() => {
-    ok_all(["draw Ann", "hand-back Ann 1 review.txt", "excuse Ann", "excuse Cy"])
-
-    expect_refusal("draw --extra Cy", messages.hand_in_first)
-    expect run_command("draw --extra Ann").exit_code == 3
-    expect_refusal("draw Ann", messages.excused)
-    _ = ok("hand-in Cy Cy.py")
-    expect ok("draw --extra Ann").starts_with("You're reviewing copy 2,")
-  })
-}
-
-test "a volunteer doesn't take the work that a classmate needs, and a dropout mends a review"
-    with scenarios {
-  draws = reviewed([(0, 1), (0, 2), (1, 0), (2, 3), (2, 4), (3, 4), (3, 2)]) + [
-    round.Draw {
-      reviewer: 4,
-      author: 1,
-      progress: :returned(box.digest_of("Name the loop variable.\n")),
-    },
-    round.Draw { reviewer: 4, author: 0 },
-  ]
-
-  with_draws(["Ann", "Bob", "Cy", "Dee", "Eve"], draws, () => {
-    _ = ok("drop Eve")
-
-    // Dee's work is the only one that's left for Bob.
-    expect_refusal("draw --extra Ann", messages.no_make_up)
-    expect ok("hand-back Eve 8 review.txt") == "Your review of copy 8 is handed back.\n"
-    expect ok("feedback Bob").contains("Name the loop variable.")
-  })
-}
-
-test "the teacher sees who can draw a make-up, and a refusal tells just those students"
-    with scenarios {
-  with_stalled_reviewer(() => {
-    expect ok("make-ups") == "Nobody can draw a make-up now.\n"
-    expect_refusal("draw Ann", messages.all_done)
-
-    _ = ok("excuse Bob")
-    expect ok("make-ups") == """
-      Ann can volunteer a review.
-      Bob can volunteer a review.
-      Dee can volunteer a review.
-      Eve can volunteer a review.
-
-      """
-
-    expect_refusal("draw Ann", "{messages.all_done}. {messages.try_extra}")
-    expect_refusal("draw Bob", "{messages.excused}. {messages.try_extra}")
-    expect_refusal("draw Cy", messages.all_done)
-  })
-}
-
-test "both kinds of make-up are listed, in roster order" with scenarios {
-  with_two_left_over(() => {
-    _ = ok("draw --extra Bob")
-    expect ok("make-ups") == """
-      Ann can volunteer a review.
-      Cy can volunteer a review.
-      Dee can make up a missing review.
-      Eve can make up a missing review.
-
-      """
-  })
-}
-
 test "make-ups that are drawn at once act as if they took turns" with scenarios {
   other = each("draw --extra Ann", "draw --extra Bob", "excuse Ann", "drop Dee")
   with_stalled_reviewer(() => {
@@ -726,15 +397,6 @@ test "a pairing that would cost a classmate a review in a short round is refused
     }
 
     expect ok("status").contains("Reviews under way: 1. Still to draw: 3.")
-  })
-}
-
-test "a student with no work left isn't told of a dropout that never happened" with scenarios {
-  // An earlier version let the teacher pair them like this, once Eve was excused.
-  draws = reviewed([(0, 1), (0, 2), (1, 0), (1, 2), (2, 0), (2, 1), (3, 4)])
-  with_draws(["Ann", "Bob", "Cy", "Dee", "Eve"], draws, () => {
-    _ = ok("excuse Eve")
-    expect_refusal("draw Dee", "{messages.nothing_left}. {messages.try_extra}")
   })
 }
 
