@@ -15,7 +15,8 @@ import ./rules {
   may_assign, may_make_up, owed_by, spoils, too_few_received, too_few_written,
 }
 
-part assigning, make_ups, proofs/assigning, proofs/make_ups, proofs/round
+part absences, assigning, make_ups, submissions
+part proofs/assigning, proofs/make_ups, proofs/round
 
 // Names a file that the box keeps, by its contents.
 pub type Digest = Text where it.size == 64 and it.bytes.all(b => b is '0'..='9' | 'a'..='f')
@@ -33,6 +34,8 @@ pub data Student {
 // A dropout cancels a draw, and excusing its reviewer takes it back. Either way it stops counting.
 pub type Progress = open | returned(review: Digest) | canceled | taken_back
 pub data Draw { reviewer: Size, author: Size, progress: Progress = :open }
+
+fn Draw.counts(self) -> Bool { @progress is :open | :returned(_) }
 
 // People know a draw by the number of its copy, which is its position plus 1.
 pub type CopyNumber = Int where it >= 1
@@ -135,39 +138,6 @@ pub fn Round.find(self, name: Str) -> Size {
   key = unicode.name_key(name)
   @students.find_where(student => unicode.name_key(student.name) == key)
     else fail Refusal.unknown_name(name)
-}
-
-// Returns whether the work took the place of one with different bytes.
-pub fn Round.hand_in(edit self, author: Size, work: Work) -> Bool {
-  require author < @students.size
-
-  // The work becomes that student's, and nothing else changes.
-  claim if succeeds {
-    @students == (old @students).with_item_at(author, Student { ..(old @students)[author], work })
-      and @draws == old @draws
-  }
-
-  claim if fails { identical(self, old self) }
-
-  // A student's first work is always accepted. It can be replaced until they're part of a draw.
-  spec was = (old @students)[author]
-  claim if was.work is none and not was.has_dropped { succeeds }
-  claim fails
-    == (was.has_dropped
-      or (was.work != work
-        and any draw in old @draws { draw.author == author or draw.reviewer == author }))
-
-  claim if succeeds {
-    result == (was.work is not none and was.work?.digest != work.digest)
-  }
-
-  if @students[author].has_dropped { fail Refusal.dropped }
-  if @students[author].work == work { return false }
-  if @draws.any(draw => draw.author == author) { fail Refusal.work_was_drawn }
-  if @draws.any(draw => draw.reviewer == author) { fail Refusal.has_seen_others }
-  replaces = @students[author].work is some(earlier) and earlier.digest != work.digest
-  @students[author].work = work
-  replaces
 }
 
 // Returns the draw that the reviewer is working on, and makes a new one only if there's none.
@@ -398,128 +368,6 @@ pub fn Round.canceled_copy(self, reviewer: Size) -> CopyNumber? {
   if @students[reviewer].has_dropped { return none }
   at = try @draws.find_last_where(draw => draw.reviewer == reviewer)
   if @draws[at].progress is :canceled { at + 1 } else { none }
-}
-
-// Records a review. Returns whether it took the place of a different one for that draw.
-pub fn Round.hand_back(edit self, reviewer: Size, copy_number: CopyNumber, review: Digest) -> Bool {
-  // It's accepted exactly when the copy is the reviewer's own, and isn't out. If they are, it has
-  // to be the very review that the copy already has.
-  claim succeeds
-    == (copy_number <= old @draws.size
-      and (old @draws)[copy_number - 1].reviewer == reviewer
-      and (old @draws)[copy_number - 1].progress is :open | :returned(_)
-      and (not (old @students)[reviewer].has_dropped
-        or (old @draws)[copy_number - 1].progress == :returned(review)))
-
-  // The review goes on that draw, and nothing else changes.
-  claim if succeeds {
-    @students == old @students
-      and @draws == (old @draws).with_item_at(copy_number - 1, Draw {
-        ..(old @draws)[copy_number - 1],
-        progress: :returned(review),
-      })
-  }
-
-  claim if fails or (old @students)[reviewer].has_dropped { identical(self, old self) }
-  claim if succeeds {
-    was = (old @draws)[copy_number - 1].progress
-    result == (was is :returned(_) and was != :returned(review))
-  }
-
-  at = copy_number - 1
-  if at >= @draws.size or @draws[at].reviewer != reviewer { fail Refusal.not_your_copy }
-  if @draws[at].progress == :returned(review) { return false }
-  if @students[reviewer].has_dropped { fail Refusal.dropped }
-  if @draws[at].progress is :canceled { fail Refusal.canceled }
-  if @draws[at].progress is :taken_back { fail Refusal.taken_back }
-  replaces = @draws[at].progress is :returned(_)
-  @draws[at].progress = :returned(review)
-  replaces
-}
-
-// Takes a student out of the round. Reviews that have been handed back still count.
-pub fn Round.drop_out(edit self, student: Size) {
-  require student < @students.size
-
-  // Only that student drops out.
-  claim @students == (old @students).with_item_at(student, Student {
-    ..(old @students)[student],
-    has_dropped: true,
-  })
-
-  // It cancels the open draws by them and of their work, and leaves every other draw alone.
-  claim @draws.size == old @draws.size
-  claim every at, was in old @draws {
-    if was.progress is :open and (was.reviewer == student or was.author == student) {
-      @draws[at] == Draw { ..was, progress: :canceled }
-    } else {
-      @draws[at] == was
-    }
-  }
-
-  @draws = @draws.map(draw => {
-    if draw.depends_on(student) { Draw { ..draw, progress: :canceled } } else { draw }
-  })
-
-  @students[student].has_dropped = true
-}
-
-fn Draw.counts(self) -> Bool { @progress is :open | :returned(_) }
-
-// Whether the draw would be canceled if this student dropped out.
-pub fn Draw.depends_on(self, student: Size) -> Bool {
-  @progress is :open and (@reviewer == student or @author == student)
-}
-
-// Stops counting on a student's reviews. Returns the draw that's taken back, if one was open.
-pub fn Round.excuse(edit self, student: Size) -> Size? {
-  require student < @students.size
-
-  // Anyone who's still in the round can be excused, and nobody else is changed by it.
-  claim fails == (old @students)[student].has_dropped
-  claim if fails { identical(self, old self) }
-  claim if succeeds {
-    @students == (old @students).with_item_at(student, Student {
-      ..(old @students)[student],
-      is_excused: true,
-    })
-  }
-
-  // It takes back their open draw, and leaves every other draw alone.
-  claim @draws.size == old @draws.size
-  claim if succeeds {
-    (if result is some(taken) { taken < @draws.size }) and every at, was in old @draws {
-      if was.progress is :open and was.reviewer == student {
-        @draws[at] == Draw { ..was, progress: :taken_back } and result == at
-      } else {
-        @draws[at] == was and result != at
-      }
-    }
-  }
-
-  // Excusing me changes no draw of my work, and loses no review.
-  claim every at, was in old @draws {
-    if was.author == student or was.progress is :returned(_) { @draws[at] == was }
-  }
-
-  if @students[student].has_dropped { fail Refusal.excusing_dropout }
-  @students[student].is_excused = true
-  at = @open_draw(student) else return none
-  @draws[at].progress = :taken_back
-  at
-}
-
-// The reviews of an author's work, without their reviewers.
-pub fn Round.feedback(self, author: Size) -> List<Digest> {
-  // The author gets each review of their work once, and no review of anyone else's.
-  claim every review: Digest {
-    result.count_of(review)
-      == @draws.count(draw => draw.author == author and draw.progress == :returned(review))
-  }
-
-  @draws.filter_map(draw => {
-    if draw.author == author and draw.progress is :returned(review) { review } else { none }
-  })
 }
 
 // How the round will end, at best. `hint` only affects the speed and the choice among equals.
