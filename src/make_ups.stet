@@ -8,79 +8,6 @@ pub type MakeUp =
   | missing    // a student who has no work left to draw gives a work its third review
   | volunteer  // one who has finished, or is excused, takes a work that would be left short
 
-// Answers the command `draw`. With `extra`, a student who has nothing to draw may get a make-up.
-pub fn Round.ask(edit self, reviewer: Size, extra: Bool) -> Size {
-  require reviewer < @students.size
-  spec is_new = not has_open_draw(old @draws, reviewer)
-
-  // Asking again gives the same draw, with or without `extra`, and uses up nothing. Nor does a
-  // refusal.
-  claim if succeeds {
-    result < @draws.size
-      and @draws[result].reviewer == reviewer
-      and @draws[result].progress is :open
-  }
-
-  claim if not is_new { succeeds and identical(self, old self) }
-  claim if fails { identical(self, old self) }
-
-  // Otherwise it adds that one draw. It's a safe one within the quotas, or else a make-up that was
-  // asked for.
-  claim @students == old @students
-  claim if succeeds and is_new {
-    pair = Pair { reviewer, author: @draws[result].author }
-    @draws == old @draws + [@draws[result]]
-      and result == old @draws.size
-      and if extra and may_make_up(@students, old @draws, reviewer) {
-        is_make_up(@students, old @draws, pair) and fills_one_gap(@students, old @draws, @draws)
-      } else {
-        is_safe_draw(@students, old @draws, pair) and not @students[reviewer].is_excused
-      }
-  }
-
-  claim if not extra { adds_no_third(old self, self) }
-
-  // A student who has handed in is only refused if no work in the box is safe for them.
-  claim if fails and @students[reviewer].work is not none {
-    every author in 0..@students.size {
-      if is_safe_draw(@students, @draws, Pair { reviewer, author }) {
-        @students[author].work is none
-      }
-    }
-  }
-
-  // A make-up is granted whenever one is in the box, and a refusal mentions `extra` exactly then.
-  spec has_make_up = has_make_up_in_box(old @students, old @draws, reviewer)
-  claim if extra and has_make_up { succeeds }
-  claim (fails Refusal.needs_extra(_)) == (has_make_up and not extra)
-
-  // Someone who asks for a make-up is told to wait exactly when only a work that isn't in yet would
-  // do.
-  claim if extra and fails and may_make_up(@students, @draws, reviewer) {
-    (fails Refusal.not_yet) == any author in 0..@students.size {
-      is_make_up(@students, @draws, Pair { reviewer, author })
-    }
-  }
-
-  // Anyone else who's due a draw is told to wait exactly when a work that isn't in yet would be
-  // safe.
-  claim if fails Refusal.not_yet and not (extra and may_make_up(@students, @draws, reviewer)) {
-    any author in 0..@students.size { is_safe_draw(@students, @draws, Pair { reviewer, author }) }
-  }
-
-  claim if fails and not (fails Refusal.not_yet) and @students[reviewer].work is not none {
-    every author in 0..@students.size {
-      not can_follow(@students, @draws, [Pair { reviewer, author }])
-    }
-  }
-
-  @draw(reviewer) catch refusal {
-    if refusal is not :all_done | :excused | :nothing_left { fail refusal }
-    if extra { return @draw_make_up(reviewer) }
-    fail if @make_ups()[reviewer] is none { refusal } else { Refusal.needs_extra(refusal) }
-  }
-}
-
 // For each student, the new make-up that they'd be granted if they asked next.
 pub fn Round.make_ups(self) -> List<MakeUp?> {
   claim result.size == @students.size
