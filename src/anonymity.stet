@@ -63,26 +63,29 @@ pub fn hand_back_is_anonymous(
 
 // Whether a new draw is granted has to depend on the rest of the class, or it couldn't keep the
 // round completable. That's the only way in which the two answers can differ.
-pub fn draw_is_anonymous(edit one: Round, edit other: Round, student: Size) -> Bool fails nothing {
-  proved require look_alike(one, other, student)
-  claim result
-
-  prove drawn_by(one.draws, student) == drawn_by(other.draws, student)
-  next = one.draws.size
-  (first, second) = (ask(edit one, student), ask(edit other, student))
-  first == second or (is_up_to_the_matching(first, next) and is_up_to_the_matching(second, next))
-}
-
-// The same goes for whether a make-up is granted, and so for whether `--extra` is suggested.
-pub fn make_up_is_anonymous(edit one: Round, edit other: Round, student: Size, extra: Bool) -> Bool
+pub fn plain_draw_is_anonymous(edit one: Round, edit other: Round, student: Size) -> Bool
     fails nothing {
   proved require look_alike(one, other, student)
   claim result
 
   prove drawn_by(one.draws, student) == drawn_by(other.draws, student)
   next = one.draws.size
-  first = without_hint(ask_with(edit one, student, extra))
-  second = without_hint(ask_with(edit other, student, extra))
+  (first, second) =
+    (answer_to_plain_draw(edit one, student), answer_to_plain_draw(edit other, student))
+  first == second or (is_up_to_the_matching(first, next) and is_up_to_the_matching(second, next))
+}
+
+// For the whole command, the same goes for whether a make-up is granted, and so for whether
+// `--extra` is suggested.
+pub fn draw_is_anonymous(edit one: Round, edit other: Round, student: Size, extra: Bool) -> Bool
+    fails nothing {
+  proved require look_alike(one, other, student)
+  claim result
+
+  prove drawn_by(one.draws, student) == drawn_by(other.draws, student)
+  next = one.draws.size
+  first = without_hint(answer_to_draw(edit one, student, extra))
+  second = without_hint(answer_to_draw(edit other, student, extra))
   first == second
     or ((is_up_to_the_matching(first, next) or first is :refused(:no_make_up))
       and (is_up_to_the_matching(second, next) or second is :refused(:no_make_up)))
@@ -95,19 +98,19 @@ pub fn assigning_leaves_no_trace(edit drawn: Round, edit assigned: Round, studen
   proved require identical(drawn, assigned), student < drawn.students.size
   claim result
 
-  at = drawn.draw(student) catch _ { return true }
+  at = drawn.draw_plain(student) catch _ { return true }
   (assigned.assign(student, drawn.draws[at].author) catch _ { return false }) == at
     and assigned == drawn
 }
 
 type Answer = drawn(Size) | refused(Refusal)
 
-fn ask(edit round: Round, student: Size) -> Answer {
-  :drawn(round.draw(student) catch refusal { return :refused(refusal) })
+fn answer_to_plain_draw(edit round: Round, student: Size) -> Answer {
+  :drawn(round.draw_plain(student) catch refusal { return :refused(refusal) })
 }
 
-fn ask_with(edit round: Round, student: Size, extra: Bool) -> Answer {
-  :drawn(round.ask(student, extra) catch refusal { return :refused(refusal) })
+fn answer_to_draw(edit round: Round, student: Size, extra: Bool) -> Answer {
+  :drawn(round.draw(student, extra) catch refusal { return :refused(refusal) })
 }
 
 fn without_hint(take answer: Answer) -> Answer {

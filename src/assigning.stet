@@ -72,7 +72,7 @@ pub fn Round.assign(edit self, reviewer: Size, author: Size) -> Size {
 
   proof only_harmful_draws_spoil(@students, @draws, seats, wanted)
   proof safe_means_harmless(@students, @draws, seats, Pair { reviewer, author })
-  if drawing.first_safe(seats, reviewer, [author]) is none {
+  if safety.first_safe(seats, reviewer, [author]) is none {
     fail if @outlook().is_completable() { Objection.spoils_round } else { Objection.shortens_round }
   }
 

@@ -1,8 +1,10 @@
-// The command `draw`, from the top down.
+// The command `draw`, from the top down. It tries a plain draw, and falls back on a make-up, whose
+// rules are in make_ups.stet. Whether a work is safe to give out is decided in safety.stet.
 part of round
 
-// Answers the command `draw`. With `extra`, a student who has nothing to draw may get a make-up.
-pub fn Round.ask(edit self, reviewer: Size, extra: Bool) -> Size {
+// Returns the draw that the reviewer is to work on. With `extra`, a student who has no plain draw
+// left may get a make-up.
+pub fn Round.draw(edit self, reviewer: Size, extra: Bool) -> Size {
   require reviewer < @students.size
   spec is_new = not has_open_draw(old @draws, reviewer)
 
@@ -67,15 +69,15 @@ pub fn Round.ask(edit self, reviewer: Size, extra: Bool) -> Size {
     }
   }
 
-  @draw(reviewer) catch refusal {
+  @draw_plain(reviewer) catch refusal {
     if refusal is not :all_done | :excused | :nothing_left { fail refusal }
     if extra { return @draw_make_up(reviewer) }
     fail if @make_ups()[reviewer] is none { refusal } else { Refusal.needs_extra(refusal) }
   }
 }
 
-// Returns the draw that the reviewer is working on, and makes a new one only if there's none.
-pub fn Round.draw(edit self, reviewer: Size) -> Size {
+// Returns the reviewer's open draw. If there's none, it starts one of the two that they owe.
+pub fn Round.draw_plain(edit self, reviewer: Size) -> Size {
   require reviewer < @students.size
 
   // Asking again gives the same draw, and uses up nothing. Nor does a refusal.
@@ -166,7 +168,7 @@ pub fn Round.draw(edit self, reviewer: Size) -> Size {
   seats = @seats()
   prove every author in 0..@students.size {
     is_safe_draw(@students, @draws, Pair { reviewer, author })
-      == drawing.is_harmless(seats, Pair { reviewer, author })
+      == safety.is_harmless(seats, Pair { reviewer, author })
   } by {
     safe_means_harmless(@students, @draws, seats, Pair { reviewer, author })
   }
@@ -174,7 +176,7 @@ pub fn Round.draw(edit self, reviewer: Size) -> Size {
   prove every author in 0..@students.size {
     every rest: List<Pair> {
       if completes(@students, @draws, rest + [Pair { reviewer, author }]) {
-        seats[reviewer].owes > 0 and drawing.is_harmless(seats, Pair { reviewer, author })
+        seats[reviewer].owes > 0 and safety.is_harmless(seats, Pair { reviewer, author })
       }
     }
   } by {
@@ -183,7 +185,7 @@ pub fn Round.draw(edit self, reviewer: Size) -> Size {
 
   prove every author in 0..@students.size {
     can_follow(@students, @draws, [Pair { reviewer, author }])
-      == drawing.is_available(seats, Pair { reviewer, author })
+      == safety.is_available(seats, Pair { reviewer, author })
   }
 
   if @students[reviewer].has_dropped { fail Refusal.dropped }
@@ -193,7 +195,7 @@ pub fn Round.draw(edit self, reviewer: Size) -> Size {
   if seats[reviewer].owes == 0 { fail Refusal.all_done }
 
   author = @choose(seats, reviewer) else {
-    fail if drawing.has_work_left(seats, reviewer) { Refusal.not_yet } else { Refusal.nothing_left }
+    fail if safety.has_work_left(seats, reviewer) { Refusal.not_yet } else { Refusal.nothing_left }
   }
 
   proof harmless_draw_keeps_completable(@students, @draws, seats, Draw { reviewer, author })
@@ -209,7 +211,7 @@ fn Round.choose(self, seats: [Seat], reviewer: Size) -> Size? {
   offered = @works_on_offer(seats)
   fresh = offered.filter(author => not @has_had_file(reviewer, author))
   repeats = offered.filter(author => @has_had_file(reviewer, author))
-  drawing.first_safe(seats, reviewer, fresh) else drawing.first_safe(seats, reviewer, repeats)
+  safety.first_safe(seats, reviewer, fresh) else safety.first_safe(seats, reviewer, repeats)
 }
 
 fn Round.has_had_file(self, reviewer: Size, author: Size) -> Bool {

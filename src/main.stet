@@ -25,7 +25,7 @@ data Options {
 
 type Command =
   | hand_in(name: Text, file: cli.File, Consent)  // student: hand in your work
-  | draw(name: Text, Draw)  // student: copy a classmate's work into the current folder
+  | draw(name: Text, DrawOptions)  // student: copy a classmate's work into the current folder
   // student: return your review of a copy
   | hand_back(name: Text, number: CopyNumber, file: cli.File, Consent)
   | feedback(name: Text)    // student: read the reviews of your work
@@ -39,12 +39,12 @@ type Command =
   // teacher: choose the work that a student reviews next
   | assign(reviewer: Text, author: Text)
 
-data Draw {
+data DrawOptions {
   extra: Bool,  // ask for a make-up, if you have nothing else to draw
 }
 
 Options is cli.Cli { box as "--box FOLDER", command as "COMMAND" }
-Draw is cli.Cli
+DrawOptions is cli.Cli
 
 table Exit  | code: u8 {
   refused   | 1
@@ -80,7 +80,7 @@ fn run(folder: Path, options: Options) -> Report {
 
   // Without --extra, no command saves a round in which a student or a work has gained a third draw.
   claim before box.save(_, now) {
-    options.command is :draw(_, Draw { extra: true })
+    options.command is :draw(_, DrawOptions { extra: true })
       or box.load failed box.Problem.no_round
       or (last box.load(_) returned was and adds_no_third(was, now))
   }

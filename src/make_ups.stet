@@ -1,4 +1,4 @@
-// Make-ups, which fill a short round with draws that `Round.draw` never grants.
+// Make-ups, which fill a short round with draws that `Round.draw_plain` never grants.
 part of round
 
 // Make-ups included, nobody writes more reviews than this, and no work gets more.
@@ -113,14 +113,14 @@ fn Round.is_free_to_make_up(self, seats: [Seat], reviewer: Size) -> Bool {
 
   prove every author in 0..@students.size {
     can_follow(@students, @draws, [Pair { reviewer, author }])
-      == drawing.is_available(seats, Pair { reviewer, author })
+      == safety.is_available(seats, Pair { reviewer, author })
   }
 
   not @students[reviewer].has_dropped
     and @students[reviewer].work is not none
     and @open_draw(reviewer) is none
     and @draws.count(draw => draw.reviewer == reviewer and draw.counts()) < most_reviews
-    and not drawing.has_work_left(seats, reviewer)
+    and not safety.has_work_left(seats, reviewer)
 }
 
 // The kind of make-up that each student's work could take.
@@ -128,9 +128,9 @@ fn Round.openings(self, seats: [Seat]) -> List<MakeUp?> {
   proved require describes(seats, @students, @draws)
   claim are_openings(result, @students, @draws)
 
-  is_spare = drawing.spare_works(seats)
+  is_spare = safety.spare_works(seats)
   prove every author in 0..seats.size {
-    drawing.can_spare(seats, author) == is_left_short(@students, @draws, author)
+    safety.can_spare(seats, author) == is_left_short(@students, @draws, author)
   } by {
     spare_means_left_short(@students, @draws, seats, author)
   }

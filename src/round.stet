@@ -3,7 +3,7 @@
 import json { Json }
 import splitmix
 import unicode
-import ./drawing
+import ./safety
 import ./matching { Pair, Seat, reviews_each }
 import ./outlook { Outlook }
 import ./privacy

@@ -14,23 +14,23 @@ fn Round.hand_in_all(edit self) {
 }
 
 fn Round.review(edit self, reviewer: Size) {
-  at = @draw(reviewer)
+  at = @draw_plain(reviewer)
   _ = @hand_back(reviewer, at + 1, digest(9))
 }
 
 test "asking again gives the same draw, until its review is handed back" {
   var round = round_of([0, 1, 2])
-  expect round.draw(0) fails :hand_in_first
+  expect round.draw_plain(0) fails :hand_in_first
   round.hand_in_all()
-  expect round.draw(0) == 0
-  expect round.draw(1) == 1
-  expect round.draw(0) == 0 and round.draws.size == 2
+  expect round.draw_plain(0) == 0
+  expect round.draw_plain(1) == 1
+  expect round.draw_plain(0) == 0 and round.draws.size == 2
 
   expect round.hand_back(0, each(2, 3), digest(9)) fails :not_your_copy
   _ = round.hand_back(0, 1, digest(9))
-  expect round.draw(0) == 2
+  expect round.draw_plain(0) == 2
   _ = round.hand_back(0, 3, digest(9))
-  expect round.draw(0) fails :all_done
+  expect round.draw_plain(0) fails :all_done
 }
 
 test "a student waits when the only work in the box is needed by others" {
@@ -38,10 +38,10 @@ test "a student waits when the only work in the box is needed by others" {
   var round = round_of([0, 0, 1, 2])
   _ = round.hand_in(2, work(0))
   _ = round.hand_in(3, work(0))
-  expect round.draw(2) fails :not_yet
+  expect round.draw_plain(2) fails :not_yet
 
   _ = round.hand_in(0, work(0))
-  expect round.draw(2) == 0 and round.draws[0].author == 0
+  expect round.draw_plain(2) == 0 and round.draws[0].author == 0
 }
 
 test "work can be replaced until it's drawn, or its author has drawn" {
@@ -49,7 +49,7 @@ test "work can be replaced until it's drawn, or its author has drawn" {
   expect not round.hand_in(0, work(1))
   expect round.hand_in(0, work(2))
   _ = round.hand_in(1, work(3))
-  _ = round.draw(1)
+  _ = round.draw_plain(1)
   expect round.hand_in(0, work(4)) fails :work_was_drawn
   expect round.hand_in(1, work(4)) fails :has_seen_others
 
@@ -104,11 +104,11 @@ test "a make-up is of a file that the student hasn't had, where there is one" (s
   }
 
   for _ in 0..3 {
-    _ = round.hand_back(0, round.ask(0, extra: true) + 1, digest(9))
+    _ = round.hand_back(0, round.draw(0, extra: true) + 1, digest(9))
   }
 
   expect Set.of(round.draws.map(draw => round.students[draw.author].work)).size == 3
-  expect round.ask(0, extra: true) fails :no_make_up
+  expect round.draw(0, extra: true) fails :no_make_up
 }
 
 test "the teacher's choice comes before the least drawn work, and a file that's new" {
@@ -305,7 +305,7 @@ fn Model.volunteer_helps(edit self, by: Int, of: Int) -> Bool {
 fn checked_draw(edit round: Round, edit model: Model, student: Size, extra: Bool) -> Size? {
   if model.held_by(student) is some(held) {
     expect round.make_ups()[student] is none
-    expect round.ask(student, extra) == held
+    expect round.draw(student, extra) == held
     return held
   }
 
@@ -320,7 +320,7 @@ fn checked_draw(edit round: Round, edit model: Model, student: Size, extra: Bool
   expect round.make_ups()[student] == if can_make_up { some(kind) } else { none }
 
   verdict = if extra { with_extra } else { model.plain_verdict(student) }
-  at = round.ask(student, extra) catch refusal {
+  at = round.draw(student, extra) catch refusal {
     expect verdict.authors.is_empty()
     expect refusal == if can_make_up { :needs_extra(verdict.otherwise) } else { verdict.otherwise }
     return none

@@ -78,7 +78,7 @@ pub fn draw(folder: Path, name: Str, extra: Bool, box_option: Str?) -> Text {
 
   // The copy has the checksum of the work that the named student drew.
   claim before write_copy(_, contents) {
-    any Round.ask(round, reviewer, _) returned at {
+    any Round.draw(round, reviewer, _) returned at {
       is_named(reviewer, name)
         and is_saved(round)
         and round.students[round.draws[at].author].work?.digest == box.digest_of(contents)
@@ -87,7 +87,7 @@ pub fn draw(folder: Path, name: Str, extra: Bool, box_option: Str?) -> Text {
 
   // Its name is made of its number and a known extension, so the author had no other say in it.
   claim before write_copy(file_name, _) {
-    any Round.ask(_, _, _) returned at {
+    any Round.draw(_, _, _) returned at {
       file_name == "copy-{at + 1}"
         or any known in privacy.known_extensions { file_name == "copy-{at + 1}{known}" }
     }
@@ -95,7 +95,7 @@ pub fn draw(folder: Path, name: Str, extra: Bool, box_option: Str?) -> Text {
 
   assignment = box.change(folder, none, (edit round) => {
     student = round.find(name)
-    at = round.ask(student, extra) catch reason {
+    at = round.draw(student, extra) catch reason {
       canceled = round.canceled_copy(student) else fail reason
       fail Refusal.after_canceled(canceled, reason)
     }

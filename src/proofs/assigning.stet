@@ -5,15 +5,15 @@ proof fn only_harmful_draws_spoil(students: [Student], draws: [Draw], seats: [Se
   require describes(seats, students, draws), draw.progress is :open
   require may_assign(students, draws, pair_of(draw))
   claim spoils(students, draws, draw)
-    == (is_completable(students, draws) and not drawing.is_harmless(seats, pair_of(draw)))
+    == (is_completable(students, draws) and not safety.is_harmless(seats, pair_of(draw)))
 
-  if drawing.is_harmless(seats, pair_of(draw)) {
+  if safety.is_harmless(seats, pair_of(draw)) {
     harmless_draw_keeps_completable(students, draws, seats, draw)
   }
 
   prove every rest: List<Pair> {
     if completes(students, draws + [draw], rest) {
-      drawing.loses_nothing(seats, pair_of(draw), rest)
+      safety.loses_nothing(seats, pair_of(draw), rest)
     }
   } by {
     prove completes(students, draws, rest + [pair_of(draw)])

@@ -10,7 +10,7 @@ spec fn are_openings(openings: [MakeUp?], students: [Student], draws: [Draw]) ->
 
 proof fn spare_means_left_short(students: [Student], draws: [Draw], seats: [Seat], author: Int) {
   require describes(seats, students, draws), 0 <= author < seats.size
-  claim drawing.can_spare(seats, author) == is_left_short(students, draws, author)
+  claim safety.can_spare(seats, author) == is_left_short(students, draws, author)
 
   prove every rest: List<Pair> {
     matching.is_plan(seats, rest) == can_follow(students, draws, rest)

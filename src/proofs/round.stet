@@ -69,7 +69,7 @@ proof fn completing_draw_is_harmless(
 ) {
   require describes(seats, students, draws), completes(students, draws, rest + [pair])
   claim pair.reviewer < seats.size and seats[pair.reviewer].owes > 0
-  claim drawing.loses_nothing(seats, pair, rest)
+  claim safety.loses_nothing(seats, pair, rest)
 
   prove every other: List<Pair> {
     if matching.is_plan(seats, other) { other.size <= rest.size + 1 }
@@ -92,12 +92,12 @@ proof fn harmless_draw_keeps_completable(
   draw: Draw,
 ) {
   require describes(seats, students, draws), draw.progress is :open
-  require drawing.is_harmless(seats, pair_of(draw))
+  require safety.is_harmless(seats, pair_of(draw))
   claim if is_completable(students, draws) { is_completable(students, draws + [draw]) }
 
   prove every full: List<Pair> {
     every rest: List<Pair> {
-      if completes(students, draws, full) and drawing.loses_nothing(seats, pair_of(draw), rest) {
+      if completes(students, draws, full) and safety.loses_nothing(seats, pair_of(draw), rest) {
         completes(students, draws + [draw], rest)
       }
     }
@@ -114,7 +114,7 @@ proof fn plans_can_follow(students: [Student], draws: [Draw], seats: [Seat], res
 
 proof fn safe_means_harmless(students: [Student], draws: [Draw], seats: [Seat], pair: Pair) {
   require describes(seats, students, draws)
-  claim is_safe_draw(students, draws, pair) == drawing.is_harmless(seats, pair)
+  claim is_safe_draw(students, draws, pair) == safety.is_harmless(seats, pair)
 
   prove every other: List<Pair> {
     matching.is_plan(seats, other) == can_follow(students, draws, other)

@@ -1,9 +1,9 @@
-// Chooses a work for a student, such that the rest of the reviews can still be shared out.
+// Asks the matching which draws are safe, and which works are spare.
 import ./matching {
   Pair, Seat, best_plan, is_best_plan, is_plan, may_review, received_by, written_by,
 }
 
-part proofs/drawing
+part proofs/safety
 
 // The pair and `rest` together share out as many reviews as any plan does.
 pub spec fn loses_nothing(seats: [Seat], pair: Pair, rest: [Pair]) -> Bool {

@@ -1,4 +1,4 @@
-part of drawing
+part of safety
 
 // `after` is what's left of `seats` once the pair has been drawn.
 spec fn follows(seats: [Seat], after: [Seat], pair: Pair) -> Bool {
