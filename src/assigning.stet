@@ -70,8 +70,8 @@ pub fn Round.assign(edit self, reviewer: Size, author: Size) -> Size {
   seats = @seats()
   @check_pairing(seats, reviewer, author)
 
-  proof only_harmful_draws_spoil(@students, @draws, seats, wanted)
-  proof safe_means_harmless(@students, @draws, seats, Pair { reviewer, author })
+  proof only_unsafe_draws_spoil(@students, @draws, seats, wanted)
+  proof seats_agree_on_safe(@students, @draws, seats, Pair { reviewer, author })
   if safety.first_safe(seats, reviewer, [author]) is none {
     fail if @outlook().is_completable() { Objection.spoils_round } else { Objection.shortens_round }
   }

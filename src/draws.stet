@@ -168,19 +168,19 @@ pub fn Round.draw_plain(edit self, reviewer: Size) -> Size {
   seats = @seats()
   prove every author in 0..@students.size {
     is_safe_draw(@students, @draws, Pair { reviewer, author })
-      == safety.is_harmless(seats, Pair { reviewer, author })
+      == safety.is_safe(seats, Pair { reviewer, author })
   } by {
-    safe_means_harmless(@students, @draws, seats, Pair { reviewer, author })
+    seats_agree_on_safe(@students, @draws, seats, Pair { reviewer, author })
   }
 
   prove every author in 0..@students.size {
     every rest: List<Pair> {
       if completes(@students, @draws, rest + [Pair { reviewer, author }]) {
-        seats[reviewer].owes > 0 and safety.is_harmless(seats, Pair { reviewer, author })
+        seats[reviewer].owes > 0 and safety.is_safe(seats, Pair { reviewer, author })
       }
     }
   } by {
-    completing_draw_is_harmless(@students, @draws, seats, Pair { reviewer, author }, rest)
+    completing_draw_is_safe(@students, @draws, seats, Pair { reviewer, author }, rest)
   }
 
   prove every author in 0..@students.size {
@@ -198,7 +198,7 @@ pub fn Round.draw_plain(edit self, reviewer: Size) -> Size {
     fail if safety.has_work_left(seats, reviewer) { Refusal.not_yet } else { Refusal.nothing_left }
   }
 
-  proof harmless_draw_keeps_completable(@students, @draws, seats, Draw { reviewer, author })
+  proof safe_draw_keeps_completable(@students, @draws, seats, Draw { reviewer, author })
   proof safe_draw_loses_nothing(@students, @draws, Draw { reviewer, author })
   @draws.push(Draw { reviewer, author })
   @draws.size - 1

@@ -6,7 +6,7 @@ const most_reviews = 3
 
 pub type MakeUp =
   | missing    // a student who has no work left to draw gives a work its third review
-  | volunteer  // one who has finished, or is excused, takes a work that would be left short
+  | volunteer  // one who has finished, or is excused, takes a spare work
 
 // For each student, the new make-up that they'd be granted if they asked next.
 pub fn Round.make_ups(self) -> List<MakeUp?> {
@@ -130,9 +130,9 @@ fn Round.openings(self, seats: [Seat]) -> List<MakeUp?> {
 
   is_spare = safety.spare_works(seats)
   prove every author in 0..seats.size {
-    safety.can_spare(seats, author) == is_left_short(@students, @draws, author)
+    safety.is_spare(seats, author) == is_spare_work(@students, @draws, author)
   } by {
-    spare_means_left_short(@students, @draws, seats, author)
+    seats_agree_on_spare(@students, @draws, seats, author)
   }
 
   List.filled_by(seats.size, author => {

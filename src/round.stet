@@ -3,7 +3,6 @@
 import json { Json }
 import splitmix
 import unicode
-import ./safety
 import ./matching { Pair, Seat, reviews_each }
 import ./outlook { Outlook }
 import ./privacy
@@ -12,9 +11,10 @@ import ./roster
 import ./rules {
   adds_no_third, can_follow, can_reach, completes, drawn_by, drawn_from, due_to, fills_one_gap,
   has_drawn, has_make_up_in_box, has_open_draw, is_best_way, is_completable, is_latest_draw,
-  is_left_short, is_make_up, is_previous_draw, is_repeat, is_safe_draw, keeps_draws, keeps_students,
+  is_make_up, is_previous_draw, is_repeat, is_safe_draw, is_spare_work, keeps_draws, keeps_students,
   may_assign, may_make_up, owed_by, spoils, too_few_received, too_few_written,
 }
+import ./safety
 
 part absences, assigning, draws, make_ups, submissions
 part proofs/assigning, proofs/make_ups, proofs/round

@@ -182,8 +182,8 @@ pub spec fn spoils(students: [Student], draws: [Draw], draw: Draw) -> Bool {
   is_completable(students, draws) and not is_completable(students, draws + [draw])
 }
 
-// Some best way to go on leaves this work short, so it has a draw that no classmate needs.
-pub spec fn is_left_short(students: [Student], draws: [Draw], author: Int) -> Bool {
+// The work is due a draw that no classmate needs, since some best way to go on does without it.
+pub spec fn is_spare_work(students: [Student], draws: [Draw], author: Int) -> Bool {
   any rest: List<Pair> {
     is_best_way(students, draws, rest)
       and received_by(rest, author) < due_to(students, draws, author)
@@ -213,7 +213,7 @@ pub spec fn is_make_up(students: [Student], draws: [Draw], pair: Pair) -> Bool {
     and if owed_by(students, draws, pair.reviewer) > 0 {
       drawn_from(draws, pair.author) == 2
     } else {
-      is_left_short(students, draws, pair.author)
+      is_spare_work(students, draws, pair.author)
     }
 }
 

@@ -12,11 +12,13 @@ pub spec fn loses_nothing(seats: [Seat], pair: Pair, rest: [Pair]) -> Bool {
   }
 }
 
-pub spec fn is_harmless(seats: [Seat], pair: Pair) -> Bool {
+// This is `rules.is_safe_draw`, in terms of seats.
+pub spec fn is_safe(seats: [Seat], pair: Pair) -> Bool {
   any rest: List<Pair> { loses_nothing(seats, pair, rest) }
 }
 
-pub spec fn can_spare(seats: [Seat], author: Int) -> Bool {
+// This is `rules.is_spare_work`, in terms of seats.
+pub spec fn is_spare(seats: [Seat], author: Int) -> Bool {
   any plan: List<Pair> {
     is_best_plan(seats, plan) and received_by(plan, author) < seats[author].needs
   }
@@ -38,25 +40,25 @@ pub fn first_safe(seats: [Seat], reviewer: Size, authors: [Size]) -> Size? {
   claim if result is some(author) {
     authors.has(author)
       and is_available(seats, Pair { reviewer, author })
-      and is_harmless(seats, Pair { reviewer, author })
+      and is_safe(seats, Pair { reviewer, author })
   }
 
   claim if result is none {
-    every author in authors { not is_harmless(seats, Pair { reviewer, author }) }
+    every author in authors { not is_safe(seats, Pair { reviewer, author }) }
   }
 
   // If the rules allow the reviewer any work at all, in `authors` or not, then some work is safe.
   claim if any author in 0..seats.size { is_available(seats, Pair { reviewer, author }) } {
-    any author in 0..seats.size { is_harmless(seats, Pair { reviewer, author }) }
+    any author in 0..seats.size { is_safe(seats, Pair { reviewer, author }) }
   }
 
   plan = best_plan(seats)
   prove every author in 0..seats.size {
     if is_available(seats, Pair { reviewer, author }) {
-      any other in 0..seats.size { is_harmless(seats, Pair { reviewer, author: other }) }
+      any other in 0..seats.size { is_safe(seats, Pair { reviewer, author: other }) }
     }
   } by {
-    some_work_is_harmless(seats, plan, Pair { reviewer, author })
+    some_work_is_safe(seats, plan, Pair { reviewer, author })
   }
 
   for author in authors {
@@ -65,7 +67,7 @@ pub fn first_safe(seats: [Seat], reviewer: Size, authors: [Size]) -> Size? {
       if is_plan(seats, rest + [pair]) { is_available(seats, pair) }
     }
 
-    if is_available(seats, pair) and is_safe(seats, plan, pair) { return author }
+    if is_available(seats, pair) and is_safe_by_matching(seats, plan, pair) { return author }
   }
 
   none
@@ -73,9 +75,9 @@ pub fn first_safe(seats: [Seat], reviewer: Size, authors: [Size]) -> Size? {
 
 // A draw is safe if it costs the best plan only the one review that it takes care of. That keeps a
 // completable round completable, and keeps one that's short from getting worse.
-fn is_safe(seats: [Seat], best: [Pair], pair: Pair) -> Bool {
+fn is_safe_by_matching(seats: [Seat], best: [Pair], pair: Pair) -> Bool {
   proved require is_best_plan(seats, best), is_available(seats, pair)
-  claim result == is_harmless(seats, pair)
+  claim result == is_safe(seats, pair)
 
   after = after_draw(seats, pair)
   rest = best_plan(after, hint: best)
@@ -101,7 +103,7 @@ fn after_draw(seats: [Seat], pair: Pair) -> List<Seat> {
 // to share out among the rest.
 pub fn spare_works(seats: [Seat]) -> List<Bool> {
   claim result.size == seats.size
-  claim every author in 0..seats.size { result[author] == can_spare(seats, author) }
+  claim every author in 0..seats.size { result[author] == is_spare(seats, author) }
 
   best = best_plan(seats)
 
@@ -118,19 +120,19 @@ pub fn spare_works(seats: [Seat]) -> List<Bool> {
     return List.filled(seats.size, false)
   }
 
-  List.filled_by(seats.size, author => is_spare(seats, best, author))
+  List.filled_by(seats.size, author => is_spare_by_matching(seats, best, author))
 }
 
-fn is_spare(seats: [Seat], best: [Pair], author: Size) -> Bool {
+fn is_spare_by_matching(seats: [Seat], best: [Pair], author: Size) -> Bool {
   require author < seats.size
   proved require is_best_plan(seats, best)
-  claim result == can_spare(seats, author)
+  claim result == is_spare(seats, author)
 
   if seats[author].needs == 0 { return false }
   var after = copy seats
   after[author].needs -= 1
 
-  // The plans that are left are those that would leave this work short.
+  // The plans that are left are those that do without one of the draws that this work needs.
   prove every plan: List<Pair> {
     is_plan(after, plan)
       == (is_plan(seats, plan) and received_by(plan, author) < seats[author].needs)

@@ -1,14 +1,14 @@
 part of round
 
 // In a completable round, the matching's verdict on a draw is just whether it spoils the round.
-proof fn only_harmful_draws_spoil(students: [Student], draws: [Draw], seats: [Seat], draw: Draw) {
+proof fn only_unsafe_draws_spoil(students: [Student], draws: [Draw], seats: [Seat], draw: Draw) {
   require describes(seats, students, draws), draw.progress is :open
   require may_assign(students, draws, pair_of(draw))
   claim spoils(students, draws, draw)
-    == (is_completable(students, draws) and not safety.is_harmless(seats, pair_of(draw)))
+    == (is_completable(students, draws) and not safety.is_safe(seats, pair_of(draw)))
 
-  if safety.is_harmless(seats, pair_of(draw)) {
-    harmless_draw_keeps_completable(students, draws, seats, draw)
+  if safety.is_safe(seats, pair_of(draw)) {
+    safe_draw_keeps_completable(students, draws, seats, draw)
   }
 
   prove every rest: List<Pair> {
@@ -17,6 +17,6 @@ proof fn only_harmful_draws_spoil(students: [Student], draws: [Draw], seats: [Se
     }
   } by {
     prove completes(students, draws, rest + [pair_of(draw)])
-    completing_draw_is_harmless(students, draws, seats, pair_of(draw), rest)
+    completing_draw_is_safe(students, draws, seats, pair_of(draw), rest)
   }
 }

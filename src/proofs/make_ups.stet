@@ -2,15 +2,15 @@ part of round
 
 spec fn are_openings(openings: [MakeUp?], students: [Student], draws: [Draw]) -> Bool {
   openings.size == students.size and every at in 0..students.size {
-    (openings[at] == :volunteer) == is_left_short(students, draws, at)
+    (openings[at] == :volunteer) == is_spare_work(students, draws, at)
       and (openings[at] == :missing)
         == (drawn_from(draws, at) == 2 and not students[at].has_dropped)
   }
 }
 
-proof fn spare_means_left_short(students: [Student], draws: [Draw], seats: [Seat], author: Int) {
+proof fn seats_agree_on_spare(students: [Student], draws: [Draw], seats: [Seat], author: Int) {
   require describes(seats, students, draws), 0 <= author < seats.size
-  claim safety.can_spare(seats, author) == is_left_short(students, draws, author)
+  claim safety.is_spare(seats, author) == is_spare_work(students, draws, author)
 
   prove every rest: List<Pair> {
     matching.is_plan(seats, rest) == can_follow(students, draws, rest)

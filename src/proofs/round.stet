@@ -60,7 +60,7 @@ proof fn full_plans_are_the_largest(seats: [Seat], full: [Pair], plan: [Pair]) {
     and received_below(plan, seats.size) == plan.size
 }
 
-proof fn completing_draw_is_harmless(
+proof fn completing_draw_is_safe(
   students: [Student],
   draws: [Draw],
   seats: [Seat],
@@ -85,14 +85,14 @@ proof fn the_rest_still_completes(students: [Student], draws: [Draw], draw: Draw
   claim completes(students, draws + [draw], rest)
 }
 
-proof fn harmless_draw_keeps_completable(
+proof fn safe_draw_keeps_completable(
   students: [Student],
   draws: [Draw],
   seats: [Seat],
   draw: Draw,
 ) {
   require describes(seats, students, draws), draw.progress is :open
-  require safety.is_harmless(seats, pair_of(draw))
+  require safety.is_safe(seats, pair_of(draw))
   claim if is_completable(students, draws) { is_completable(students, draws + [draw]) }
 
   prove every full: List<Pair> {
@@ -112,9 +112,9 @@ proof fn plans_can_follow(students: [Student], draws: [Draw], seats: [Seat], res
   claim matching.is_plan(seats, rest) == can_follow(students, draws, rest)
 }
 
-proof fn safe_means_harmless(students: [Student], draws: [Draw], seats: [Seat], pair: Pair) {
+proof fn seats_agree_on_safe(students: [Student], draws: [Draw], seats: [Seat], pair: Pair) {
   require describes(seats, students, draws)
-  claim is_safe_draw(students, draws, pair) == safety.is_harmless(seats, pair)
+  claim is_safe_draw(students, draws, pair) == safety.is_safe(seats, pair)
 
   prove every other: List<Pair> {
     matching.is_plan(seats, other) == can_follow(students, draws, other)

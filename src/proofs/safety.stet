@@ -24,33 +24,28 @@ proof fn plans_correspond(seats: [Seat], after: [Seat], pair: Pair, rest: [Pair]
 }
 
 // If a best plan has no work for this reviewer, the pair can take another's place in it.
-proof fn some_work_is_harmless(seats: [Seat], best: [Pair], pair: Pair) {
+proof fn some_work_is_safe(seats: [Seat], best: [Pair], pair: Pair) {
   require is_best_plan(seats, best), best.size <= Size.max_items(), is_allowed(seats, pair)
   require seats[pair.reviewer].owes > 0, seats[pair.author].needs > 0
-  claim any author in 0..seats.size { is_harmless(seats, Pair { reviewer: pair.reviewer, author }) }
+  claim any author in 0..seats.size { is_safe(seats, Pair { reviewer: pair.reviewer, author }) }
 
   // So the best plan isn't empty.
   prove is_plan(seats, [pair])
 
   if best.find_where(other => other.reviewer == pair.reviewer) is some(at) {
-    swap_is_harmless(seats, best, at, best[at])
+    swap_is_safe(seats, best, at, best[at])
   } else {
     // It takes the work from someone who has it. If nobody does, any place will do.
-    swap_is_harmless(
-      seats,
-      best,
-      best.find_where(other => other.author == pair.author) else 0,
-      pair,
-    )
+    swap_is_safe(seats, best, best.find_where(other => other.author == pair.author) else 0, pair)
   }
 }
 
-proof fn swap_is_harmless(seats: [Seat], best: [Pair], at: Int, pair: Pair) {
+proof fn swap_is_safe(seats: [Seat], best: [Pair], at: Int, pair: Pair) {
   require is_best_plan(seats, best), 0 <= at < best.size <= Size.max_items()
   require is_allowed(seats, pair), seats[pair.reviewer].owes > 0, seats[pair.author].needs > 0
   require pair == best[at] or written_by(best, pair.reviewer) == 0
   require pair.author == best[at].author or received_by(best, pair.author) == 0
-  claim is_harmless(seats, pair)
+  claim is_safe(seats, pair)
 
   prove is_plan(seats, best.without(at) + [pair])
 }
