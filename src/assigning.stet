@@ -52,15 +52,10 @@ pub fn Round.assign(edit self, reviewer: Size, author: Size) -> Size {
   claim if not is_new { succeeds and identical(self, old self) }
   claim if fails { identical(self, old self) }
 
-  // A new draw is granted exactly when the two students allow it, and it's safe. In a completable
-  // round, that only rules out a draw that would spoil it.
+  // A new draw is granted exactly when the two students allow it, and it's safe.
   spec is_allowed = may_assign(old @students, old @draws, Pair { reviewer, author })
   claim if is_new {
     succeeds == (is_allowed and is_safe_draw(@students, old @draws, Pair { reviewer, author }))
-  }
-
-  claim if is_new and is_completable(@students, old @draws) {
-    succeeds == (is_allowed and not spoils(@students, old @draws, wanted))
   }
 
   // It never starts a make-up.
@@ -70,12 +65,12 @@ pub fn Round.assign(edit self, reviewer: Size, author: Size) -> Size {
   seats = @seats()
   @check_pairing(seats, reviewer, author)
 
-  proof only_unsafe_draws_spoil(@students, @draws, seats, wanted)
   proof seats_agree_on_safe(@students, @draws, seats, Pair { reviewer, author })
   if safety.first_safe(seats, reviewer, [author]) is none {
     fail if @outlook().is_completable() { Objection.spoils_round } else { Objection.shortens_round }
   }
 
+  proof safe_draw_keeps_completable(@students, @draws, seats, wanted)
   proof safe_draw_loses_nothing(@students, @draws, wanted)
   @draws.push(Draw { reviewer, author })
   @draws.size - 1

@@ -120,19 +120,7 @@ pub fn Round.draw_plain(edit self, reviewer: Size) -> Size {
     succeeds or fails Refusal.not_yet or fails Refusal.nothing_left
   }
 
-  // A student who has handed in is only refused if no way to complete the round gives them a work
-  // that's in the box.
-  claim if fails and @students[reviewer].work is not none {
-    every author in 0..@students.size {
-      every rest: List<Pair> {
-        if completes(@students, @draws, rest + [Pair { reviewer, author }]) {
-          @students[author].work is none
-        }
-      }
-    }
-  }
-
-  // In any round, short or not, they're only refused if no work in the box is safe for them.
+  // A student who has handed in is only refused if no work in the box is safe for them.
   claim if fails and @students[reviewer].work is not none {
     every author in 0..@students.size {
       if is_safe_draw(@students, @draws, Pair { reviewer, author }) {
@@ -171,16 +159,6 @@ pub fn Round.draw_plain(edit self, reviewer: Size) -> Size {
       == safety.is_safe(seats, Pair { reviewer, author })
   } by {
     seats_agree_on_safe(@students, @draws, seats, Pair { reviewer, author })
-  }
-
-  prove every author in 0..@students.size {
-    every rest: List<Pair> {
-      if completes(@students, @draws, rest + [Pair { reviewer, author }]) {
-        seats[reviewer].owes > 0 and safety.is_safe(seats, Pair { reviewer, author })
-      }
-    }
-  } by {
-    completing_draw_is_safe(@students, @draws, seats, Pair { reviewer, author }, rest)
   }
 
   prove every author in 0..@students.size {

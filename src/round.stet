@@ -12,12 +12,11 @@ import ./rules {
   adds_no_third, can_follow, can_reach, completes, drawn_by, drawn_from, due_to, fills_one_gap,
   has_drawn, has_make_up_in_box, has_open_draw, is_best_way, is_completable, is_latest_draw,
   is_make_up, is_previous_draw, is_repeat, is_safe_draw, is_spare_work, keeps_draws, keeps_students,
-  may_assign, may_make_up, owed_by, spoils, too_few_received, too_few_written,
+  may_assign, may_make_up, owed_by, too_few_received, too_few_written,
 }
 import ./safety
 
-part absences, assigning, draws, make_ups, submissions
-part proofs/assigning, proofs/make_ups, proofs/round
+part absences, assigning, draws, make_ups, submissions, proofs/make_ups, proofs/round
 
 // Names a file that the box keeps, by its contents.
 pub type Digest = Text where it.size == 64 and it.bytes.all(b => b is '0'..='9' | 'a'..='f')

@@ -177,11 +177,6 @@ pub spec fn may_assign(students: [Student], draws: [Draw], pair: Pair) -> Bool {
     and drawn_from(draws, pair.author) < 2
 }
 
-// The round can be completed now, and couldn't be after this draw.
-pub spec fn spoils(students: [Student], draws: [Draw], draw: Draw) -> Bool {
-  is_completable(students, draws) and not is_completable(students, draws + [draw])
-}
-
 // The work is due a draw that no classmate needs, since some best way to go on does without it.
 pub spec fn is_spare_work(students: [Student], draws: [Draw], author: Int) -> Bool {
   any rest: List<Pair> {

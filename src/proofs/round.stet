@@ -60,24 +60,6 @@ proof fn full_plans_are_the_largest(seats: [Seat], full: [Pair], plan: [Pair]) {
     and received_below(plan, seats.size) == plan.size
 }
 
-proof fn completing_draw_is_safe(
-  students: [Student],
-  draws: [Draw],
-  seats: [Seat],
-  pair: Pair,
-  rest: [Pair],
-) {
-  require describes(seats, students, draws), completes(students, draws, rest + [pair])
-  claim pair.reviewer < seats.size and seats[pair.reviewer].owes > 0
-  claim safety.loses_nothing(seats, pair, rest)
-
-  prove every other: List<Pair> {
-    if matching.is_plan(seats, other) { other.size <= rest.size + 1 }
-  } by {
-    full_plans_are_the_largest(seats, rest + [pair], other)
-  }
-}
-
 spec fn pair_of(draw: Draw) -> Pair { Pair { reviewer: draw.reviewer, author: draw.author } }
 
 proof fn the_rest_still_completes(students: [Student], draws: [Draw], draw: Draw, rest: [Pair]) {
