@@ -172,7 +172,7 @@ pub fn Round.draw_plain(edit self, reviewer: Size) -> Size {
   if @students[reviewer].is_excused { fail Refusal.excused }
   if seats[reviewer].owes == 0 { fail Refusal.all_done }
 
-  author = @choose(seats, reviewer) else {
+  author = safety.first_safe(seats, reviewer, @works_by_preference(seats, reviewer)) else {
     fail if safety.has_work_left(seats, reviewer) { Refusal.not_yet } else { Refusal.nothing_left }
   }
 
@@ -182,34 +182,24 @@ pub fn Round.draw_plain(edit self, reviewer: Size) -> Size {
   @draws.size - 1
 }
 
-// Picks a safe work from those in the box. A file that the reviewer has had is the last resort.
-fn Round.choose(self, seats: [Seat], reviewer: Size) -> Size? {
-  require seats.size == @students.size
-
-  offered = @works_on_offer(seats)
-  fresh = offered.filter(author => not @has_had_file(reviewer, author))
-  repeats = offered.filter(author => @has_had_file(reviewer, author))
-  safety.first_safe(seats, reviewer, fresh) else safety.first_safe(seats, reviewer, repeats)
-}
-
-fn Round.has_had_file(self, reviewer: Size, author: Size) -> Bool {
-  require author < @students.size
-
-  @draws.any(draw => {
-    draw.reviewer == reviewer
-      and @students[draw.author].work?.digest == @students[author].work?.digest
-  })
-}
-
-// The authors who have handed in, with the least reviewed first. Ties are shuffled, or a student
-// could work out an author from the roster's order.
-fn Round.works_on_offer(self, seats: [Seat]) -> List<Size> {
-  require seats.size == @students.size
+// The authors who have handed in, in the order that both kinds of draw try them. A file that's new
+// to the reviewer comes first, and then the work that has been drawn least. Ties are shuffled, or a
+// student could work out an author from the roster's order.
+fn Round.works_by_preference(self, seats: [Seat], reviewer: Size) -> List<Size> {
+  require reviewer < @students.size
+  proved require describes(seats, @students, @draws)
   claim every author in result {
     author < @students.size and @students[author].work is not none
   }
 
   claim every author in 0..@students.size { @students[author].work is none or result.has(author) }
+  claim every at, author in result {
+    if is_repeat(@students, @draws, Pair { reviewer, author }) {
+      every later in at..result.size {
+        is_repeat(@students, @draws, Pair { reviewer, author: result[later] })
+      }
+    }
+  }
 
   var authors = List<Size>()
   for author, student in @students {
@@ -217,7 +207,18 @@ fn Round.works_on_offer(self, seats: [Seat]) -> List<Size> {
   }
 
   salt = splitmix.mix(@seed +% u64(@draws.size))
-  authors.sorted_by(author => (-seats[author].needs, splitmix.mix(salt +% u64(author))))
+  authors.sorted_by(author => {
+    shuffle = splitmix.mix(salt +% u64(author))
+    (@has_had_file(seats, reviewer, author), -seats[author].needs, shuffle)
+  })
+}
+
+fn Round.has_had_file(self, seats: [Seat], reviewer: Size, author: Size) -> Bool {
+  require reviewer < @students.size, author < @students.size
+  proved require describes(seats, @students, @draws)
+  claim result == is_repeat(@students, @draws, Pair { reviewer, author })
+
+  seats[reviewer].drawn.any(had => @students[had].work?.digest == @students[author].work?.digest)
 }
 
 // What a reviewer is given. It leaves out the author.

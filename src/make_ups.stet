@@ -70,9 +70,7 @@ fn Round.draw_make_up(edit self, reviewer: Size) -> Size {
 
   seats = @seats()
   authors = @make_up_authors(seats, @openings(seats), reviewer)
-  offered = @works_on_offer(seats).filter(author => authors.has(author))
-  author = offered.first_where(other => not @has_had_file(reviewer, other))
-    else offered.first()
+  author = @works_by_preference(seats, reviewer).first_where(other => authors.has(other))
     else fail if authors.is_empty() { Refusal.no_make_up } else { Refusal.not_yet }
 
   proof make_up_fills_one_gap(@students, @draws, Draw { reviewer, author })

@@ -43,8 +43,11 @@ pub fn first_safe(seats: [Seat], reviewer: Size, authors: [Size]) -> Size? {
       and is_safe(seats, Pair { reviewer, author })
   }
 
-  claim if result is none {
-    every author in authors { not is_safe(seats, Pair { reviewer, author }) }
+  // No safe work is passed over for a later one, or for none.
+  claim every at, author in authors {
+    if is_safe(seats, Pair { reviewer, author }) {
+      any chosen in 0..=at { result == authors[chosen] }
+    }
   }
 
   // If the rules allow the reviewer any work at all, in `authors` or not, then some work is safe.
