@@ -29,14 +29,14 @@ pub proof fn feedback_is_anonymous(one: Round, other: Round, student: Size) {
   claim one.feedback(student) == other.feedback(student)
 }
 
-pub proof fn assignment_is_anonymous(one: Round, other: Round, student: Size, at: Size) {
+pub proof fn drawn_copy_is_anonymous(one: Round, other: Round, student: Size, at: Size) {
   require look_alike(one, other, student), at < one.draws.size, one.draws[at].reviewer == student
-  claim one.assignment(at) == other.assignment(at)
+  claim one.drawn_copy(at) == other.drawn_copy(at)
 }
 
-pub proof fn canceled_copy_is_anonymous(one: Round, other: Round, student: Size) {
+pub proof fn lost_copy_is_anonymous(one: Round, other: Round, student: Size) {
   require look_alike(one, other, student)
-  claim one.canceled_copy(student) == other.canceled_copy(student)
+  claim one.lost_copy(student) == other.lost_copy(student)
 }
 
 pub fn hand_in_is_anonymous(edit one: Round, edit other: Round, student: Size, work: Work) -> Bool

@@ -222,61 +222,33 @@ fn Round.has_had_file(self, seats: [Seat], reviewer: Size, author: Size) -> Bool
 }
 
 // What a reviewer is given. It leaves out the author.
-pub data Assignment {
-  copy_number: CopyNumber,
-  work: Work,
-  replaces: LostCopy?,  // the reviewer's previous draw, if that stopped counting
-}
+pub data DrawnCopy { number: CopyNumber, work: Work }
 
-pub type LostCopy = canceled(CopyNumber) | taken_back(CopyNumber)
-
-pub fn Round.assignment(self, at: Size) -> Assignment {
+pub fn Round.drawn_copy(self, at: Size) -> DrawnCopy {
   require at < @draws.size
 
   // The copy is of the drawn author's work, and has the number that `hand_back` will ask for.
   claim @students[@draws[at].author].work == result.work
-  claim result.copy_number == at + 1
-
-  // The reviewer is told of a lost copy, and how it was lost, exactly when that was their previous
-  // one.
-  claim if result.replaces is some(:canceled(number) | :taken_back(number)) { number <= at }
-  claim every earlier in 0..at {
-    (result.replaces == :canceled(earlier + 1))
-      == (is_previous_draw(@draws, earlier, at) and @draws[earlier].progress is :canceled)
-  }
-
-  claim every earlier in 0..at {
-    (result.replaces == :taken_back(earlier + 1))
-      == (is_previous_draw(@draws, earlier, at) and @draws[earlier].progress is :taken_back)
-  }
+  claim result.number == at + 1
 
   work = @students[@draws[at].author].work else panic("only work that's handed in is drawn")
-  previous = @draws[..at].find_last_where(draw => draw.reviewer == @draws[at].reviewer)
-  var replaces: LostCopy? = none
-  if previous is some(earlier) {
-    match @draws[earlier].progress {
-      :canceled => replaces = :canceled(earlier + 1)
-      :taken_back => replaces = :taken_back(earlier + 1)
-      :open | :returned(_) => {}
-    }
-  }
-
-  Assignment { copy_number: at + 1, work, replaces }
+  DrawnCopy { number: at + 1, work }
 }
 
-// The reviewer's latest copy, if its author's dropping out canceled it. A student who has dropped
-// out themselves has none.
-pub fn Round.canceled_copy(self, reviewer: Size) -> CopyNumber? {
+// The reviewer's latest copy, apart from one that they hold now, if it was lost. So a new draw
+// doesn't change the answer. A student who has dropped out themselves has none.
+pub fn Round.lost_copy(self, reviewer: Size) -> LostCopy? {
   require reviewer < @students.size
-  claim if result is some(number) { number <= @draws.size }
+  claim if result is some(lost) { lost.number <= @draws.size }
   claim every at, draw in @draws {
-    (result == at + 1)
-      == (is_latest_draw(@draws, reviewer, at)
-        and draw.progress is :canceled
-        and not @students[reviewer].has_dropped)
+    is_due = is_latest_closed_draw(@draws, reviewer, at) and not @students[reviewer].has_dropped
+    (result == LostCopy { number: at + 1, loss: :canceled })
+        == (is_due and draw.progress is :canceled)
+      and (result == LostCopy { number: at + 1, loss: :taken_back })
+        == (is_due and draw.progress is :taken_back)
   }
 
   if @students[reviewer].has_dropped { return none }
-  at = try @draws.find_last_where(draw => draw.reviewer == reviewer)
-  if @draws[at].progress is :canceled { at + 1 } else { none }
+  at = try @draws.find_last_where(draw => draw.reviewer == reviewer and draw.progress is not :open)
+  LostCopy { number: at + 1, loss: try @draws[at].loss() }
 }

@@ -7,7 +7,7 @@ import ./anonymity
 import ./box
 import ./layout { Report }
 import ./privacy
-import ./refusal { Refusal }
+import ./refusal { NoCopy, Refusal }
 import ./roster
 import ./round { CopyNumber }
 import ./rules { adds_no_third, keeps_files }
@@ -120,11 +120,11 @@ fn main() -> u8 {
   // Printing comes after the lock is released, so a stalled terminal holds nobody else up.
   report = run(folder, options) catch e {
     return match e {
-      box.Problem(:busy) | Refusal(:not_yet | :after_canceled(_, :not_yet)) =>
-        stop(:try_later, "{e}")
+      box.Problem(:busy) => stop(:try_later, "{e}")
+      NoCopy(answer) if answer.is_worth_asking_later() => stop(:try_later, "{e}")
       box.Problem(:other_round) | roster.Problem(_) | teacher.UnworkableRoster(_) =>
         stop(:refused, "{e}")
-      Refusal(_) | round.Objection(_) => stop(:refused, "{e}")
+      Refusal(_) | NoCopy(_) | round.Objection(_) => stop(:refused, "{e}")
       box.Problem(_) | io.Error(_) => stop(:trouble, "{e}")
     }
   }

@@ -1,4 +1,5 @@
 // The reasons that the rules give for saying no. None of them may name another student.
+import ./lost_copy { Loss, LostCopy }
 
 pub type Refusal =
   | unknown_name(Text)
@@ -13,11 +14,9 @@ pub type Refusal =
   | nothing_left
   | needs_extra(otherwise: Refusal)
   | no_make_up
-  | after_canceled(copy_number: Int, reason: Refusal)
   | copy_is_in_the_way(file_name: Text)
   | not_your_copy
-  | canceled
-  | taken_back
+  | copy_is_lost(Loss)
   | not_text
   | signed
   | already_there(Submission)
@@ -45,13 +44,12 @@ pub Refusal is Shown {
       :nothing_left => "no work is left that you may review. Tell your teacher"
       :needs_extra(otherwise) => "{otherwise}. You can still ask for a make-up, with --extra"
       :no_make_up => "there's no make-up that you can draw now"
-      :after_canceled(copy_number, reason) =>
-        "{reason}. Also, copy {copy_number} was canceled, since its author dropped out"
       :copy_is_in_the_way(file_name) =>
         "your draw stands, but a different {file_name} is already there. Move it, and draw again"
       :not_your_copy => "you haven't drawn a copy with that number"
-      :canceled => "that copy was canceled, since its author dropped out. Draw again"
-      :taken_back => "that copy was taken back, since you've been excused from reviewing"
+      :copy_is_lost(:canceled) => "that copy {Loss.canceled.news}. Draw again"
+      :copy_is_lost(:taken_back) =>
+        "that copy {Loss.taken_back.news}, since you've been excused from reviewing"
       :not_text => "a review has to be plain text, in UTF-8"
       :signed =>
         "your name is in the file. Take it out, or add --anyway if it's just an ordinary word there"
@@ -59,6 +57,22 @@ pub Refusal is Shown {
         "a different {kind.name} is already there. Check {kind.to_check}, or add --replace"
       :signed_and_already_there(kind) => "{Refusal.signed}. Also, {Refusal.already_there(kind)}"
       :excusing_dropout => "that student has dropped out, so they can't be excused"
+    }
+  }
+}
+
+// The answer to every draw that the round refuses.
+pub data NoCopy { reason: Refusal, lost: LostCopy? }
+
+pub fn NoCopy.is_worth_asking_later(self) -> Bool { @reason is :not_yet }
+
+// A copy that was taken back is only told of once there's another to give.
+pub NoCopy is Shown {
+  fn text(self) -> Text {
+    if @lost is some(lost) and lost.loss is :canceled {
+      "{@reason}. Also, copy {lost.number} {lost.loss.news}"
+    } else {
+      "{@reason}"
     }
   }
 }

@@ -3,6 +3,7 @@
 import json { Json }
 import splitmix
 import unicode
+import ./lost_copy { Loss, LostCopy }
 import ./matching { Pair, Seat, reviews_each }
 import ./outlook { Outlook }
 import ./privacy
@@ -10,9 +11,9 @@ import ./refusal { Refusal }
 import ./roster
 import ./rules {
   adds_no_third, can_follow, can_reach, completes, drawn_by, drawn_from, due_to, fills_one_gap,
-  has_drawn, has_make_up_in_box, has_open_draw, is_best_way, is_completable, is_latest_draw,
-  is_make_up, is_previous_draw, is_repeat, is_safe_draw, is_spare_work, keeps_draws, keeps_students,
-  may_assign, may_make_up, owed_by, too_few_received, too_few_written,
+  has_drawn, has_make_up_in_box, has_open_draw, is_best_way, is_completable, is_latest_closed_draw,
+  is_make_up, is_repeat, is_safe_draw, is_spare_work, keeps_draws, keeps_students, may_assign,
+  may_make_up, owed_by, too_few_received, too_few_written,
 }
 import ./safety
 
@@ -36,6 +37,14 @@ pub type Progress = open | returned(review: Digest) | canceled | taken_back
 pub data Draw { reviewer: Size, author: Size, progress: Progress = :open }
 
 fn Draw.counts(self) -> Bool { @progress is :open | :returned(_) }
+
+fn Draw.loss(self) -> Loss? {
+  match @progress {
+    :canceled => :canceled
+    :taken_back => :taken_back
+    :open | :returned(_) => none
+  }
+}
 
 // People know a draw by the number of its copy, which is its position plus 1.
 pub type CopyNumber = Int where it >= 1

@@ -93,7 +93,7 @@ test "a student isn't given the same team's program twice, when another's is the
   var round = round_of([0, 0, 1, 1, 2, 2], seed)
   for author in 0..6 { _ = round.hand_in(author, work(author / 2)) }
   for _ in 0..2 { round.review(0) }
-  expect round.assignment(0).work != round.assignment(1).work
+  expect round.drawn_copy(0).work != round.drawn_copy(1).work
 }
 
 test "a make-up is of a file that the student hasn't had, where there is one" (seed: u64) {
@@ -409,7 +409,7 @@ fn play(edit round: Round, edit model: Model, action: Action, who: Size) {
       _ = model.excused.add(who)
       if held is some(at) {
         model.tickets[at].is_void = true
-        expect round.hand_back(who, at + 1, digest(9)) fails :taken_back
+        expect round.hand_back(who, at + 1, digest(9)) fails :copy_is_lost(:taken_back)
       }
     }
     :drop_out => {

@@ -40,17 +40,14 @@ pub spec fn has_open_draw(draws: [Draw], reviewer: Int) -> Bool {
   any draw in draws { draw.reviewer == reviewer and draw.progress is :open }
 }
 
-pub spec fn is_latest_draw(draws: [Draw], reviewer: Int, at: Int) -> Bool {
+// Of the reviewer's draws that are no longer open, this one is the latest.
+pub spec fn is_latest_closed_draw(draws: [Draw], reviewer: Int, at: Int) -> Bool {
   0 <= at < draws.size
     and draws[at].reviewer == reviewer
-    and every later in at + 1..draws.size { draws[later].reviewer != reviewer }
-}
-
-// The same reviewer made both of these draws, and none in between.
-pub spec fn is_previous_draw(draws: [Draw], earlier: Int, later: Int) -> Bool {
-  0 <= earlier < later < draws.size
-    and draws[earlier].reviewer == draws[later].reviewer
-    and every between in earlier + 1..later { draws[between].reviewer != draws[later].reviewer }
+    and draws[at].progress is not :open
+    and every later in at + 1..draws.size {
+      draws[later].reviewer != reviewer or draws[later].progress is :open
+    }
 }
 
 // A draw is never removed, given to someone else or pointed at another file. One whose review is

@@ -6,7 +6,7 @@ import unicode
 import ./box
 import ./layout { Report }
 import ./privacy
-import ./refusal { Refusal, Submission }
+import ./refusal { NoCopy, Refusal, Submission }
 import ./round { CopyNumber, Round, Work }
 import ./utf16
 
@@ -69,8 +69,8 @@ pub fn hand_in(folder: Path, name: Str, file: Path, consent: Consent) -> Text {
   receipt("Your work is handed in", has_replaced)
 }
 
-// The draw is saved before the copy is written. So nobody sees a work that they weren't assigned,
-// and whatever interrupts this, the next run finishes the same draw.
+// The draw is saved before the copy is written. So nobody sees a work that they haven't drawn, and
+// whatever interrupts this, the next run finishes the same draw.
 // `box_option` is what the student typed after --box, if anything.
 pub fn draw(folder: Path, name: Str, extra: Bool, box_option: Str?) -> Text {
   claim before write_copy(_, _) { box.change returned _ }
@@ -93,29 +93,21 @@ pub fn draw(folder: Path, name: Str, extra: Bool, box_option: Str?) -> Text {
     }
   }
 
-  assignment = box.change(folder, none, (edit round) => {
+  (drawn, lost) = box.change(folder, none, (edit round) => {
     student = round.find(name)
-    at = round.draw(student, extra) catch reason {
-      canceled = round.canceled_copy(student) else fail reason
-      fail Refusal.after_canceled(canceled, reason)
-    }
-
-    round.assignment(at)
+    lost = round.lost_copy(student)
+    at = round.draw(student, extra) catch reason { fail NoCopy { reason, lost } }
+    (round.drawn_copy(at), lost)
   })
 
-  number = assignment.copy_number
-
   // A box that an earlier version filled may hold any extension.
-  file_name = "copy-{number}{privacy.known_extension(assignment.work.extension)}"
-  write_copy(file_name, box.read_attachment(folder, assignment.work.digest))
-  var message = match assignment.replaces {
-    some(:canceled(lost)) => "Copy {lost} was canceled, since its author dropped out.\n"
-    some(:taken_back(lost)) => "Copy {lost} was taken back.\n"
-    none => ""
-  }
+  file_name = "copy-{drawn.number}{privacy.known_extension(drawn.work.extension)}"
+  write_copy(file_name, box.read_attachment(folder, drawn.work.digest))
 
-  message += "You're reviewing copy {number}, which is in {file_name}.\n"
-  message + "When you've written your review: {hand_back_command(name, number, box_option)}\n"
+  news = if lost is some(earlier) { "Copy {earlier.number} {earlier.loss.news}.\n" } else { "" }
+  news
+    + "You're reviewing copy {drawn.number}, which is in {file_name}.\n"
+    + "When you've written your review: {hand_back_command(name, drawn.number, box_option)}\n"
 }
 
 // It has to reach the box that was drawn from, since another may have a copy with the same number.

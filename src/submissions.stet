@@ -64,8 +64,7 @@ pub fn Round.hand_back(edit self, reviewer: Size, copy_number: CopyNumber, revie
   if at >= @draws.size or @draws[at].reviewer != reviewer { fail Refusal.not_your_copy }
   if @draws[at].progress == :returned(review) { return false }
   if @students[reviewer].has_dropped { fail Refusal.dropped }
-  if @draws[at].progress is :canceled { fail Refusal.canceled }
-  if @draws[at].progress is :taken_back { fail Refusal.taken_back }
+  if @draws[at].loss() is some(loss) { fail Refusal.copy_is_lost(loss) }
   replaces = @draws[at].progress is :returned(_)
   @draws[at].progress = :returned(review)
   replaces
