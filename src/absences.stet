@@ -64,7 +64,7 @@ pub fn Round.excuse(edit self, student: Size) -> Size? {
     if was.author == student or was.progress is :returned(_) { @draws[at] == was }
   }
 
-  if @students[student].has_dropped { fail Refusal.excusing_dropout }
+  if @students[student].has_dropped { fail Objection.excusing_dropout }
   @students[student].is_excused = true
   at = @open_draw(student) else return none
   @draws[at].progress = :taken_back

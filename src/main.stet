@@ -6,6 +6,7 @@ import system
 import ./anonymity
 import ./box
 import ./layout { Report }
+import ./objection { Objection }
 import ./privacy
 import ./refusal { NoCopy, Refusal }
 import ./roster
@@ -124,7 +125,7 @@ fn main() -> u8 {
       NoCopy(answer) if answer.is_worth_asking_later() => stop(:try_later, "{e}")
       box.Problem(:other_round) | roster.Problem(_) | teacher.UnworkableRoster(_) =>
         stop(:refused, "{e}")
-      Refusal(_) | NoCopy(_) | round.Objection(_) => stop(:refused, "{e}")
+      Refusal(_) | NoCopy(_) | Objection(_) => stop(:refused, "{e}")
       box.Problem(_) | io.Error(_) => stop(:trouble, "{e}")
     }
   }

@@ -1,4 +1,5 @@
-// The reasons that the rules give for saying no. None of them may name another student.
+// Why the rules say no to a student. None of these may name a classmate. The teacher gets an
+// Objection instead, except for a name that isn't on the roster.
 import ./lost_copy { Loss, LostCopy }
 
 pub type Refusal =
@@ -21,7 +22,6 @@ pub type Refusal =
   | signed
   | already_there(Submission)
   | signed_and_already_there(Submission)
-  | excusing_dropout
 
 pub table Submission | to_check: Str {
   work               | "the name"
@@ -56,7 +56,6 @@ pub Refusal is Shown {
       :already_there(kind) =>
         "a different {kind.name} is already there. Check {kind.to_check}, or add --replace"
       :signed_and_already_there(kind) => "{Refusal.signed}. Also, {Refusal.already_there(kind)}"
-      :excusing_dropout => "that student has dropped out, so they can't be excused"
     }
   }
 }

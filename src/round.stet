@@ -5,6 +5,7 @@ import splitmix
 import unicode
 import ./lost_copy { Loss, LostCopy }
 import ./matching { Pair, Seat, reviews_each }
+import ./objection { Objection }
 import ./outlook { Outlook }
 import ./privacy
 import ./refusal { Refusal }

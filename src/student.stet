@@ -1,4 +1,4 @@
-// The students' commands. Each returns the text to print.
+// The students' commands. Each returns what to print: a Report for `feedback`, and otherwise text.
 import cli
 import io
 import shlex

@@ -1,4 +1,4 @@
-// The teacher's commands. Each returns the text to print.
+// The teacher's commands. Each returns what to print: a Report for `reviews`, and otherwise text.
 import io
 import unicode
 import ./box
