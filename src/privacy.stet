@@ -1,7 +1,7 @@
 // Keeps a student's name away from the classmates who get their files.
 import unicode
+import ./file_text
 import ./roster
-import ./utf16
 
 // All that's kept of a file's name, so that a copy opens in the right editor. It may be empty.
 pub type Extension = Text where it.bytes.all(b => b == '.' or b.is_letter() or b.is_digit())
@@ -33,13 +33,10 @@ pub fn known_extension(file_name: Str) -> Extension {
   known_extensions.first_where(known => lowered.ends_with(known)) else ""
 }
 
-// Whether the name, or any part of it, appears as a word. Every file is read as UTF-8, and one that
-// isn't valid is also read as UTF-16 or Latin-1.
+// Whether the name, or any part of it, appears as a word.
 pub fn mentions(contents: [u8], student_name: Str) -> Bool {
   signatures = signatures_of(student_name)
-  if is_signed(contents, signatures) { return true }
-  contents.utf8() is none
-    and is_signed(utf16.decode(contents) else Text.from_latin1(contents), signatures)
+  file_text.any_reading(contents, reading => is_signed(reading, signatures))
 }
 
 fn is_signed(contents: [u8], signatures: Set<Text>) -> Bool {

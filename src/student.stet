@@ -2,13 +2,12 @@
 import cli
 import io
 import shlex
-import unicode
 import ./box
+import ./file_text
 import ./layout { Report }
 import ./privacy
 import ./refusal { NoCopy, Refusal, Submission }
 import ./round { CopyNumber, Round, Work }
-import ./utf16
 
 // What a student has to ask for, since it's usually a slip.
 pub data Consent {
@@ -188,16 +187,6 @@ pub fn feedback(folder: Path, name: Str) -> Report {
 // This comes before the lock is taken, since the file may be a slow pipe.
 fn read_submission(file: Path) -> List<u8> {
   contents = io.read(file)
-  if is_blank(contents) { fail Refusal.empty_file }
+  if file_text.is_blank(contents) { fail Refusal.empty_file }
   contents
-}
-
-// Some editors begin even an empty file with a byte-order mark.
-fn is_blank(contents: [u8]) -> Bool {
-  if utf16.decode(contents) is some(text) { return is_invisible(text) }
-  contents.utf8() is some(text) and is_invisible(text)
-}
-
-fn is_invisible(text: Str) -> Bool {
-  text.chars.all(c => c == '\u{0}' or c.is_space() or unicode.is_default_ignorable(c))
 }
