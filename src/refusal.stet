@@ -1,6 +1,7 @@
 // Why the rules say no to a student. None of these may name a classmate. The teacher gets an
 // Objection instead, except for a name that isn't on the roster.
 import ./lost_copy { Loss, LostCopy }
+import ./round { CopyNumber }
 
 pub type Refusal =
   | unknown_name(Text)
@@ -23,10 +24,8 @@ pub type Refusal =
   | already_there(Submission)
   | signed_and_already_there(Submission)
 
-pub table Submission | to_check: Str {
-  work               | "the name"
-  review             | "the name and the copy number"
-}
+// What a student sends a file as.
+pub type Submission = work | review(CopyNumber)
 
 pub Refusal is Shown {
   fn text(self) -> Text {
@@ -53,9 +52,11 @@ pub Refusal is Shown {
       :not_text => "a review has to be plain text, in UTF-8"
       :signed =>
         "your name is in the file. Take it out, or add --anyway if it's just an ordinary word there"
-      :already_there(kind) =>
-        "a different {kind.name} is already there. Check {kind.to_check}, or add --replace"
-      :signed_and_already_there(kind) => "{Refusal.signed}. Also, {Refusal.already_there(kind)}"
+      :already_there(:work) => "a different work is already there. Check the name, or add --replace"
+      :already_there(:review(_)) =>
+        "a different review is already there. Check the name and the copy number, or add --replace"
+      :signed_and_already_there(submission) =>
+        "{Refusal.signed}. Also, {Refusal.already_there(submission)}"
     }
   }
 }

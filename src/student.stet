@@ -19,14 +19,14 @@ pub Consent is cli.Cli
 
 // This comes last in a change, so that nobody is told to add an option that wouldn't help. If it
 // fails, nothing is saved.
-fn Consent.check(self, kind: Submission, is_signed: Bool, replaces: Bool) {
+fn Consent.check(self, submission: Submission, is_signed: Bool, replaces: Bool) {
   claim succeeds == ((@anyway or not is_signed) and (@replace or not replaces))
 
   match (is_signed and not @anyway, replaces and not @replace) {
     (false, false) => {}
     (true, false) => fail Refusal.signed
-    (false, true) => fail Refusal.already_there(kind)
-    (true, true) => fail Refusal.signed_and_already_there(kind)
+    (false, true) => fail Refusal.already_there(submission)
+    (true, true) => fail Refusal.signed_and_already_there(submission)
   }
 }
 
@@ -52,20 +52,59 @@ pub fn hand_in(folder: Path, name: Str, file: Path, consent: Consent) -> Text {
     }
   }
 
-  contents = read_submission(file)
-  work = Work {
-    digest: box.digest_of(contents),
-    extension: privacy.known_extension(file.display()),
+  submit(folder, name, :work, file, consent)
+}
+
+pub fn hand_back(
+  folder: Path,
+  name: Str,
+  number: CopyNumber,
+  file: Path,
+  consent: Consent,
+) -> Text {
+  // The file's bytes are what's kept, and what's recorded as the named student's review of that
+  // copy.
+  claim if succeeds {
+    any Round.hand_back(round, _, _, _) returned _ { is_saved(round) }
   }
 
+  claim before box.change(_, attachment, _) { is_submitted(attachment, file) }
+  claim before Round.hand_back(_, reviewer, copy_number, review) {
+    is_named(reviewer, name) and copy_number == number and any io.read(from, _) returned contents {
+      from == file and review == box.digest_of(contents)
+    }
+  }
+
+  submit(folder, name, :review(number), file, consent)
+}
+
+// Takes a student's file into the box, and returns their receipt.
+fn submit(folder: Path, name: Str, submission: Submission, file: Path, consent: Consent) -> Text {
+  // This comes before the lock is taken, since the file may be large, or a slow pipe.
+  contents = io.read(file)
+  if file_text.is_blank(contents) { fail Refusal.empty_file }
+  if submission is :review(_) and contents.utf8() is none { fail Refusal.not_text }
+  digest = box.digest_of(contents)
   is_signed = privacy.mentions(contents, name)
+
   has_replaced = box.change(folder, contents, (edit round) => {
-    replaces = round.hand_in(round.find(name), work)
-    consent.check(:work, is_signed, replaces)
+    student = round.find(name)
+    replaces = match submission {
+      :work =>
+        round.hand_in(student, Work { digest, extension: privacy.known_extension(file.display()) })
+      :review(number) => round.hand_back(student, number, digest)
+    }
+
+    consent.check(submission, is_signed, replaces)
     replaces
   })
 
-  receipt("Your work is handed in", has_replaced)
+  done = match submission {
+    :work => "Your work is handed in"
+    :review(number) => "Your review of copy {number} is handed back"
+  }
+
+  if has_replaced { "{done}, in place of the earlier one.\n" } else { "{done}.\n" }
 }
 
 // The draw is saved before the copy is written. So nobody sees a work that they haven't drawn, and
@@ -126,43 +165,6 @@ fn write_copy(file_name: Str, contents: [u8]) {
   }
 }
 
-pub fn hand_back(
-  folder: Path,
-  name: Str,
-  number: CopyNumber,
-  file: Path,
-  consent: Consent,
-) -> Text {
-  // The file's bytes are what's kept, and what's recorded as the named student's review of that
-  // copy.
-  claim if succeeds {
-    any Round.hand_back(round, _, _, _) returned _ { is_saved(round) }
-  }
-
-  claim before box.change(_, attachment, _) { is_submitted(attachment, file) }
-  claim before Round.hand_back(_, reviewer, copy_number, review) {
-    is_named(reviewer, name) and copy_number == number and any io.read(from, _) returned contents {
-      from == file and review == box.digest_of(contents)
-    }
-  }
-
-  contents = read_submission(file)
-  if contents.utf8() is none { fail Refusal.not_text }
-  review = box.digest_of(contents)
-  is_signed = privacy.mentions(contents, name)
-  has_replaced = box.change(folder, contents, (edit round) => {
-    replaces = round.hand_back(round.find(name), number, review)
-    consent.check(:review, is_signed, replaces)
-    replaces
-  })
-
-  receipt("Your review of copy {number} is handed back", has_replaced)
-}
-
-fn receipt(done: Str, has_replaced: Bool) -> Text {
-  if has_replaced { "{done}, in place of the earlier one.\n" } else { "{done}.\n" }
-}
-
 pub fn feedback(folder: Path, name: Str) -> Report {
   // It opens no file of the box's but the round, and the reviews of the named student's work.
   claim never uses files except [box.load, box.read_attachment]
@@ -182,11 +184,4 @@ pub fn feedback(folder: Path, name: Str) -> Report {
 
   if report.text.is_empty() { report.text = "No review of your work has come back yet.\n" }
   report
-}
-
-// This comes before the lock is taken, since the file may be a slow pipe.
-fn read_submission(file: Path) -> List<u8> {
-  contents = io.read(file)
-  if file_text.is_blank(contents) { fail Refusal.empty_file }
-  contents
 }
