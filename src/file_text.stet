@@ -14,7 +14,7 @@ pub fn is_blank(contents: [u8]) -> Bool {
   }
 }
 
-// Some editors begin even an empty file with a byte-order mark, which is one of these.
+// A byte-order mark is invisible too. Some editors begin even an empty file with one.
 fn is_invisible(text: Str) -> Bool {
   text.chars.all(c => c == '\u{0}' or c.is_space() or unicode.is_default_ignorable(c))
 }
@@ -32,8 +32,8 @@ pub fn any_reading(contents: [u8], is_found: fn([u8]) -> Bool) -> Bool {
 }
 
 fn decode(contents: [u8]) -> FileText {
-  if contents.utf8() is some(text) { return :utf8(text) }
-  if decode_utf16(contents) is some(text) { :utf16(text) } else { :unknown }
+  if decode_utf16(contents) is some(text) { return :utf16(text) }
+  if contents.utf8() is some(text) { :utf8(text) } else { :unknown }
 }
 
 // Some Windows tools save UTF-16. Returns none unless the file begins with a byte-order mark, which
