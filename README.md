@@ -1,205 +1,148 @@
 # swapbox
 
-A shared folder for peer review. Students hand in their work whenever they finish, and each draws
-two classmates' works to review. Before it grants a draw, swapbox checks by bipartite matching that
-the remaining reviews can still be shared out, so the last student isn't left with her own work.
+swapbox runs peer review for a class, through a shared folder called the box. Students hand in their
+work whenever they finish, and each draws anonymous copies of two classmates' works to review.
+Before it grants a draw, swapbox checks by bipartite matching that the remaining reviews can still
+be shared out, so the last student isn't left with her own work.
 
 Build it with `stet release -o out/swapbox`, and put out/ on the classroom login's PATH.
 
-## A round
-The teacher writes a roster, with a line for each team and commas between teammates:
+## Running a round
+This example plays a whole round for a class of four. You can run it as it is, in an empty folder.
 
-    export SWAPBOX=$PWD/week1     # the shared folder, which --box can name too
-    printf 'Ann, Bob\nCy\nDee\n' > roster.txt
-    swapbox open roster.txt
+```sh
+# The teacher names a new box, and opens the round. Each line of the roster is a team.
+export SWAPBOX="$PWD/week1"
+printf 'Ann, Bob\nCy\nDee\n' > roster.txt
+swapbox open roster.txt
 
-Each round needs a new folder. If the folder already holds that roster's round, `open` changes
-nothing, and says so, with the number of works that have been handed in.
+# Each student hands in one file, under their name on the roster.
+echo 'print(sorted([2, 1]))' > sort.py
+for name in Ann Bob Cy Dee; do swapbox hand-in $name sort.py; done
 
-Students use their roster names:
+# Ann draws a work, which arrives as copy-1.py, and hands back her review of copy 1.
+swapbox draw Ann
+echo 'Short and clear.' > review.txt
+swapbox hand-back Ann 1 review.txt
 
-    echo 'print(sorted([2, 1]))' > sort.py
-    swapbox hand-in Ann sort.py
-    swapbox hand-in Cy sort.py
-    swapbox draw Ann              # writes copy-1.py in the current folder
-    echo 'Short and clear.' > review.txt
-    swapbox hand-back Ann 1 review.txt
-    swapbox feedback Cy           # the reviews of Cy's work, without names
+# The other seven reviews go the same way. Each draw prints the number of its copy.
+copy=2
+for name in Ann Bob Bob Cy Cy Dee Dee; do
+  swapbox draw $name
+  swapbox hand-back $name $copy review.txt
+  copy=$((copy + 1))
+done
 
-`draw` gives the same copy until its review is handed back, so it's always safe to run again. If no
-work in the box can safely be given out yet, it says to ask later. A student who's still in the round
-is also told if their latest copy was canceled, whether or not there's another to give them.
+# Cy reads the reviews of his work, without names. The teacher reads them all, with names.
+swapbox feedback Cy
+swapbox reviews
 
-`hand-in` and `hand-back` refuse two likely slips, and keep nothing, unless they're given an option:
-- `--anyway` sends a file that has the student's name in it, for when that's just an ordinary word.
-- `--replace` puts the file in place of a different work or review that's already there. A work can't
-  be replaced once it has been drawn, or its author has drawn.
+# The teacher can see at any time who has done what. By now, the round is complete.
+swapbox status
+```
 
-The name is looked for as a word, in works and in reviews:
-- Every file is read as UTF-8. One that begins with a UTF-16 byte-order mark, in either order, is
-  also read as UTF-16, and any other that isn't valid UTF-8 is also read as Latin-1. A review still
-  has to be UTF-8.
-- A word may begin straight after `\n`, `\r` or `\t`, written with a backslash as in a notebook. It
-  may begin or end next to any Chinese, Japanese, Korean or Thai letter.
+In a real class, students draw as soon as they've handed in, and are told to ask later if no work
+can be given out yet. `draw` gives the same copy until its review is handed back, so it does no harm
+to run it again. Each round needs a new box, which `--box` can name in place of SWAPBOX.
 
-It guesses no further, so students should still check their files. It can miss a name in any other
-encoding (Shift JIS, or UTF-16 with no mark), one that's written with other escapes (`Jos\u00e9`),
-and one in a compressed file (.zip, .docx). It doesn't look for teammates' names.
+The exit code is 0 if a command is done, 1 if it's refused, 2 for a wrong command line or trouble
+with a file, and 3 for "try again later".
 
-If a review's file is missing, unreadable or altered, `feedback` and `reviews` mark it as damaged,
-print the others, and exit with 2. Handing back the original file again mends it, even for a
-student who has been dropped.
+## Rarer cases
+**A student sends the wrong file.** `hand-in` and `hand-back` refuse a blank file. They refuse one
+that has the student's name in it unless they're given `--anyway`, and one that would replace a
+different work or review unless they're given `--replace`. A work can't be replaced once it has been
+drawn, or its author has drawn.
 
-The teacher can choose the work that a student reviews next:
+**A student leaves or stalls.** `what-if` shows what each student's dropping out would cost, and
+`what-if Dee` gives the details for one. `drop Dee` takes her out of the round, and cancels the open
+draws by her and of her work. `excuse Bob` stops counting on Bob's reviews and takes back his open
+draw, but keeps his work in. Neither can be undone, and either can leave the round short of reviews.
 
-    swapbox assign Cy Ann         # Copy 2 is assigned: Cy's review of Ann's work.
+**The round is short.** A student who has nothing left to draw can ask for a make-up, with `draw
+--extra NAME`, and `make-ups` shows the teacher who could. One who still owes a review gets a work
+that has two draws already. One who has finished or is excused is a volunteer, and gets a *spare*
+work, which is due a review that no classmate needs to write.
 
-That starts an ordinary draw, and writes no copy. Tell the student to collect it with `draw`, which
-shows neither the author nor that it was assigned. Running `assign` again while that draw is open
-just prints the line again. Otherwise it's refused, and says why, if:
-- either student isn't on the roster, has been dropped, or hasn't handed in;
-- the reviewer is excused, or has another draw open;
-- the work is the reviewer's own, a teammate's, or one that they've drawn before;
-- the reviewer or the work has two draws already, leaving out those canceled or taken back;
-- the round can be completed, and that pairing would make it impossible;
-- the round is already short, and that pairing would lower the number of reviews it can end with.
+**The teacher wants to choose.** `assign Cy Ann` starts Cy's review of Ann's work, and Cy collects
+the copy with `draw`. It's refused, with the reason, if Cy may not draw that work now, or if that
+would cost the round a review.
 
-Like any draw, an assigned one can only be undone by `drop` or `excuse`.
+**A review is damaged.** If its file is missing, unreadable or altered, `feedback` and `reviews`
+mark it, print the others, and exit with 2. Handing back the original file again mends it.
 
-The teacher follows along:
+NOTES.md has the smaller rules.
 
-    swapbox status                # who has done what, and whether the round can be completed
-    swapbox reviews               # every review, with names
-    swapbox what-if               # what each student's dropping out would cost
-    swapbox what-if Dee           # the same for one student, in detail
-    swapbox drop Dee
-    swapbox excuse Bob            # stop counting on Bob's reviews, but keep his work in
-    swapbox make-ups              # who could draw a make-up now
+## Known limits
+- Names are taken on trust. Anyone at the login can act as a classmate, run the teacher's commands
+  or read the box.
+- A student can sometimes work out an author, from when a draw or a make-up is offered, or from who
+  dropped out when their copy was canceled. In a class of three, everyone knows.
+- Students should still check their files for names. The search misses teammates' names, and a name
+  that's compressed (.zip, .docx), escaped (`Jos\u00e9`) or in an encoding such as Shift JIS.
+- Turkish capitals don't match, so `IŞIK` isn't taken for `Işık`, in a command or in a file.
+- A file can't be sent through a link in the box that leads out of it, or a link that's named
+  `copy-…`. The box's own files/ can't be moved and replaced by a link either.
+- In a box from a very early version, a work whose extension is in capitals or isn't a known one,
+  such as `.R`, can't be handed in again to mend it once it has been drawn.
+- The command that `draw` suggests misses a box whose name isn't UTF-8.
+- A pasted roster can open with the wrong students, and can't be changed, so check it with `status`.
+  `"Lee, Ann"` is two students, `小明，小红` is one, and `Ann #1, Bob #2` is just Ann. A no-break space
+  in a name doesn't match a typed space, and a line with a zero-width space is a student.
+- The untouched copy passes for a review, and so does the review of another copy.
+- A damaged work is still drawn or assigned, and `status` doesn't notice. Its reviewer gets exit
+  code 2 until its author hands in the same bytes again, or a drop or an excuse ends the draw.
+- A review's number in `feedback` changes if the review of an earlier copy comes back after it.
+- A review's direction marks, as in Hebrew or Arabic, are shown as `�`. So is a line break that's
+  U+2028 or a lone CR.
+- Huge teams make draws slow. With 2,000 students and half of them on one team, a draw can take
+  several seconds, so a few at once could outlast the 30 seconds that each waits for the lock.
 
-Dropping or excusing a student is for good, and can leave the round short. `excuse` also takes back
-the student's open draw. A student who has nothing left to draw can then ask for a make-up, with
-`draw --extra NAME`, and plain `draw` says so when there's one for them:
-- One who still owes a review gets a work that has two draws already.
-- One who has finished, or is excused, is a volunteer. They get a work that would be left short, and
-  never one that a classmate needs.
+## How far it's checked
+The proofs are about the round's record, which says who has handed in, drawn and reviewed what, and
+about what the commands save. They take the disk on trust. They leave out the command line, the exit
+codes, nearly all of the printed words, and refusals over a file, a missing option or the lock.
 
-Nobody writes more than three reviews, and no work gets more than three. The outlook only counts the
-make-ups that have been drawn.
-
-The exit code is 0 if it's done, 1 if it's refused, 2 for a wrong command line or trouble with a
-file, and 3 for "try again later".
-
-Names are taken on trust, and anyone at the login can run the teacher's commands or read the folder.
-NOTES.md has more on that, and the smaller rules.
-
-## What's proved
-These are rules of the round's record, which says who has handed in, drawn and reviewed what. They
-stop short of the printed words and the exit codes. A command can also be refused for a reason that
-they leave out: a blank file, a review that isn't text, a missing `--anyway` or `--replace`, a busy
-lock, or trouble with a file.
-- Nobody draws their own work or a teammate's, or draws from the same classmate twice. This goes by
-  who handed a work in, so a student may get a file just like their own from another team.
-- Nobody draws more than three works, and no work is drawn more than three times, leaving out draws
-  that were canceled or taken back.
-- A student who has an open draw gets that one again, with or without `--extra`, and nothing
-  changes.
-- When these rules refuse a draw, a hand-in, a hand-back, an excuse or an `assign`, nothing changes.
-  But a draw that's granted stands even if its copy can't be written, and `draw` exits with 1 or 2.
-- Without `--extra`, an excused student is given no new draw.
-- A student's first work is accepted unless they've been dropped, and changes nobody else's.
-- A review is accepted exactly when it's for the reviewer's own copy, and the copy isn't canceled or
-  taken back. It goes on that draw alone, and into that author's feedback alone. A dropped student
-  can only send the same review again, which changes nothing in the record.
-- A drop cancels the open draws by that student and of their work, and no others.
-- Anyone who hasn't been dropped can be excused. That takes back their open draw, changes no draw of
-  their work, and loses no review.
-- `assign` adds that one draw, with the next copy number, and changes nothing else. If that draw is
-  open already, it succeeds and changes nothing.
-- Assigning the work that a plain `draw` would have picked leaves the very same record as drawing
-  it.
-- A student's own four commands give the same answers whoever wrote the works that they drew, and
-  whoever drew theirs. The exception is whether they can have a new draw or a make-up, and which
-  work it is. That can give an author away (see NOTES.md). What's in the files, and timing, aren't
-  covered.
-
-These are rules of the commands. They take the disk on trust, and leave out reading the command
-line. It's only tested that what's saved goes in the right file and is read back the same, and that
-the lock is held throughout.
-- No command changes a name or a team, brings back a dropped student, or undoes an excuse. `open`
-  never replaces a round that's there. When it succeeds, it says "The round is open" exactly if the
-  box had none. The numbers that it prints are only tested.
-- No command removes a draw, or changes its reviewer or its work. A draw that's handed back,
-  canceled or taken back stays that way.
-- Without `--extra`, no command gives a student or a work a third draw.
-- Without `--replace`, no command removes a work or a review from the record, or puts a different
-  one in its place.
-- Without `--anyway`, no command saves a work or a review in which the search finds the sender's
-  name. That search is only tested, and has the limits given above.
-- A hand-in, a hand-back, an excuse, a drop or an `assign` only succeeds once it's saved, for the
-  students who were named. A work or a review is saved before the round that names it. `assign`
-  writes no copy.
-- A copy is only written after its draw has been saved, and has the checksum of the drawn work. Its
-  name is just its number, and perhaps an extension from a fixed list.
+### What's proved
+- Nobody draws their own work or a teammate's, or draws from the same classmate twice.
+- No student or work has over three draws that still count, or gains a third without `--extra`.
+- A student who has an open draw gets that one again. Neither that nor a refusal by the round's
+  rules changes the record.
+- A hand-in, a hand-back, a drop, an excuse or an `assign` changes only the work, the student and
+  the draws that it's about, and only succeeds once it's saved.
+- No command removes a draw, changes the roster, or undoes a drop or an excuse. Without `--replace`,
+  none puts different bytes in place of a work or a review.
+- Without `--anyway`, no file is saved in which the search finds the sender's name.
+- A copy is only written after its draw is saved. It has the drawn work's checksum, and its name is
+  just its number and perhaps an extension from a fixed list.
 - `feedback` opens no review but those of the named student's work.
+- The record gives a student the same answers whoever wrote the works that they drew, and whoever
+  drew theirs. The exception is whether they can have a new draw or a make-up, and of which work.
+  Timing, and what's in the files, aren't covered. Assigning the work that a plain draw would have
+  picked leaves the same record as drawing it.
 
-## What's checked on every call
-The matching search isn't proved. Each of its answers is checked to be valid and as large as
-possible, and the program stops without saving if one isn't. Given that check, the rules below are
-proved, with the same limits as the rules of the record above.
+### What rests on the check of the matching
+The matching search isn't proved. On every call, its answer is checked to be valid and as large as
+possible, and the program stops without saving if it isn't. Given that check, these rules are
+proved. They suppose that everyone still in the round will hand in and, unless excused, write their
+reviews. A draw is *safe* if it's allowed, and doesn't lower the number of reviews that the round
+can end with, leaving out future make-ups.
+- Only a drop or an excuse can lower that number, or make a completable round impossible to
+  complete.
+- A plain `draw` and `assign` only start safe draws. A student who has handed in is only refused a
+  draw if no work in the box is safe for them, and a plain `draw` only gives them the same file
+  twice if none of those that are new to them is safe.
+- A make-up is granted exactly when the student may ask for one and a work in the box would do. It
+  lowers the round's shortfall by exactly one.
+- `open` opens no round that can't be completed. `status` and `what-if NAME` say that a round is
+  complete, can be completed or can't be, exactly when that's so.
 
-They all assume that everyone still in the round will hand in and, unless excused, write their
-reviews. A round is *completable* if each of them could then get two reviews and, unless excused,
-write two, with no further make-ups. Otherwise it's *short*. A work is *safe* for a student if they
-may draw it, and that wouldn't lower the number of reviews that the round can end with.
-- Nothing but a drop or an excuse makes a completable round short, or lowers the number of reviews
-  that a round can end with, not counting make-ups that haven't been drawn.
-- A plain `draw` and `assign` only give out safe works. That protects the class's total, and not any
-  one student's share.
-- A student who has handed in is only refused a draw if no work in the box is safe for them. A plain
-  `draw` tells them to wait exactly when only a work that isn't in yet would be safe.
-- If classmates hand in identical files, `draw` only gives a student that file a second time when no
-  file that's new to them is safe. The teacher can still assign it.
-- `assign` starts a new draw exactly when none of the reasons to refuse it, listed above, applies.
-  Which reason it gives is only tested.
-- Every make-up lowers the total shortfall by exactly one. It raises neither the reviews too few
-  written nor the reviews too few received.
-- A student may ask for a make-up if they've handed in, are still in the round, hold no copy, have
-  under three reviews and have no plain draw left. They get one exactly when a work in the box would
-  do, and are told to wait exactly when only a work that isn't in yet would. For one who still owes
-  a review, that's a work with two draws. For a volunteer, it's one that's short of a draw that no
-  classmate needs.
-- Plain `draw` suggests `--extra` exactly when a make-up would be granted, and `make-ups` finds just
-  those students.
-- `open` refuses a roster as unworkable only if its round can't be completed, and opens no such
-  round.
-- `status` and `what-if NAME` say that the round is complete, can be completed or can't be, exactly
-  when that's so. Here the printed verdict is proved too. Each "yes" or "no" that's worked out for
-  the table of `what-if` is also right. A damaged review still counts toward "complete".
-
-Whenever the saved round is read, it's checked against the first two rules under "What's proved". A
-work or a review is checked against its checksum only when it's copied or shown, so `status` doesn't
-notice a damaged one.
-
-## What's only tested
-- The search passes its check, and agrees with a maximum flow. Whole rounds with dropouts, excuses,
-  make-ups and assigned draws are compared with a model, which tries every way to go on in classes
-  of five, and uses a flow in those up to 20. That also checks that `draw` puts the least drawn work
-  first.
-- Reading the roster, and which spellings of a name match. A roster is workable if it has three
-  students and no team of over half, which is tried for every split of up to 14.
+### What's only tested
+- The search passes its check, and whole rounds agree with a slow model of the rules. The least
+  drawn work comes first, and ties are broken evenly.
+- What's saved goes in the right file and is read back the same, and older boxes carry on.
 - Commands that run at once act as if they took turns. After a kill, a power cut or a failing disk,
   running a command again finishes it. Network file systems haven't been tried.
-- A command that can't get the lock in 30 seconds exits with 3, and changes no file.
-- What a student is shown, refusals included, stays the same when their classmates swap parts. Ties
-  between works are broken evenly, and a known extension is kept whatever its author is called.
-- `draw` prints the same lines and writes the same copy, whether the work was drawn or assigned.
-- When `draw` has no copy to give, it tells of a canceled one exactly if that's the student's latest
-  and they're still in the round. The rest of the message and the exit code are the same either way.
-- Noticing a student's name in their file, the refusal of a blank file, and the command that `draw`
-  suggests.
-- `--anyway` and `--replace` are only asked for when they're needed and would help, and each lets
-  its own slip through.
-- A damaged review hides no other, is counted, and is mended by handing it back again.
-- Boxes that were saved before there were excuses open and carry on.
-- Writing the copy and printing the feedback, the rest of the teacher's reports, and a class of
-  1,000.
+- What a student is shown stays the same when their classmates swap parts.
+- Tests alone cover reading the roster, noticing names and blank files, mending damaged reviews, the
+  other messages and reports, the exit codes, and a class of 1,000.
