@@ -57,12 +57,12 @@ drawn, or its author has drawn.
 **A student leaves or stalls.** `what-if` shows what each student's dropping out would cost, and
 `what-if Dee` gives the details for one. `drop Dee` takes her out of the round, and cancels the open
 draws by her and of her work. `excuse Bob` stops counting on Bob's reviews and takes back his open
-draw, but keeps his work in. Neither can be undone, and either can leave the round short of reviews.
+draw, but keeps his work in. A drop or an excuse is for good, and can leave the round short.
 
-**The round is short.** A student who has nothing left to draw can ask for a make-up, with `draw
---extra NAME`, and `make-ups` shows the teacher who could. One who still owes a review gets a work
-that has two draws already. One who has finished or is excused is a volunteer, and gets a *spare*
-work, which is due a review that no classmate needs to write.
+**The round is short.** A student who has nothing left to draw can ask for a make-up, with
+`draw --extra NAME`, and `make-ups` shows the teacher who could. One who still owes a review gets a
+work that has two draws already. One who has finished or is excused is a volunteer, and gets a
+*spare* work, which is due a review that no classmate needs to write.
 
 **The teacher wants to choose.** `assign Cy Ann` starts Cy's review of Ann's work, and Cy collects
 the copy with `draw`. It's refused, with the reason, if Cy may not draw that work now, or if that
